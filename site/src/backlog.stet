@@ -1,0 +1,53 @@
+// Tickets, what blocks them, and what finishing one would release.
+import ./team { Area, Module }
+
+pub type TicketId = Int
+
+// A length of time, in working days.
+pub type Estimate = Int where it >= 1
+
+// An epic is a ticket's parent. Whatever blocks the epic blocks every ticket in it.
+pub data Epic { title: Text, blockers: List<TicketId> }
+
+pub data Ticket {
+  key id: TicketId,
+  title: Text,
+  days: Estimate,
+  area: Area,
+  touches: List<Module>,
+  blockers: List<TicketId> = [],
+  parent: Epic? = none,
+}
+
+// The brief's first rule, as the claims use it. The code below never calls this.
+pub spec fn is_ready(ticket: Ticket, finished: [TicketId]) -> Bool {
+  ticket.blockers.all(id => finished.has(id))
+    and (if ticket.parent is some(epic) { epic.blockers.all(id => finished.has(id)) } else { true })
+}
+
+// The ticket's own blockers and then its parent's, with each named once.
+pub fn Ticket.all_blockers(self) -> List<TicketId> {
+  claim every id: TicketId {
+    result.has(id) == (@blockers.has(id) or (@parent is some(epic) and epic.blockers.has(id)))
+  }
+
+  inherited = @parent?.blockers else []
+  @blockers + inherited.filter(id => not @blockers.has(id))
+}
+
+pub fn Ticket.unfinished_blockers(self, finished: [TicketId]) -> List<TicketId> {
+  claim result.is_empty() == is_ready(self, finished)
+
+  @all_blockers().filter(id => not finished.has(id))
+}
+
+// Whether `blocker` is the last thing that this ticket is waiting for.
+pub fn Ticket.is_released_by(self, blocker: TicketId, finished: [TicketId]) -> Bool {
+  // The credit is never empty: it's given just when finishing `blocker` makes the difference.
+  claim result == (not is_ready(self, finished) and is_ready(self, finished + [blocker]))
+
+  waiting_for = @unfinished_blockers(finished)
+  waiting_for.has(blocker) and waiting_for.all(id => id == blocker)
+}
+
+pub fn total_days(tickets: [Ticket]) -> Int { tickets.sum(ticket => ticket.days) }
