@@ -1,0 +1,66 @@
+// Working days, and who is off on which of them.
+import time
+import zone
+import ./team { Person }
+
+// Days are numbered from the first Monday. Weekends have no numbers, so Monday is Friday plus one.
+pub type Day = Int where it >= 0
+
+pub const days_a_week = 5
+
+// The calendar is as made up as the backlog. Its days pass only when a standup ends.
+const first_monday = time.Date { year: 2027, month: 3, day: 1 }
+
+// Writes the day's date by a strftime pattern, which by default gives "Tue 2 Mar".
+pub fn date_text(day: Day, pattern: Str = "%a %-d %b") -> Text {
+  days_since = day / days_a_week * 7 + day % days_a_week
+  date = first_monday.plus_days(days_since) else panic("the standups have gone on past 9999")
+  zone.format(pattern, date.start_of_day())
+}
+
+pub data Calendar { days_off: List<(Person, Day)> = [] }
+
+pub fn Calendar.is_in(self, person: Person, day: Int) -> Bool {
+  claim result == @days_off.all(((who, when)) => who != person or when != day)
+
+  not @days_off.any(((who, when)) => who == person and when == day)
+}
+
+pub fn Calendar.toggle(edit self, person: Person, day: Day) {
+  claim every who: Person {
+    every when: Day {
+      (@is_in(who, when) != (old self).is_in(who, when)) == (who == person and when == day)
+    }
+  }
+
+  if @is_in(person, day) {
+    @days_off.push((person, day))
+  } else {
+    @days_off.retain(day_off => day_off != (person, day))
+  }
+}
+
+pub fn Calendar.first_day_off(self, person: Person, first: Day, last: Day) -> Day? {
+  claim (result is none) == every day in first..=last { @is_in(person, day) }
+
+  for day in first..=last {
+    if not @is_in(person, day) { return day }
+  }
+
+  none
+}
+
+// The day on which `days` of work will end, if it starts on `first` and stops for days off.
+pub fn Calendar.last_day_of(self, person: Person, first: Day, days: Int) -> Day {
+  claim result >= first and @is_in(person, result)
+
+  var day = first, left = days
+  loop {
+    if @is_in(person, day) {
+      if left <= 1 { return day }
+      left -= 1
+    }
+
+    day += 1
+  }
+}
