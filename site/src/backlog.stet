@@ -50,4 +50,15 @@ pub fn Ticket.is_released_by(self, blocker: TicketId, finished: [TicketId]) -> B
   waiting_for.has(blocker) and waiting_for.all(id => id == blocker)
 }
 
+// The first module that both tickets would change.
+pub fn Ticket.shared_module(self, other: Ticket) -> Module? {
+  claim (result is none) == are_apart(self, other)
+
+  @touches.first_where(module => other.touches.has(module))
+}
+
+pub spec fn are_apart(one: Ticket, other: Ticket) -> Bool {
+  every module: Module { not (one.touches.has(module) and other.touches.has(module)) }
+}
+
 pub fn total_days(tickets: [Ticket]) -> Int { tickets.sum(ticket => ticket.days) }

@@ -20,8 +20,13 @@ pub fn date_text(day: Day, pattern: Str = "%a %-d %b") -> Text {
 
 pub data Calendar { days_off: List<(Person, Day)> = [] }
 
-pub fn Calendar.is_in(self, person: Person, day: Int) -> Bool {
-  claim result == @days_off.all(((who, when)) => who != person or when != day)
+// This is `is_in` for claims, whose sums of days have no upper limit.
+pub spec fn is_present(calendar: Calendar, person: Person, day: Int) -> Bool {
+  calendar.days_off.all(((who, when)) => who != person or when != day)
+}
+
+pub fn Calendar.is_in(self, person: Person, day: Day) -> Bool {
+  claim result == is_present(self, person, day)
 
   not @days_off.any(((who, when)) => who == person and when == day)
 }
@@ -41,7 +46,7 @@ pub fn Calendar.toggle(edit self, person: Person, day: Day) {
 }
 
 pub fn Calendar.first_day_off(self, person: Person, first: Day, last: Day) -> Day? {
-  claim (result is none) == every day in first..=last { @is_in(person, day) }
+  claim (result is none) == every day in first..=last { is_present(self, person, day) }
 
   for day in first..=last {
     if not @is_in(person, day) { return day }
