@@ -26,20 +26,21 @@ pub type Board {
         or (job.ticket.id != theirs.ticket.id and are_apart(job.ticket, theirs.ticket))
     }
   }
-  // On a job's last day its owner is in, and so is its reviewer, who is someone else.
+  // On a job's last day its owner is in, and so is its reviewer, who is someone else. It lacks a
+  // reviewer only if nobody could be one.
   claim every owner, job in @jobs { is_planned(job, owner, @today, @calendar) }
 
 spec fn is_planned(job: Job, owner: Person, today: Day, days: Calendar) -> Bool {
-  job.last_day >= today
-    and days.is_in(owner, job.last_day)
-    and (if job.reviewer is some(reviewer) {
-      can_review(reviewer, owner, job.ticket.area, job.last_day, days)
-    } else {
-      true
-    })
+  (area, last_day) = (job.ticket.area, job.last_day)
+  has_right_reviewer = match job.reviewer {
+    some(reviewer) => can_review(reviewer, owner, area, last_day, days)
+    none => every other: Person { not can_review(other, owner, area, last_day, days) }
+  }
+
+  last_day >= today and days.is_in(owner, last_day) and has_right_reviewer
 }
 
-pub type Refusal = not_on_offer | already_busy
+pub type Refusal = not_on_offer | already_busy | not_busy | day_has_passed
 
 pub fn Board.new(take tickets: List<Ticket>, take days: Calendar) -> Board {
   Board { tickets, calendar: days }
@@ -78,4 +79,71 @@ pub fn Board.pick_up(edit self, person: Person, ticket: Ticket) {
   if @jobs.has(person) { fail Refusal.already_busy }
   :ready(last_day, reviewer) = verdict.judge(self, person, ticket) else fail Refusal.not_on_offer
   @jobs[person] = Job { ticket, last_day, reviewer }
+}
+
+// The person's ticket is done and reviewed, ahead of time or not.
+pub fn Board.finish(edit self, person: Person) {
+  claim succeeds == (old @jobs).has(person)
+  claim if (old @jobs).get(person) is some(job) { @finished == old @finished + [job.ticket.id] }
+  claim not @jobs.has(person)
+
+  job = @jobs.swap_remove(person) else fail Refusal.not_busy
+  @finished.push(job.ticket.id)
+}
+
+pub fn Board.put_back(edit self, person: Person) {
+  claim succeeds == (old @jobs).has(person)
+  claim @finished == old @finished and not @jobs.has(person)
+
+  _ = @jobs.swap_remove(person) else fail Refusal.not_busy
+}
+
+// Books a day off, or cancels it. Work that's under way moves its last day or finds another
+// reviewer.
+pub fn Board.toggle_day_off(edit self, person: Person, day: Day) {
+  claim fails == (day < @today)
+
+  if day < @today { fail Refusal.day_has_passed }
+  var days = @calendar
+  days.toggle(person, day)
+  @replan(days, @today)
+}
+
+// Moves on to the next working day. Work that was due is finished, unless nobody could review it.
+pub fn Board.end_day(edit self) {
+  claim @today == old @today + 1
+
+  for owner in Person.all {
+    if @jobs.get(owner) is some(job) and job.last_day == @today and job.reviewer is not none {
+      @finish(owner) catch _ { panic("the owner of a job is busy") }
+    }
+  }
+
+  @replan(copy @calendar, @today + 1)
+}
+
+// Fits what's left of each job into a calendar, from `today` on.
+fn Board.replan(edit self, take days: Calendar, today: Day) {
+  var jobs = @jobs
+  for owner, job in @jobs {
+    invariant every person: Person { jobs.get(person)?.ticket == @jobs.get(person)?.ticket }
+    invariant every person, planned in jobs {
+      _rest.has(person) or is_planned(planned, person, today, days)
+    }
+
+    // A job that's only waiting for its review still needs a day.
+    days_left = max(1, @calendar.days_in(owner, today, job.last_day))
+    last_day = days.last_day_of(owner, today, days_left)
+    reviewer = reviewers.keep_or_suggest(
+      job.reviewer,
+      owner,
+      job.ticket.area,
+      last_day,
+      days,
+      promised_reviews(jobs),
+    )
+    jobs[owner] = Job { ..job, last_day, reviewer }
+  }
+
+  self = Board { ..self, calendar: days, today, jobs }
 }

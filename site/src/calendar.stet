@@ -55,6 +55,16 @@ pub fn Calendar.first_day_off(self, person: Person, first: Day, last: Day) -> Da
   none
 }
 
+// How many of the days from `first` to `last` the person is in for.
+pub fn Calendar.days_in(self, person: Person, first: Day, last: Day) -> Int {
+  var count = 0
+  for day in first..=last {
+    if @is_in(person, day) { count += 1 }
+  }
+
+  count
+}
+
 // The day on which `days` of work will end, if it starts on `first` and stops for days off.
 pub fn Calendar.last_day_of(self, person: Person, first: Day, days: Int) -> Day {
   claim result >= first and @is_in(person, result)
