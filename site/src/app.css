@@ -1,0 +1,3 @@
+.page { max-width: 82rem; margin-inline: auto; padding: 0 clamp(0.75rem, 2.5vw, 2rem) 3rem }
+
+main { display: grid; grid-template-columns: minmax(0, 1fr); gap: 1rem; padding: 0 }

@@ -1,0 +1,33 @@
+// What the page knows: the moves so far, which the browser saves, and whose shortlist is showing.
+import json { Json }
+import storage
+import widgets/toasts
+import ./moves { Move }
+import ./shortlist { Familiarity, shortlist }
+import ./team { Person }
+
+data Saved { moves: List<Move> = [] }
+Saved is Json
+
+live saved = storage.slot("standup", Saved {})
+
+pub var person = Person.priya
+pub var familiarity = Familiarity.either
+
+pub live board = moves.replay(@saved.value.moves)
+pub live picks = shortlist(@board, @person, @familiarity)
+
+pub fn select(chosen: Person) { @person = chosen }
+
+pub fn set_familiarity(chosen: Familiarity) { @familiarity = chosen }
+
+// The move is tried on the newest saved board, since another tab may have got there first.
+pub fn play(move: Move) {
+  @saved.change(newest => {
+    var current = moves.replay(newest.moves)
+    moves.play(edit current, move)
+    newest.moves.push(move)
+  }) catch _ {
+    toasts.show("The board has just changed, so that can't be done now.", kind: :warning)
+  }
+}

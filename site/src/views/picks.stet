@@ -1,0 +1,46 @@
+// The chosen person's shortlist, with the switch for familiar and unfamiliar areas.
+import ../shortlist { Familiarity, shortlist }
+import ../standup
+import ./pick_card { PickCard }
+
+pub view Picks() {
+  <section aria-labelledby="picks-title">
+    <header>
+      <hgroup>
+        <h2 id="picks-title">"{standup.person.first_name}'s shortlist"</h2>
+        <p>"Ranked by the days of waiting work that each one releases"</p>
+      </hgroup>
+      <FamiliaritySwitch/>
+    </header>
+    if standup.picks.is_empty() { <p class="empty">{why_empty()}</p> }
+    <ol tabindex="-1">
+      for rank, pick in standup.picks key pick.ticket.id {
+        <PickCard pick={pick} is_best={rank == 0}/>
+      }
+    </ol>
+  </section>
+}
+
+view FamiliaritySwitch() {
+  <div class="segmented" role="group" aria-label="Areas">
+    for choice in Familiarity.all {
+      <button
+        aria-pressed={standup.familiarity == choice}
+        on.click={standup.set_familiarity(choice)}
+      >
+        "{choice.label} "
+        <span class="muted">"{shortlist(standup.board, standup.person, choice).size}"</span>
+      </button>
+    }
+  </div>
+}
+
+fn why_empty() -> Text {
+  (board, person) = (standup.board, standup.person)
+  if not board.calendar.is_in(person, board.today) { return "{person.first_name} is off today." }
+  if shortlist(board, person, :either).is_empty() {
+    return "Nothing is ready for {person.first_name} today."
+  }
+
+  "Nothing is ready in {standup.familiarity.name} areas. Try “{Familiarity.either.label}”."
+}

@@ -1,0 +1,49 @@
+// The row of people, each with what they're doing and how many tickets they could pick up.
+import ../calendar { date_text }
+import ../shortlist { shortlist }
+import ../standup
+import ../team { Person }
+import ./parts { Face }
+
+pub view Roster() {
+  <div class="roster" role="group" aria-label="Whose shortlist">
+    for person in Person.all { <Member person={person}/> }
+  </div>
+}
+
+view Member(person: Person) {
+  live options = shortlist(standup.board, person, :either)
+  live is_free =
+    not standup.board.jobs.has(person) and standup.board.calendar.is_in(person, standup.board.today)
+
+  <button
+    class="plain member person-{person.name}"
+    aria-label={person.first_name}
+    aria-describedby="about-{person.name}"
+    aria-pressed={standup.person == person}
+    on.click={standup.select(person)}
+  >
+    <Face person={person}/>
+    <strong>{person.first_name}</strong>
+    <span id="about-{person.name}" class="about">
+      <span class="doing" class.free={@is_free}>{doing(person)}</span>
+      <span class="options">
+        <span class="count">"{@options.size} ready"</span>
+        if @options.first() is some(best) { <span class="best">"#{best.ticket.id} first"</span> }
+      </span>
+    </span>
+  </button>
+}
+
+fn doing(person: Person) -> Text {
+  board = standup.board
+  if not board.calendar.is_in(person, board.today) { return "Off today" }
+  job = board.jobs.get(person) else return "Free"
+  until = if job.last_day == board.today {
+    "today"
+  } else {
+    date_text(job.last_day, pattern: "%a %-d")
+  }
+
+  "#{job.ticket.id}, ends {until}"
+}
