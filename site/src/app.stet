@@ -1,5 +1,7 @@
 // A backlog narrowed, for one person, to the tickets that they could start today.
+import widgets/dialog
 import widgets/toasts
+import ./views/desk { Desk }
 import ./views/picks { Picks }
 import ./views/roster { Roster }
 import ./views/top_bar { TopBar }
@@ -9,8 +11,10 @@ view Page() {
     <TopBar/>
     <main>
       <Roster/>
+      <Desk/>
       <Picks/>
     </main>
+    <dialog.ConfirmDialog/>
     <toasts.ToastList/>
   </div>
 }

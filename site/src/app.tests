@@ -1,13 +1,12 @@
-import test_tabs { BrowserTab, css, open_tab }
+import test_tabs { css, open_tab }
+import ./views/reading { shortlisted }
 
 with test_tabs
-
-fn listed(tab: BrowserTab) -> Text { tab.texts(css(".pick .id")).join(" ") }
 
 test "the page opens on Priya's shortlist, ranked by what each ticket releases" {
   tab = open_tab("/")
   expect tab.texts(css("#today")) == ["Tuesday 2 March"]
-  expect listed(tab) == "#105 #106 #107 #110 #108 #116 #117 #119"
+  expect shortlisted(tab) == "#105 #106 #107 #110 #108 #116 #117 #119"
   expect tab.texts(css(".score strong")) == ["7", "5", "3", "2", "2", "0", "0", "0"]
   expect tab.texts(css(".pick .length"))
     == ["2 days", "3 days", "2 days", "1 day", "2 days", "1 day", "1 day", "2 days"]
@@ -45,20 +44,20 @@ test "each person has a shortlist of their own" {
 
   // Kenji can have #109, since Priya is there to review it.
   tab.click("Kenji")
-  expect listed(tab) == "#105 #109 #106 #107 #110 #108 #116 #117 #119"
+  expect shortlisted(tab) == "#105 #109 #106 #107 #110 #108 #116 #117 #119"
 
   // Amara is off tomorrow, so she only has time for a one-day ticket.
   tab.click("Amara")
-  expect listed(tab) == "#110 #116 #117"
+  expect shortlisted(tab) == "#110 #116 #117"
 }
 
 test "the switch keeps to familiar or unfamiliar areas" {
   tab = open_tab("/")
   tab.click("Familiar 3")
-  expect listed(tab) == "#106 #116 #119"
+  expect shortlisted(tab) == "#106 #116 #119"
   expect tab.texts(css(".pick .badge")) == ["Familiar", "Familiar", "Familiar"]
   tab.click("Unfamiliar 5")
-  expect listed(tab) == "#105 #107 #110 #108 #117"
+  expect shortlisted(tab) == "#105 #107 #110 #108 #117"
   expect tab.texts(css(".pick .badge")).all(badge => badge == "Unfamiliar")
 }
 
@@ -69,14 +68,14 @@ test "a claim takes the ticket, and any that share its code, off the others' lis
   expect tab.texts(css(".member .best"))
     == ["#106 first", "#109 first", "#110 first", "#109 first", "#107 first", "#109 first"]
   tab.click("Kenji")
-  expect listed(tab) == "#109 #106 #107 #110 #108 #116 #119"
+  expect shortlisted(tab) == "#109 #106 #107 #110 #108 #116 #119"
 }
 
 test "claims outlast a reload, and show in another tab" {
   (tab, other) = (open_tab("/"), open_tab("/"))
   other.click("Kenji")
   tab.click("Claim #105")
-  expect listed(other) == "#109 #106 #107 #110 #108 #116 #119"
+  expect shortlisted(other) == "#109 #106 #107 #110 #108 #116 #119"
   other.click("Claim #109")
   tab.reload()
   expect tab.texts(css(".doing"))[..2] == ["#105, ends Wed 3", "#109, ends Thu 4"]

@@ -16,6 +16,7 @@ pub var familiarity = Familiarity.either
 
 pub live board = moves.replay(@saved.value.moves)
 pub live picks = shortlist(@board, @person, @familiarity)
+pub live has_moves = not @saved.value.moves.is_empty()
 
 pub fn select(chosen: Person) { @person = chosen }
 
@@ -31,3 +32,9 @@ pub fn play(move: Move) {
     toasts.show("The board has just changed, so that can't be done now.", kind: :warning)
   }
 }
+
+pub fn undo() {
+  @saved.change(newest => { _ = newest.moves.pop() })
+}
+
+pub fn start_over() { @saved.set(Saved {}) }

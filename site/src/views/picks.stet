@@ -8,7 +8,13 @@ pub view Picks() {
     <header>
       <hgroup>
         <h2 id="picks-title">"{standup.person.first_name}'s shortlist"</h2>
-        <p>"Ranked by the days of waiting work that each one releases"</p>
+        <p>
+          if standup.board.jobs.get(standup.person) is some(job) {
+            "Finish #{job.ticket.id} or put it back to claim one of these"
+          } else {
+            "Ranked by the days of waiting work that each one releases"
+          }
+        </p>
       </hgroup>
       <FamiliaritySwitch/>
     </header>
@@ -37,6 +43,10 @@ view FamiliaritySwitch() {
 
 fn why_empty() -> Text {
   (board, person) = (standup.board, standup.person)
+  if board.finished.size == board.tickets.size {
+    return "The whole backlog is finished. Well done, team!"
+  }
+
   if not board.calendar.is_in(person, board.today) { return "{person.first_name} is off today." }
   if shortlist(board, person, :either).is_empty() {
     return "Nothing is ready for {person.first_name} today."

@@ -10,3 +10,7 @@ header {
 h1 { margin: 0; font-size: 1.625rem; letter-spacing: -0.025em }
 hgroup p { margin: 0; color: var(--muted-foreground) }
 strong { color: var(--foreground) }
+
+.buttons { display: flex; gap: 0.25rem; align-items: center }
+.next { margin-inline-start: 0.25rem; background: var(--foreground); color: var(--surface) }
+.next:hover { background: color-mix(in srgb, var(--foreground) 82%, var(--surface)) }

@@ -1,3 +1,5 @@
+import icons { Icon }
+import widgets/dialog
 import ../calendar { date_text }
 import ../standup
 
@@ -10,5 +12,30 @@ pub view TopBar() {
         <strong id="today">{date_text(standup.board.today, pattern: "%A %-d %B")}</strong>
       </p>
     </hgroup>
+    <div class="buttons">
+      <button class="ghost" disabled={not standup.has_moves} on.click={standup.undo()}>
+        <Icon name={icons.undo_2}/>"Undo"
+      </button>
+      <button class="ghost" disabled={not standup.has_moves} on.click={ask_to_start_over()}>
+        "Start over"
+      </button>
+      <button class="next" on.click={standup.play(:end_day)}>
+        "Next standup"<Icon name={icons.arrow_right}/>
+      </button>
+    </div>
   </header>
+}
+
+action ask_to_start_over() {
+  skip if running
+
+  detail = "Every claim and day off that you've changed will be forgotten."
+  if await dialog.confirm(
+    "Go back to the first standup?",
+    detail: detail,
+    accept: "Go back",
+    is_destructive: true,
+  ) {
+    standup.start_over()
+  }
 }
