@@ -1,6 +1,7 @@
 // A backlog narrowed, for one person, to the tickets that they could start today.
 import widgets/dialog
 import widgets/toasts
+import widgets/tooltips
 import ./views/desk { Desk }
 import ./views/picks { Picks }
 import ./views/roster { Roster }
@@ -16,5 +17,6 @@ view Page() {
     </main>
     <dialog.ConfirmDialog/>
     <toasts.ToastList/>
+    <tooltips.Tooltips/>
   </div>
 }

@@ -17,7 +17,7 @@ test "a card names what it releases, and what it gets no credit for" {
   expect tab.texts(css("[data-ticket='105'] .releases li"))
     == ["Choose a weekly box 3 days", "Skip a week 2 days", "Remind people of a full cart 2 days"]
   expect tab.texts(css("[data-ticket='105'] .no-credit"))
-    == ["Not the last blocker of #122, #140, so no credit there"]
+    == ["Not the last blocker of #122 and #140, so no credit there"]
 }
 
 // Amara owes Mateo a review, Priya owes Noor one, and Kenji owes Jonas one.

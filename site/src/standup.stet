@@ -3,6 +3,7 @@ import json { Json }
 import storage
 import widgets/toasts
 import ./moves { Move }
+import ./news
 import ./shortlist { Familiarity, shortlist }
 import ./team { Person }
 
@@ -15,6 +16,11 @@ pub var person = Person.priya
 pub var familiarity = Familiarity.either
 
 pub live board = moves.replay(@saved.value.moves)
+
+// The board as it was before the latest move, to show what that changed.
+pub live previous = moves.replay(@saved.value.moves[..max(0, @saved.value.moves.size - 1)])
+
+pub live ripple = news.ripple(@previous, @board, @person)
 pub live picks = shortlist(@board, @person, @familiarity)
 pub live has_moves = not @saved.value.moves.is_empty()
 
@@ -30,7 +36,10 @@ pub fn play(move: Move) {
     newest.moves.push(move)
   }) catch _ {
     toasts.show("The board has just changed, so that can't be done now.", kind: :warning)
+    return
   }
+
+  toasts.show(news.headline(move, @previous, @board))
 }
 
 pub fn undo() {

@@ -5,7 +5,8 @@ import ../board { Job }
 import ../calendar { date_text }
 import ../standup
 import ../team { Area, knows }
-import ./parts { Face, listed }
+import ../words { listed }
+import ./parts { Face }
 
 pub view Desk() {
   <section class="panel desk person-{standup.person.name}" aria-label="Current work" tabindex="-1">

@@ -10,11 +10,3 @@ pub view Face(person: Person) {
     aria-hidden="true"
   />
 }
-
-// Joins words as a sentence would, as in "one, two and three".
-pub fn listed(words: [Text]) -> Text {
-  if words.size <= 1 { return words.join("") }
-  "{words[..words.size - 1].join(", ")} and {words[words.size - 1]}"
-}
-
-pub fn days_text(days: Int) -> Text { days.with_noun("day", "days") }

@@ -15,6 +15,15 @@
 p, h3, ul { margin: 0 }
 h3 { font-size: 1.03rem; line-height: 1.3 }
 
+.new {
+  padding: 0.125rem 0.4rem;
+  border-radius: 1rem;
+  background: var(--ready);
+  color: var(--surface);
+  font-size: 0.6875rem;
+  vertical-align: 0.125rem;
+}
+
 .score {
   display: grid;
   align-content: center;

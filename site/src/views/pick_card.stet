@@ -5,7 +5,8 @@ import ../calendar { date_text }
 import ../shortlist { Pick, jointly_blocked_by }
 import ../standup
 import ../team { knows }
-import ./parts { Face, days_text }
+import ../words { days_text, numbers }
+import ./parts { Face }
 
 pub view PickCard(pick: Pick, is_best: Bool) {
   live ticket = pick.ticket
@@ -18,7 +19,10 @@ pub view PickCard(pick: Pick, is_best: Bool) {
       if @released_days == 1 { " day released" } else { " days released" }
     </p>
     <div class="body">
-      <h3>{@ticket.title}</h3>
+      <h3>
+        {@ticket.title}
+        if standup.ripple.gained.has(@ticket.id) { " " <span class="new">"New"</span> }
+      </h3>
       <p class="facts">
         <span class="id">"#{@ticket.id}"</span>
         <span class="length">{days_text(@ticket.days)}</span>
@@ -62,7 +66,7 @@ view Releases(pick: Pick) {
   }
   if not @shared.is_empty() {
     <p class="no-credit">
-      "Not the last blocker of {@shared.map(ticket => "#{ticket.id}").join(", ")}, so no credit there"
+      "Not the last blocker of {numbers(@shared.map(ticket => ticket.id))}, so no credit there"
     </p>
   }
 }

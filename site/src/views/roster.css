@@ -33,7 +33,7 @@
 .options {
   display: flex;
   grid-column: 1 / -1;
-  gap: 0.375rem;
+  gap: 0.25rem;
   align-items: center;
   justify-self: stretch;
   margin-top: 0.5rem;
@@ -44,6 +44,23 @@
 
 .count { font-weight: 600 }
 .best { margin-inline-start: auto; color: var(--muted-foreground) }
+
+.change {
+  padding-inline: 0.3rem;
+  border-radius: 5px;
+  background: color-mix(in srgb, currentColor 14%, transparent);
+  font-size: 0.75rem;
+  font-weight: 700;
+  animation: pop 0.45s ease-out;
+}
+
+.gained { color: var(--ready) }
+.lost { color: var(--in-use) }
+
+@keyframes pop {
+  from { scale: 0 }
+  60% { scale: 1.35 }
+}
 
 @media (max-width: 68rem) {
   .roster { grid-template-columns: repeat(3, minmax(0, 1fr)) }

@@ -1,8 +1,10 @@
 // The row of people, each with what they're doing and how many tickets they could pick up.
 import ../calendar { date_text }
+import ../news
 import ../shortlist { shortlist }
 import ../standup
 import ../team { Person }
+import ../words { numbers }
 import ./parts { Face }
 
 pub view Roster() {
@@ -13,6 +15,7 @@ pub view Roster() {
 
 view Member(person: Person) {
   live options = shortlist(standup.board, person, :either)
+  live ripple = news.ripple(standup.previous, standup.board, person)
   live is_free =
     not standup.board.jobs.has(person) and standup.board.calendar.is_in(person, standup.board.today)
 
@@ -29,6 +32,16 @@ view Member(person: Person) {
       <span class="doing" class.free={@is_free}>{doing(person)}</span>
       <span class="options">
         <span class="count">"{@options.size} ready"</span>
+        if not @ripple.gained.is_empty() {
+          <span class="change gained" data-tip="Gained {numbers(@ripple.gained)}">
+            "+{@ripple.gained.size}"
+          </span>
+        }
+        if not @ripple.lost.is_empty() {
+          <span class="change lost" data-tip="Lost {numbers(@ripple.lost)}">
+            "−{@ripple.lost.size}"
+          </span>
+        }
         if @options.first() is some(best) { <span class="best">"#{best.ticket.id} first"</span> }
       </span>
     </span>

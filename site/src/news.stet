@@ -1,0 +1,59 @@
+// What a move changed, found by comparing the boards before and after it.
+import ./backlog { TicketId }
+import ./board { Board }
+import ./calendar { date_text }
+import ./moves { Move }
+import ./shortlist { shortlist }
+import ./team { Person }
+import ./words { numbers }
+
+pub data Ripple { gained: List<TicketId>, lost: List<TicketId> }
+
+// How one person's shortlist changed.
+pub fn ripple(before: Board, after: Board, person: Person) -> Ripple {
+  (had, has) = (on_offer(before, person), on_offer(after, person))
+  Ripple { gained: has.filter(id => not had.has(id)), lost: had.filter(id => not has.has(id)) }
+}
+
+fn on_offer(board: Board, person: Person) -> List<TicketId> {
+  shortlist(board, person, :either).map(pick => pick.ticket.id).sorted()
+}
+
+pub fn headline(move: Move, before: Board, after: Board) -> Text {
+  match move {
+    :pick_up(person, id) =>
+      "{person.first_name} claimed #{id}.{held_back(id, person, before, after)}"
+    :finish(person) => "{person.first_name} finished early.{progress(before, after)}"
+    :put_back(person) => "{person.first_name}'s ticket is back in the backlog."
+    :toggle_day_off(person, day) => {
+      "{person.first_name} is {if after.calendar.is_in(person, day) { "in" } else { "off" }} on {date_text(day)}."
+    }
+    :end_day => "It's {date_text(after.today, pattern: "%A")}.{progress(before, after)}"
+  }
+}
+
+// The other tickets that a claim has taken off colleagues' lists.
+fn held_back(claimed: TicketId, claimant: Person, before: Board, after: Board) -> Text {
+  colleagues = Person.all.filter(person => person != claimant)
+  lost = Set.of(colleagues.flat_map(person => ripple(before, after, person).lost))
+  others = lost.keys().filter(id => id != claimed).sorted()
+  if others.is_empty() { "" } else { " That takes {numbers(others)} off the others' lists too." }
+}
+
+fn progress(before: Board, after: Board) -> Text {
+  done = after.finished.filter(id => not before.finished.has(id))
+  if done.is_empty() { return "" }
+
+  released = after.tickets.filter(ticket => {
+    ticket.unfinished_blockers(after.finished).is_empty()
+      and not ticket.unfinished_blockers(before.finished).is_empty()
+  })
+
+  ending = if released.is_empty() {
+    ""
+  } else {
+    ", which releases {numbers(released.map(ticket => ticket.id))}"
+  }
+
+  " {numbers(done)} {if done.size == 1 { "is" } else { "are" }} done{ending}."
+}

@@ -1,0 +1,30 @@
+fn after_last(played: List<Move>) -> Text {
+  headline(played[played.size - 1], moves.replay(played[..played.size - 1]), moves.replay(played))
+}
+
+test "a claim's headline names the tickets that share its code" {
+  expect after_last([:pick_up(:priya, 106)])
+    == "Priya claimed #106. That takes #116 off the others' lists too."
+  expect after_last([:pick_up(:priya, 107)]) == "Priya claimed #107."
+}
+
+test "a headline names what was finished, and what that released" {
+  expect after_last([:pick_up(:priya, 105), :finish(:priya)])
+    == "Priya finished early. #105 is done, which releases #120, #121 and #123."
+  expect after_last([:end_day]) == "It's Wednesday."
+  expect after_last([:end_day, :end_day]) == "It's Thursday. #103 is done."
+}
+
+// Neither had credit for #126, but they end on the same day.
+test "two blockers that end together release what waited for both" {
+  expect after_last([
+    :finish(:mateo), :finish(:jonas), :pick_up(:priya, 106), :end_day, :pick_up(:kenji, 108),
+    :end_day, :end_day,
+  ]) == "It's Friday. #106 and #108 are done, which releases #124, #125, #126, #130 and #138."
+}
+
+test "the other headlines say what was done" {
+  expect after_last([:put_back(:noor)]) == "Noor's ticket is back in the backlog."
+  expect after_last([:toggle_day_off(:noor, 2)]) == "Noor is off on Wed 3 Mar."
+  expect after_last([:toggle_day_off(:noor, 3)]) == "Noor is in on Thu 4 Mar."
+}
