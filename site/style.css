@@ -26,6 +26,12 @@ code { padding: 0; border: 0; background: none; font: 0.92em var(--mono) }
   background: var(--surface);
 }
 
+.is-ready { --tone: var(--ready) }
+.is-in_use { --tone: var(--in-use) }
+.is-away { --tone: var(--away) }
+.is-blocked, .is-done { --tone: var(--blocked) }
+.is-claimed { --tone: light-dark(#2159ad, #8db8f7) }
+
 /* Each person has one color too. */
 .person-priya { --person: #be3a6c }
 .person-kenji { --person: #2667c9 }

@@ -5,6 +5,7 @@ import widgets/tooltips
 import ./views/desk { Desk }
 import ./views/picks { Picks }
 import ./views/roster { Roster }
+import ./views/sieve { Sieve }
 import ./views/top_bar { TopBar }
 
 view Page() {
@@ -12,6 +13,7 @@ view Page() {
     <TopBar/>
     <main>
       <Roster/>
+      <Sieve/>
       <Desk/>
       <Picks/>
     </main>

@@ -5,6 +5,7 @@ import widgets/toasts
 import ./moves { Move }
 import ./news
 import ./shortlist { Familiarity, shortlist }
+import ./standing
 import ./team { Person }
 
 data Saved { moves: List<Move> = [] }
@@ -21,6 +22,7 @@ pub live board = moves.replay(@saved.value.moves)
 pub live previous = moves.replay(@saved.value.moves[..max(0, @saved.value.moves.size - 1)])
 
 pub live ripple = news.ripple(@previous, @board, @person)
+pub live backlog = standing.judge_all(@board, @person)
 pub live picks = shortlist(@board, @person, @familiarity)
 pub live has_moves = not @saved.value.moves.is_empty()
 

@@ -1,0 +1,53 @@
+// Every unclaimed ticket as a tile, in the bin of the first test that it fails. The tiles are
+// siblings that CSS places, so each one slides to its new bin when the person or the board changes.
+import ../standing { Judged, Standing }
+import ../standup
+
+const bins: List<Standing> = [:blocked, :in_use, :away, :ready]
+
+pub view Sieve() {
+  live unclaimed = standup.backlog.filter(it => bins.has(it.standing))
+  live counts = bins.map(bin => @unclaimed.count(it => it.standing == bin))
+
+  <section class="panel sieve" aria-labelledby="sieve-title">
+    <h2 id="sieve-title">
+      "{@unclaimed.size.with_noun("unclaimed ticket", "unclaimed tickets")}, sifted for {standup.person.first_name}"
+    </h2>
+    <ol class="bins">
+      for i, bin in bins key i {
+        <li class="bin is-{bin.name}">
+          <h3><strong>"{@counts[i]}"</strong> " {bin.label}"</h3>
+          <p>{meaning(bin)}</p>
+        </li>
+      }
+    </ol>
+    <div class="tiles" style.--most={@counts.max() else 0}>
+      for i, it in @unclaimed key it.ticket.id {
+        <Tile judged={it} slot={@unclaimed[..i].count(earlier => earlier.standing == it.standing)}/>
+      }
+    </div>
+  </section>
+}
+
+view Tile(judged: Judged, slot: Int) {
+  live ticket = judged.ticket
+
+  <span
+    class="tile is-{judged.standing.name}"
+    class.switched-off={
+      judged.standing == :ready and not standup.familiarity.allows(standup.person, @ticket.area)
+    }
+    style.--bin={bins.find(judged.standing) else panic("only unclaimed tickets have tiles")}
+    style.--slot={slot}
+    data-tip="{@ticket.title}. {judged.reason}"
+  >
+    "{@ticket.id}"
+  </span>
+}
+
+table meaning(bin: Standing) -> Str {
+  :blocked => "A prerequisite isn't finished"
+  :in_use  => "A colleague is changing the same code"
+  :away    => "The author or every reviewer would be away"
+  else     => "Can start today and be reviewed in time"
+}
