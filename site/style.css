@@ -26,6 +26,18 @@ code { padding: 0; border: 0; background: none; font: 0.92em var(--mono) }
   background: var(--surface);
 }
 
+.panel > header {
+  display: flex;
+  flex-wrap: wrap;
+  gap: 0 1rem;
+  align-items: baseline;
+  justify-content: space-between;
+  margin-bottom: 0.625rem;
+}
+
+.panel > header h2 { margin: 0; font-size: 1rem }
+.panel > header p { margin: 0; color: var(--muted-foreground); font-size: 0.75rem }
+
 .is-ready { --tone: var(--ready) }
 .is-in_use { --tone: var(--in-use) }
 .is-away { --tone: var(--away) }

@@ -1,3 +1,11 @@
 .page { max-width: 82rem; margin-inline: auto; padding: 0 clamp(0.75rem, 2.5vw, 2rem) 3rem }
 
 main { display: grid; grid-template-columns: minmax(0, 1fr); gap: 1rem; padding: 0 }
+
+.workspace { display: grid; grid-template-columns: minmax(0, 1fr); gap: 1rem; align-items: start }
+.column { display: grid; grid-template-columns: minmax(0, 1fr); gap: 1rem }
+
+@media (min-width: 68.01rem) {
+  .workspace { grid-template-columns: minmax(0, 1fr) 28rem }
+  aside { position: sticky; top: 1rem }
+}

@@ -5,6 +5,7 @@ import widgets/tooltips
 import ./views/desk { Desk }
 import ./views/picks { Picks }
 import ./views/roster { Roster }
+import ./views/schedule { Schedule }
 import ./views/sieve { Sieve }
 import ./views/top_bar { TopBar }
 
@@ -14,8 +15,10 @@ view Page() {
     <main>
       <Roster/>
       <Sieve/>
-      <Desk/>
-      <Picks/>
+      <div class="workspace">
+        <div class="column"><Desk/><Picks/></div>
+        <aside class="column"><Schedule/></aside>
+      </div>
     </main>
     <dialog.ConfirmDialog/>
     <toasts.ToastList/>

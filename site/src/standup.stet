@@ -2,6 +2,7 @@
 import json { Json }
 import storage
 import widgets/toasts
+import ./backlog { TicketId }
 import ./moves { Move }
 import ./news
 import ./shortlist { Familiarity, shortlist }
@@ -15,6 +16,7 @@ live saved = storage.slot("standup", Saved {})
 
 pub var person = Person.priya
 pub var familiarity = Familiarity.either
+var pointed_at: TicketId? = none
 
 pub live board = moves.replay(@saved.value.moves)
 
@@ -22,9 +24,18 @@ pub live board = moves.replay(@saved.value.moves)
 pub live previous = moves.replay(@saved.value.moves[..max(0, @saved.value.moves.size - 1)])
 
 pub live ripple = news.ripple(@previous, @board, @person)
-pub live backlog = standing.judge_all(@board, @person)
+pub live judged = standing.judge_all(@board, @person)
 pub live picks = shortlist(@board, @person, @familiarity)
 pub live has_moves = not @saved.value.moves.is_empty()
+
+// The pick that's sketched beside the list: the one that's pointed at, or else the best.
+pub live preview = if @board.jobs.has(@person) {
+  none
+} else {
+  @picks.first_where(pick => pick.ticket.id == @pointed_at) else @picks.first()
+}
+
+pub fn point_at(id: TicketId?) { @pointed_at = id }
 
 pub fn select(chosen: Person) { @person = chosen }
 

@@ -6,7 +6,8 @@
   animation: arrive 0.3s ease-out;
 }
 
-.pick.best { border-color: var(--ready); box-shadow: 0 6px 20px -12px var(--ready) }
+.pick:hover, .pick.best { border-color: var(--ready) }
+.pick.best { box-shadow: 0 6px 20px -12px var(--ready) }
 
 @keyframes arrive {
   from { opacity: 0; translate: 0 0.375rem }

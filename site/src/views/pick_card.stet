@@ -13,7 +13,15 @@ pub view PickCard(pick: Pick, is_best: Bool) {
   live released_days = total_days(pick.releases)
   live is_familiar = knows(standup.person, @ticket.area)
 
-  <li class="panel pick" class.best={is_best} data-ticket={@ticket.id}>
+  <li
+    class="panel pick"
+    class.best={is_best}
+    data-ticket={@ticket.id}
+    on.pointerenter={standup.point_at(@ticket.id)}
+    on.pointerleave={standup.point_at(none)}
+    on.focusin={standup.point_at(@ticket.id)}
+    on.focusout={standup.point_at(none)}
+  >
     <p class="score" class.nothing={@released_days == 0}>
       <strong>"{@released_days}"</strong>
       if @released_days == 1 { " day released" } else { " days released" }

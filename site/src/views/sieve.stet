@@ -6,7 +6,7 @@ import ../standup
 const bins: List<Standing> = [:blocked, :in_use, :away, :ready]
 
 pub view Sieve() {
-  live unclaimed = standup.backlog.filter(it => bins.has(it.standing))
+  live unclaimed = standup.judged.filter(it => bins.has(it.standing))
   live counts = bins.map(bin => @unclaimed.count(it => it.standing == bin))
 
   <section class="panel sieve" aria-labelledby="sieve-title">

@@ -1,0 +1,59 @@
+import test_tabs { BrowserTab, css, open_tab }
+import ./reading { desk, shortlisted }
+
+with test_tabs
+
+// A person's ten days, with a dot for a day that has nothing written on it.
+fn row(tab: BrowserTab, name: Str) -> Text {
+  tab.texts(css(".cell.person-{name}"))
+    .map(text => if text.is_empty() { "." } else { text })
+    .join(" ")
+}
+
+fn cell_with(tab: BrowserTab, mark: Str) -> Text? {
+  tab.attribute(css(".cell{mark}"), "aria-label")
+}
+
+test "the calendar shows work, days off and reviews on their days" {
+  tab = open_tab("/")
+  expect tab.texts(css(".date")).join(", ")
+    == "Tue 2, Wed 3, Thu 4, Fri 5, Mon 8, Tue 9, Wed 10, Thu 11, Fri 12, Mon 15"
+  expect row(tab, "noor") == "103 103 off off off off . . . ."
+  expect row(tab, "mateo") == "102 102 102 . . . off off . ."
+  expect cell_with(tab, "[data-tip='Reviews #102']") == "Amara off on Thu 4 Mar"
+  expect cell_with(tab, "[data-tip='Reviews #103']") == "Priya off on Wed 3 Mar"
+  expect tab.count(css(".cell .promised")) == 3
+}
+
+test "the best pick is sketched in, or else the one that's pointed at" {
+  tab = open_tab("/")
+  expect row(tab, "priya") == "105 105 . . off off . . . ."
+  expect cell_with(tab, ":has(.would-review)") == "Noor off on Wed 3 Mar"
+  tab.hover("Claim #106")
+  expect row(tab, "priya") == "106 106 106 . off off . . . ."
+  expect cell_with(tab, ":has(.would-review)") == "Mateo off on Thu 4 Mar"
+  tab.click("Claim #106")
+  expect tab.count(css(".would-work, .would-review")) == 0
+}
+
+test "a reviewer's day off changes the suggestion, and then removes the ticket" {
+  tab = open_tab("/")
+  tab.click("Noor off on Wed 3 Mar")
+  expect tab.texts(css("[data-ticket='105'] .reviewer")) == ["Jonas reviews on Wed 3 Mar"]
+  tab.click("Jonas off on Wed 3 Mar")
+  expect shortlisted(tab) == "#106 #107 #110 #108 #116 #117"
+}
+
+test "canceling a reviewer's day off brings a ticket back" {
+  tab = open_tab("/")
+  tab.click("Noor off on Thu 4 Mar")
+  expect shortlisted(tab) == "#105 #109 #106 #107 #110 #108 #116 #117 #119"
+}
+
+test "a day off pushes work back, and the page says if that leaves it without a reviewer" {
+  tab = open_tab("/")
+  tab.click("Claim #119")
+  tab.click("Priya off on Wed 3 Mar")
+  expect row(tab, "priya") == "119 off 119 . off off . . . ."
+  expect desk(tab)[1] == "Nobody can review it on Thu 4 Mar, so it will wait."
+}
