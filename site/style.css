@@ -50,7 +50,7 @@ code { padding: 0; border: 0; background: none; font: 0.92em var(--mono) }
 .person-amara { --person: #4d7c0f }
 .person-mateo { --person: #b9501a }
 .person-noor { --person: #7c4dc4 }
-.person-jonas { --person: #0e7490 }
+.person-jonas { --person: #4b5d78 }
 
 .avatar.face {
   flex: none;

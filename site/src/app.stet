@@ -2,6 +2,7 @@
 import widgets/dialog
 import widgets/toasts
 import widgets/tooltips
+import ./views/code_map { CodeMap }
 import ./views/desk { Desk }
 import ./views/picks { Picks }
 import ./views/roster { Roster }
@@ -17,7 +18,7 @@ view Page() {
       <Sieve/>
       <div class="workspace">
         <div class="column"><Desk/><Picks/></div>
-        <aside class="column"><Schedule/></aside>
+        <aside class="column"><Schedule/><CodeMap/></aside>
       </div>
     </main>
     <dialog.ConfirmDialog/>

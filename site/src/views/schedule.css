@@ -47,9 +47,8 @@
 .review :global(svg) { width: 0.75rem; height: 0.75rem }
 .review.promised { background: var(--foreground); color: var(--surface) }
 .review.would-review { background: var(--ready); color: var(--surface); outline: 1.5px dashed var(--ready); outline-offset: 1.5px }
-.cell .review { position: absolute; z-index: 1 }
-.cell:is(.working, .would-work) .review { top: -0.5rem; right: -0.5rem }
-.cell:not(.working, .would-work) .review { inset: 0; margin: auto }
+.cell .review { position: absolute; inset: 0; margin: auto }
+.cell:has(.review) { font-size: 0 }
 
 .legend {
   display: flex;
