@@ -44,6 +44,8 @@ code { padding: 0; border: 0; background: none; font: 0.92em var(--mono) }
 .is-blocked, .is-done { --tone: var(--blocked) }
 .is-claimed { --tone: light-dark(#2159ad, #8db8f7) }
 
+.badge.standing { background: color-mix(in srgb, var(--tone) 14%, transparent); color: var(--tone) }
+
 /* Each person has one color too. */
 .person-priya { --person: #be3a6c }
 .person-kenji { --person: #2667c9 }

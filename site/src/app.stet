@@ -2,8 +2,10 @@
 import widgets/dialog
 import widgets/toasts
 import widgets/tooltips
+import ./standup
 import ./views/code_map { CodeMap }
 import ./views/desk { Desk }
+import ./views/details { Details }
 import ./views/picks { Picks }
 import ./views/roster { Roster }
 import ./views/schedule { Schedule }
@@ -21,6 +23,7 @@ view Page() {
         <aside class="column"><Schedule/><CodeMap/></aside>
       </div>
     </main>
+    if standup.opened is some(ticket) { <Details ticket={ticket}/> }
     <dialog.ConfirmDialog/>
     <toasts.ToastList/>
     <tooltips.Tooltips/>

@@ -17,6 +17,7 @@ live saved = storage.slot("standup", Saved {})
 pub var person = Person.priya
 pub var familiarity = Familiarity.either
 var pointed_at: TicketId? = none
+var opened_id: TicketId? = none
 
 pub live board = moves.replay(@saved.value.moves)
 
@@ -34,6 +35,10 @@ pub live preview = if @board.jobs.has(@person) {
 } else {
   @picks.first_where(pick => pick.ticket.id == @pointed_at) else @picks.first()
 }
+
+pub live opened = if @opened_id is some(id) { @board.ticket(id) } else { none }
+
+pub fn open(id: TicketId?) { @opened_id = id }
 
 pub fn point_at(id: TicketId?) { @pointed_at = id }
 

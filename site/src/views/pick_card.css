@@ -15,6 +15,8 @@
 
 p, h3, ul { margin: 0 }
 h3 { font-size: 1.03rem; line-height: 1.3 }
+.title { display: inline; padding: 0; font: inherit; text-align: start }
+.title:hover { text-decoration: underline }
 
 .new {
   padding: 0.125rem 0.4rem;

@@ -28,7 +28,7 @@ pub view PickCard(pick: Pick, is_best: Bool) {
     </p>
     <div class="body">
       <h3>
-        {@ticket.title}
+        <button class="plain title" on.click={standup.open(@ticket.id)}>{@ticket.title}</button>
         if standup.ripple.gained.has(@ticket.id) { " " <span class="new">"New"</span> }
       </h3>
       <p class="facts">

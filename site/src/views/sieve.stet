@@ -32,17 +32,21 @@ pub view Sieve() {
 view Tile(judged: Judged, slot: Int) {
   live ticket = judged.ticket
 
-  <span
-    class="tile is-{judged.standing.name}"
+  // Tab passes over the tiles, since the Backlog table has the same tickets.
+  <button
+    tabindex="-1"
+    aria-label="#{@ticket.id}, {judged.standing.label}"
+    class="plain tile is-{judged.standing.name}"
     class.switched-off={
       judged.standing == :ready and not standup.familiarity.allows(standup.person, @ticket.area)
     }
     style.--bin={bins.find(judged.standing) else panic("only unclaimed tickets have tiles")}
     style.--slot={slot}
     data-tip="{@ticket.title}. {judged.reason}"
+    on.click={standup.open(@ticket.id)}
   >
     "{@ticket.id}"
-  </span>
+  </button>
 }
 
 table meaning(bin: Standing) -> Str {

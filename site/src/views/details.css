@@ -1,0 +1,28 @@
+.details { width: min(30rem, 100vw); max-width: none; background: var(--surface) }
+
+article { display: grid; gap: 1.25rem; align-content: start }
+header { display: grid; grid-template-columns: minmax(0, 1fr) auto; gap: 0.125rem; align-items: center }
+header h2, header p:last-child { grid-column: 1 / -1 }
+
+h2, p, li { margin: 0 }
+h2 { font-size: 1.375rem; letter-spacing: -0.015em }
+h3 { margin: 0 0 0.25rem; font-size: 0.875rem }
+ul { margin: 0; padding: 0; list-style: none }
+li { border-top: 1px solid var(--border) }
+
+.facts { color: var(--muted-foreground); font-size: 0.8125rem }
+.outlook { padding: 0.75rem; border-radius: 10px; background: var(--paper) }
+
+.candidate, .related button {
+  display: grid;
+  grid-template-columns: auto minmax(0, 1fr) auto;
+  gap: 0.625rem;
+  align-items: center;
+  width: 100%;
+  padding-block: 0.5rem;
+  text-align: start;
+}
+
+.candidate { --face-size: 1.75rem; line-height: 1.3 }
+.candidate small { display: block; color: var(--muted-foreground) }
+.related button:hover span:nth-child(2) { text-decoration: underline }
