@@ -3,7 +3,7 @@
 main { display: grid; grid-template-columns: minmax(0, 1fr); gap: 1rem; padding: 0 }
 
 .workspace { display: grid; grid-template-columns: minmax(0, 1fr); gap: 1rem; align-items: start }
-.column { display: grid; grid-template-columns: minmax(0, 1fr); gap: 1rem }
+.column { display: grid; grid-template-columns: minmax(0, 1fr); gap: 1rem; margin: 0; padding: 0 }
 
 @media (min-width: 68.01rem) {
   .workspace { grid-template-columns: minmax(0, 1fr) 28rem }

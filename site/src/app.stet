@@ -1,8 +1,10 @@
 // A backlog narrowed, for one person, to the tickets that they could start today.
 import widgets/dialog
+import widgets/tabs
 import widgets/toasts
 import widgets/tooltips
 import ./standup
+import ./views/backlog_table { BacklogTable }
 import ./views/code_map { CodeMap }
 import ./views/desk { Desk }
 import ./views/details { Details }
@@ -17,15 +19,24 @@ view Page() {
     <TopBar/>
     <main>
       <Roster/>
-      <Sieve/>
-      <div class="workspace">
-        <div class="column"><Desk/><Picks/></div>
-        <aside class="column"><Schedule/><CodeMap/></aside>
-      </div>
+      <tabs.Panel id="screens" class="column">
+        match standup.screen {
+          :shortlist => <ShortlistScreen/>
+          :backlog => <BacklogTable/>
+        }
+      </tabs.Panel>
     </main>
     if standup.opened is some(ticket) { <Details ticket={ticket}/> }
     <dialog.ConfirmDialog/>
     <toasts.ToastList/>
     <tooltips.Tooltips/>
+  </div>
+}
+
+view ShortlistScreen() {
+  <Sieve/>
+  <div class="workspace">
+    <div class="column"><Desk/><Picks/></div>
+    <aside class="column"><Schedule/><CodeMap/></aside>
   </div>
 }

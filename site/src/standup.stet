@@ -12,8 +12,14 @@ import ./team { Person }
 data Saved { moves: List<Move> = [] }
 Saved is Json
 
+pub table Screen | label: Str {
+  shortlist      | "Shortlist"
+  backlog        | "Backlog"
+}
+
 live saved = storage.slot("standup", Saved {})
 
+pub var screen = Screen.shortlist
 pub var person = Person.priya
 pub var familiarity = Familiarity.either
 var pointed_at: TicketId? = none
@@ -41,6 +47,8 @@ pub live opened = if @opened_id is some(id) { @board.ticket(id) } else { none }
 pub fn open(id: TicketId?) { @opened_id = id }
 
 pub fn point_at(id: TicketId?) { @pointed_at = id }
+
+pub fn show(chosen: Screen) { @screen = chosen }
 
 pub fn select(chosen: Person) { @person = chosen }
 

@@ -1,5 +1,6 @@
 import icons { Icon }
 import widgets/dialog
+import widgets/tabs
 import ../calendar { date_text }
 import ../standup
 
@@ -12,6 +13,15 @@ pub view TopBar() {
         <strong id="today">{date_text(standup.board.today, pattern: "%A %-d %B")}</strong>
       </p>
     </hgroup>
+    <tabs.Tabs
+      id="screens"
+      aria-label="Screens"
+      items={standup.Screen.all}
+      selected={standup.screen}
+      on.select={standup.show(value)}
+    >
+      view label(screen) { {screen.label} }
+    </tabs.Tabs>
     <div class="buttons">
       <button class="ghost" disabled={not standup.has_moves} on.click={standup.undo()}>
         <Icon name={icons.undo_2}/>"Undo"

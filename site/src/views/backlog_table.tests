@@ -1,0 +1,31 @@
+import test_tabs { css, open_tab }
+
+with test_tabs
+
+test "the table has each ticket's figures, and follows the chosen person" {
+  tab = open_tab("/")
+  tab.click("Backlog")
+  tab.type(css("input[type=search]"), "forgive")
+  expect tab.texts(css("tbody td")) == [
+    "113",
+    "Forgive typos in search",
+    "Search",
+    "2",
+    "0",
+    "Code in use",
+    "Noor is changing search/index.",
+  ]
+  tab.click("Noor")
+  expect tab.texts(css("tbody td"))[5..] == ["Ready", "Priya can review it on Wed 3 Mar."]
+
+  // Once #103 is finished, #113 is the last blocker of #136.
+  for _ in 0..2 { tab.click("Next standup") }
+  expect tab.texts(css("tbody td"))[4] == "2"
+}
+
+test "a row opens its ticket" {
+  tab = open_tab("/")
+  tab.click("Backlog")
+  tab.click("Keep all prices in one table")
+  expect tab.texts(css(".outlook")) == ["Done Finished and reviewed."]
+}
