@@ -15,7 +15,7 @@
   --ready: light-dark(#0f766e, #54cdbd);
 }
 
-body { background: var(--paper) }
+html, body { background: var(--paper) }
 
 code { padding: 0; border: 0; background: none; font: 0.92em var(--mono) }
 

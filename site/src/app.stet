@@ -5,6 +5,7 @@ import widgets/toasts
 import widgets/tooltips
 import ./standup
 import ./views/backlog_table { BacklogTable }
+import ./views/chain_map { ChainMap }
 import ./views/code_map { CodeMap }
 import ./views/desk { Desk }
 import ./views/details { Details }
@@ -22,6 +23,7 @@ view Page() {
       <tabs.Panel id="screens" class="column">
         match standup.screen {
           :shortlist => <ShortlistScreen/>
+          :chains => <ChainMap/>
           :backlog => <BacklogTable/>
         }
       </tabs.Panel>

@@ -23,7 +23,7 @@ pub const tickets: List<Ticket> = [
   ticket(113, "Forgive typos in search", 2, [:index, :ranking]),
   ticket(114, "Show the cheaper slots first", 1, [:slots]),
   ticket(115, "Leave a note for the driver", 1, [:orders, :routes]),
-  ticket(116, "Drop expired coupons from the cart", 1, [:coupons, :cart]),
+  ticket(116, "Drop coupons once they expire", 1, [:coupons, :cart]),
   ticket(117, "Send receipts from the job queue", 1, [:mailer, :jobs]),
   ticket(118, "Roll back a deploy in one step", 4, [:deploy]),
   ticket(119, "Put past purchases first", 2, [:ranking]),

@@ -14,6 +14,7 @@ Saved is Json
 
 pub table Screen | label: Str {
   shortlist      | "Shortlist"
+  chains         | "Chains"
   backlog        | "Backlog"
 }
 
