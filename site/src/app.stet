@@ -1,5 +1,6 @@
 // A backlog narrowed, for one person, to the tickets that they could start today.
 import widgets/dialog
+import widgets/shortcuts
 import widgets/tabs
 import widgets/toasts
 import widgets/tooltips
@@ -9,6 +10,8 @@ import ./views/chain_map { ChainMap }
 import ./views/code_map { CodeMap }
 import ./views/desk { Desk }
 import ./views/details { Details }
+import ./views/help { Help }
+import ./views/keys
 import ./views/picks { Picks }
 import ./views/roster { Roster }
 import ./views/schedule { Schedule }
@@ -16,7 +19,12 @@ import ./views/sieve { Sieve }
 import ./views/top_bar { TopBar }
 
 view Page() {
-  <div class="page">
+  var listener = shortcuts.Listener()
+
+  <div
+    class="page"
+    on.keydown={if @listener.press(event, keys.commands) is some(shortcut) { keys.run(shortcut) }}
+  >
     <TopBar/>
     <main>
       <Roster/>
@@ -29,6 +37,7 @@ view Page() {
       </tabs.Panel>
     </main>
     if standup.opened is some(ticket) { <Details ticket={ticket}/> }
+    if standup.is_help_open { <Help/> }
     <dialog.ConfirmDialog/>
     <toasts.ToastList/>
     <tooltips.Tooltips/>

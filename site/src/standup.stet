@@ -23,6 +23,7 @@ live saved = storage.slot("standup", Saved {})
 pub var screen = Screen.shortlist
 pub var person = Person.priya
 pub var familiarity = Familiarity.either
+pub var is_help_open = false
 var pointed_at: TicketId? = none
 var opened_id: TicketId? = none
 
@@ -50,6 +51,8 @@ pub fn open(id: TicketId?) { @opened_id = id }
 pub fn point_at(id: TicketId?) { @pointed_at = id }
 
 pub fn show(chosen: Screen) { @screen = chosen }
+
+pub fn show_help(is_open: Bool) { @is_help_open = is_open }
 
 pub fn select(chosen: Person) { @person = chosen }
 

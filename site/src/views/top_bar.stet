@@ -11,6 +11,7 @@ pub view TopBar() {
       <p>
         "Team Larder's standup, "
         <strong id="today">{date_text(standup.board.today, pattern: "%A %-d %B")}</strong>
+        ". Who needs a ticket?"
       </p>
     </hgroup>
     <tabs.Tabs
@@ -23,6 +24,14 @@ pub view TopBar() {
       view label(screen) { {screen.label} }
     </tabs.Tabs>
     <div class="buttons">
+      <button
+        class="ghost icon"
+        aria-label="How it works"
+        data-tip="How it works"
+        on.click={standup.show_help(true)}
+      >
+        <Icon name={icons.info}/>
+      </button>
       <button class="ghost" disabled={not standup.has_moves} on.click={standup.undo()}>
         <Icon name={icons.undo_2}/>"Undo"
       </button>
