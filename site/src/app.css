@@ -9,3 +9,9 @@ main { display: grid; grid-template-columns: minmax(0, 1fr); gap: 1rem; padding:
   .workspace { grid-template-columns: minmax(0, 1fr) 28rem }
   aside { position: sticky; top: 1rem }
 }
+
+/* On a phone the shortlist comes first, and the reasons for it follow. */
+@media (max-width: 38rem) {
+  .workspace { display: contents }
+  .workspace > :first-child { order: -1 }
+}

@@ -80,3 +80,50 @@ test "claims outlast a reload, and show in another tab" {
   tab.reload()
   expect tab.texts(css(".doing"))[..2] == ["#105, ends Wed 3", "#109, ends Thu 4"]
 }
+
+test "an empty list says why it's empty" {
+  tab = open_tab("/")
+  tab.click("Claim #110")
+  tab.click("Amara")
+  tab.click("Familiar 0")
+  expect tab.texts(css(".empty")) == ["Nothing is ready in familiar areas. Try “Any area”."]
+
+  tab.click("Any area 2")
+  for name in ["Noor", "Jonas", "Kenji", "Mateo", "Priya"] { tab.click("{name} off on Tue 2 Mar") }
+  expect tab.texts(css(".empty"))
+    == ["Nothing is ready for Amara today. There may be more at the next standup."]
+}
+
+test "the page can be played until the backlog is finished" {
+  set_time_limit(120s)
+  tab = open_tab("/")
+  for _ in 0..30 {
+    for key in 1..=6 {
+      tab.press("{key}")
+      best = css(".pick.best .plan button:enabled")
+      if tab.count(best) == 1 { tab.click(best) }
+    }
+
+    tab.click("Next standup")
+  }
+
+  expect tab.texts(css(".empty")) == ["The whole backlog is finished. Well done, team!"]
+  expect tab.texts(css(".bin h3")) == ["0 Blocked", "0 Code in use", "0 Days off", "0 Ready"]
+  tab.click("Chains")
+  expect tab.texts(css(".empty")) == ["Nothing is waiting. The whole backlog is finished."]
+}
+
+test "every screen fits a phone" {
+  tab = open_tab("/")
+  tab.resize(360, 740)
+  tab.click("Claim #105")
+  for screen in ["Shortlist", "Chains", "Backlog"] {
+    tab.click(screen)
+    expect not tab.overflows_horizontally(css("html"))
+  }
+}
+
+test "clicking at random breaks nothing" {
+  set_time_limit(120s)
+  open_tab("/").run_random_steps(80)
+}

@@ -73,7 +73,9 @@ pub fn play(move: Move) {
 }
 
 pub fn undo() {
+  if not @has_moves { return }
   @saved.change(newest => { _ = newest.moves.pop() })
+  toasts.show("The last move was undone.")
 }
 
 pub fn start_over() { @saved.set(Saved {}) }

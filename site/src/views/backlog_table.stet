@@ -23,17 +23,17 @@ pub view BacklogTable() {
   live rows = standup.judged.map(it => row_for(it))
   live columns = [
     column("id", "#", width: 64),
-    column("title", "Ticket", width: 270, cell_class: "wrap"),
+    column("title", "Ticket", width: 310, cell_class: "wrap"),
     column("area", "Area", filter: true, width: 100),
     column("days", "Days", width: 72, searchable: false),
-    column("releases", "Days released", width: 130, searchable: false),
+    column("releases", "Days released", width: 120, searchable: false),
     column(
       "standing",
       "Status",
       options: Standing.all.map(it => FilterOption { value: it.name, label: it.label }),
       width: 140,
     ),
-    column("reason", "Why", sortable: false, width: 400, cell_class: "wrap"),
+    column("reason", "Why", sortable: false, width: 380, cell_class: "wrap"),
   ]
   live table = data_table.table(@rows, row => "{row.id}", @columns, is_paged: false)
 

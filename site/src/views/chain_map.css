@@ -1,7 +1,7 @@
 /* The diagrams share one grid, so that the small ones fill the gaps beside the large. */
 .chains {
   display: grid;
-  grid-auto-columns: 15rem;
+  grid-auto-columns: 14.5rem;
   grid-auto-flow: dense;
   grid-auto-rows: 3.125rem;
   grid-template-columns: repeat(auto-fill, minmax(14.5rem, 1fr));

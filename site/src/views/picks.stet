@@ -49,7 +49,7 @@ fn why_empty() -> Text {
 
   if not board.calendar.is_in(person, board.today) { return "{person.first_name} is off today." }
   if shortlist(board, person, :either).is_empty() {
-    return "Nothing is ready for {person.first_name} today."
+    return "Nothing is ready for {person.first_name} today. There may be more at the next standup."
   }
 
   "Nothing is ready in {standup.familiarity.name} areas. Try “{Familiarity.either.label}”."

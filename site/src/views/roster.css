@@ -62,6 +62,12 @@
   60% { scale: 1.35 }
 }
 
+@media (min-width: 68.01rem) and (max-width: 78rem) {
+  .member { --face-size: 1.75rem; column-gap: 0.4rem; padding-inline: 0.5rem }
+  .about { font-size: 0.75rem }
+  .options:has(.gained):has(.lost) .best { display: none }
+}
+
 @media (max-width: 68rem) {
   .roster { grid-template-columns: repeat(3, minmax(0, 1fr)) }
 }

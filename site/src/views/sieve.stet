@@ -52,6 +52,6 @@ view Tile(judged: Judged, slot: Int) {
 table meaning(bin: Standing) -> Str {
   :blocked => "A prerequisite isn't finished"
   :in_use  => "A colleague is changing the same code"
-  :away    => "The author or every reviewer would be away"
+  :away    => "The author or the reviewers are away"
   else     => "Can start today and be reviewed in time"
 }

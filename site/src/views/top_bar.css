@@ -14,3 +14,13 @@ strong { color: var(--foreground) }
 .buttons { display: flex; gap: 0.25rem; align-items: center }
 .next { margin-inline-start: 0.25rem; background: var(--foreground); color: var(--surface) }
 .next:hover { background: color-mix(in srgb, var(--foreground) 82%, var(--surface)) }
+
+@media (max-width: 38rem) {
+  header { gap: 0.5rem; padding-block: 0.875rem 0.75rem }
+  h1 { font-size: 1.375rem }
+  header :global([role="tablist"]) { order: 1; width: 100% }
+  header :global([role="tab"]) { flex: 1; justify-content: center }
+  .buttons { gap: 0; width: 100% }
+  .buttons .ghost { padding-inline: 0.5rem }
+  .next { margin-inline-start: auto }
+}
