@@ -127,3 +127,30 @@ test "clicking at random breaks nothing" {
   set_time_limit(120s)
   open_tab("/").run_random_steps(80)
 }
+
+test "saved moves that are damaged, or that break the rules, don't reach the board" {
+  tab = open_tab("/")
+  tab.store(:local, "standup", "not a list of moves")
+  tab.reload()
+  expect tab.texts(css(".doing"))[..2] == ["Free", "Free"]
+
+  tab.store(:local, "standup", `{"moves":[{"pick_up":["priya",120]},{"pick_up":["kenji",105]}]}`)
+  tab.reload()
+  expect tab.texts(css(".doing"))[..2] == ["Free", "#105, ends Wed 3"]
+}
+
+test "a day off that's saved far in the future is left out" {
+  tab = open_tab("/")
+  days = ["5", "6", "900000000"].map(day => `{"toggle_day_off":["priya",` + day + "]}")
+  tab.store(:local, "standup", `{"moves":[` + days.join(",") + "]}")
+  tab.reload()
+  expect tab.is_visible("Knows Checkout and Search. No days off ahead.")
+}
+
+test "the standup goes on when the browser can't save" {
+  tab = open_tab("/")
+  tab.set_storage_full(true)
+  tab.click("Claim #110")
+  tab.click("Finished early")
+  expect shortlisted(tab) == "#105 #107 #106 #108 #116 #117 #119 #133"
+}

@@ -1,6 +1,6 @@
 // Where the team stands on one day: what's finished, who is on what, and who will review it.
 import ./backlog { Ticket, TicketId, are_apart, is_ready }
-import ./calendar { Calendar, Day }
+import ./calendar { Calendar, Day, days_in_view }
 import ./reviewers { can_review }
 import ./team { Person }
 import ./verdict { is_pickable }
@@ -40,7 +40,7 @@ spec fn is_planned(job: Job, owner: Person, today: Day, days: Calendar) -> Bool 
   last_day >= today and days.is_in(owner, last_day) and has_right_reviewer
 }
 
-pub type Refusal = not_on_offer | already_busy | not_busy | day_has_passed
+pub type Refusal = not_on_offer | already_busy | not_busy | day_out_of_view
 
 pub fn Board.new(take tickets: List<Ticket>, take days: Calendar) -> Board {
   Board { tickets, calendar: days }
@@ -101,9 +101,9 @@ pub fn Board.put_back(edit self, person: Person) {
 // Books a day off, or cancels it. Work that's under way moves its last day or finds another
 // reviewer.
 pub fn Board.toggle_day_off(edit self, person: Person, day: Day) {
-  claim fails == (day < @today)
+  claim succeeds == (@today <= day < @today + days_in_view)
 
-  if day < @today { fail Refusal.day_has_passed }
+  if not 0 <= day - @today < days_in_view { fail Refusal.day_out_of_view }
   var days = @calendar
   days.toggle(person, day)
   @replan(days, @today)

@@ -50,7 +50,7 @@ test "a day off that has been taken does no work, and can't be canceled" {
   board.toggle_day_off(:priya, 0)
   board.end_day()
   expect plan_of(board, :priya) == (2, :kenji)
-  expect board.toggle_day_off(:priya, 0) fails :day_has_passed
+  expect board.toggle_day_off(:priya, 0) fails :day_out_of_view
 }
 
 test "work that has lost its only reviewer waits until one is back" {
@@ -62,4 +62,10 @@ test "work that has lost its only reviewer waits until one is back" {
   expect board.finished.is_empty() and plan_of(board, :priya) == (1, :noor)
   board.end_day()
   expect board.finished == [1]
+}
+
+test "days off can be booked two weeks ahead, and no further" {
+  var board = Board([], Calendar {})
+  board.toggle_day_off(:priya, 9)
+  expect board.toggle_day_off(:priya, 10) fails :day_out_of_view
 }

@@ -8,6 +8,9 @@ pub type Day = Int where it >= 0
 
 pub const days_a_week = 5
 
+// The calendar shows this many days, starting with today, and only those can be booked off.
+pub const days_in_view = 2 * days_a_week
+
 // The calendar is as made up as the backlog. Its days pass only when a standup ends.
 const first_monday = time.Date { year: 2027, month: 3, day: 1 }
 

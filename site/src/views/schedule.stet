@@ -1,12 +1,10 @@
 // The next two weeks, with a row for each person. A click on a day books it off, or cancels that.
 import icons { Icon }
-import ../calendar { Day, date_text, days_a_week }
+import ../calendar { Day, date_text, days_a_week, days_in_view }
 import ../standup
 import ../team { Person }
 import ../words { numbers }
 import ./parts { Face }
-
-const days_shown = 2 * days_a_week
 
 pub view Schedule() {
   live today = standup.board.today
@@ -18,7 +16,7 @@ pub view Schedule() {
     </header>
     <div class="days">
       <span></span>
-      for day in @today..@today + days_shown {
+      for day in @today..@today + days_in_view {
         <span
           class="date"
           class.today={day == @today}
@@ -32,7 +30,7 @@ pub view Schedule() {
         <span class="name" class.chosen={person == standup.person}>
           <Face person={person}/>{person.first_name}
         </span>
-        for day in @today..@today + days_shown { <Cell person={person} day={day}/> }
+        for day in @today..@today + days_in_view { <Cell person={person} day={day}/> }
       }
     </div>
     <Legend/>
