@@ -50,6 +50,18 @@ pub fn Ticket.is_released_by(self, blocker: TicketId, finished: [TicketId]) -> B
   waiting_for.has(blocker) and waiting_for.all(id => id == blocker)
 }
 
+// The same waiting work is never promised twice.
+pub proof fn credit_is_never_shared(
+  ticket: Ticket,
+  one: TicketId,
+  other: TicketId,
+  finished: [TicketId],
+) {
+  claim if ticket.is_released_by(one, finished) and ticket.is_released_by(other, finished) {
+    one == other
+  }
+}
+
 // The first module that both tickets would change.
 pub fn Ticket.shared_module(self, other: Ticket) -> Module? {
   claim (result is none) == are_apart(self, other)

@@ -69,6 +69,19 @@ pub fn promised_reviews(jobs: Map<Person, Job>) -> List<Person> {
 pub fn Board.pick_up(edit self, person: Person, ticket: Ticket) {
   claim succeeds == (not (old @jobs).has(person) and is_pickable(old self, person, ticket))
   claim if fails { identical(self, old self) }
+  claim every owner, job in old @jobs { @jobs.get(owner) == job }
+
+  // From now on, no colleague is offered this ticket or any other that shares its code.
+  claim if succeeds {
+    every colleague: Person {
+      every other: Ticket {
+        if colleague != person and is_pickable(self, colleague, other) {
+          other.id != ticket.id and are_apart(other, ticket)
+        }
+      }
+    }
+  }
+
   claim if succeeds {
     @jobs.get(person) is some(job)
       and job.ticket == ticket

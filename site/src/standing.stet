@@ -3,7 +3,7 @@ import ./backlog { Ticket }
 import ./board { Board }
 import ./calendar { date_text }
 import ./team { Person }
-import ./verdict { Verdict }
+import ./verdict { Verdict, is_pickable }
 import ./words { numbers }
 
 pub table Standing | label: Str {
@@ -27,6 +27,9 @@ pub table standing_of(verdict: Verdict) -> Standing {
 pub data Judged { ticket: Ticket, standing: Standing, reason: Text }
 
 pub fn judged(board: Board, person: Person, ticket: Ticket) -> Judged {
+  // Wherever the page says "Ready", the ticket has passed every test.
+  claim (result.standing == :ready) == is_pickable(board, person, ticket)
+
   found = verdict.judge(board, person, ticket)
   Judged { ticket, standing: standing_of(found), reason: explain(found, person, ticket) }
 }
