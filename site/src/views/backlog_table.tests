@@ -21,6 +21,9 @@ test "the table has each ticket's figures, and follows the chosen person" {
   // Once #103 is finished, #113 is the last blocker of #136.
   for _ in 0..2 { tab.click("Next standup") }
   expect tab.texts(css("tbody td"))[4] == "2"
+
+  tab.type(css("input[type=search]"), "passkey")
+  expect tab.texts(css("tbody td"))[..5] == ["111", "Sign in with a passkey", "Accounts", "5", "1"]
 }
 
 test "a row opens its ticket" {

@@ -22,3 +22,20 @@ test "tickets that the latest move brought are marked as new" {
   expect tab.texts(css(".person-priya .change")) == ["+1"]
   expect tab.texts(css(".pick:has(.new) .id")) == ["#133"]
 }
+
+test "the switch narrows the shortlist, and leaves the team's counts whole" {
+  tab = open_tab("/")
+  tab.click("Familiar 3")
+  expect tab.texts(css(".member .count"))[..3] == ["8 ready", "9 ready", "3 ready"]
+}
+
+test "three people who each claim their best pick, in tabs of their own, get different code" {
+  names = ["Priya", "Kenji", "Amara"]
+  tabs = names.map(_ => open_tab("/"))
+  for i, tab in tabs { tab.click(names[i]) }
+  for tab in tabs { tab.click(css(".pick.best .plan button")) }
+  for tab in tabs {
+    expect tab.texts(css(".doing"))[..3]
+      == ["#105, ends Wed 3", "#109, ends Thu 4", "#110, ends today"]
+  }
+}

@@ -57,3 +57,12 @@ test "a day off pushes work back, and the page says if that leaves it without a 
   expect row(tab, "priya") == "119 off 119 . off off . . . ."
   expect desk(tab)[1] == "Nobody can review it on Thu 4 Mar, so it will wait."
 }
+
+test "the calendar and the next day off move on with the standups" {
+  tab = open_tab("/")
+  tab.click("Amara")
+  for _ in 0..2 { tab.click("Next standup") }
+  expect tab.texts(css(".date"))[..3] == ["Thu 4", "Fri 5", "Mon 8"]
+  expect row(tab, "amara") == "106 106 106 . . . off off . ."
+  expect desk(tab)[1] == "Knows Payments and Accounts. Next day off: Fri 12 Mar."
+}

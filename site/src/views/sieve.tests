@@ -46,3 +46,9 @@ test "a tile moves to its new bin, and has a place of its own there" {
   beside = tab.bounding_box(css(".tile", text: "115"))
   expect bin.x < beside.x and beside.x + beside.width < moved.x and moved.x < bin.x + bin.width
 }
+
+test "each bin fills from its top" {
+  tab = open_tab("/")
+  tops = ["120", "112", "109", "105"].map(id => tab.bounding_box(css(".tile", text: id)).y)
+  expect tops.all(top => top == tops[0])
+}
