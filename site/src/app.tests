@@ -107,7 +107,8 @@ test "the page can be played until the backlog is finished" {
     tab.click("Next standup")
   }
 
-  expect tab.texts(css(".empty")) == ["The whole backlog is finished. Well done, team!"]
+  expect tab.texts(css(".finale p"))
+    == ["Team Larder finished all 40 tickets, and no two people were ever in the same code."]
   expect tab.texts(css(".bin h3")) == ["0 Blocked", "0 Code in use", "0 Days off", "0 Ready"]
   tab.click("Chains")
   expect tab.texts(css(".empty")) == ["Nothing is waiting. The whole backlog is finished."]

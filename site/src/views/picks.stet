@@ -1,6 +1,9 @@
 // The chosen person's shortlist, with the switch for familiar and unfamiliar areas.
+import icons { Icon }
 import ../shortlist { Familiarity, shortlist }
 import ../standup
+import ../team { Person }
+import ./parts { Face }
 import ./pick_card { PickCard }
 
 pub view Picks() {
@@ -18,7 +21,11 @@ pub view Picks() {
       </hgroup>
       <FamiliaritySwitch/>
     </header>
-    if standup.picks.is_empty() { <p class="empty">{why_empty()}</p> }
+    if standup.board.finished.size == standup.board.tickets.size {
+      <Finale/>
+    } else if standup.picks.is_empty() {
+      <p class="panel empty"><Icon name={icons.coffee}/>{why_empty()}</p>
+    }
     <ol tabindex="-1">
       for rank, pick in standup.picks key pick.ticket.id {
         <PickCard pick={pick} is_best={rank == 0}/>
@@ -41,12 +48,21 @@ view FamiliaritySwitch() {
   </div>
 }
 
+view Finale() {
+  <div class="panel finale">
+    <Icon name={icons.party_popper}/>
+    <h3>"Nothing left to pick up"</h3>
+    <p>
+      "Team Larder finished all {standup.board.finished.size} tickets, and no two people were ever in the same code."
+    </p>
+    <div class="faces">
+      for person in Person.all { <Face person={person}/> }
+    </div>
+  </div>
+}
+
 fn why_empty() -> Text {
   (board, person) = (standup.board, standup.person)
-  if board.finished.size == board.tickets.size {
-    return "The whole backlog is finished. Well done, team!"
-  }
-
   if not board.calendar.is_in(person, board.today) { return "{person.first_name} is off today." }
   if shortlist(board, person, :either).is_empty() {
     return "Nothing is ready for {person.first_name} today. There may be more at the next standup."

@@ -52,6 +52,7 @@ fn doing(person: Person) -> Text {
   board = standup.board
   if not board.calendar.is_in(person, board.today) { return "Off today" }
   job = board.jobs.get(person) else return "Free"
+  if job.reviewer is none { return "#{job.ticket.id}, no reviewer" }
   until = if job.last_day == board.today {
     "today"
   } else {

@@ -56,6 +56,7 @@ test "a day off pushes work back, and the page says if that leaves it without a 
   tab.click("Priya off on Wed 3 Mar")
   expect row(tab, "priya") == "119 off 119 . off off . . . ."
   expect desk(tab)[1] == "Nobody can review it on Thu 4 Mar, so it will wait."
+  expect tab.texts(css(".doing"))[0] == "#119, no reviewer"
 }
 
 test "the calendar and the next day off move on with the standups" {

@@ -2,6 +2,7 @@
   --per-row: 7;
   --row-height: 1.625rem;
   --inset: 1.125rem;
+  position: relative;
   padding: 0.75rem 0 0;
   overflow: hidden;
   background:
@@ -11,6 +12,8 @@
 
 h2, h3, p, li { margin: 0 }
 h2 { padding-inline: var(--inset); color: var(--muted-foreground); font-size: 0.8125rem; font-weight: 400 }
+
+.progress { position: absolute; top: 0.75rem; right: var(--inset); color: var(--muted-foreground); font-size: 0.75rem }
 
 .bins { display: grid; grid-template-columns: repeat(4, minmax(0, 1fr)); margin: 0; padding: 0; list-style: none }
 .bin { position: relative; padding: 0.25rem var(--inset) 0.5rem }
@@ -70,6 +73,6 @@ h2 { padding-inline: var(--inset); color: var(--muted-foreground); font-size: 0.
   h2 { padding-inline: 0.5rem }
   .bin h3 { font-size: 0.75rem; line-height: 1.2 }
   .bin strong { display: block }
-  .bin p { display: none }
+  .bin p, .progress { display: none }
   .tile { font-size: 0.6875rem }
 }

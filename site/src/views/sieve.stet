@@ -13,6 +13,7 @@ pub view Sieve() {
     <h2 id="sieve-title">
       "{@unclaimed.size.with_noun("unclaimed ticket", "unclaimed tickets")}, sifted for {standup.person.first_name}"
     </h2>
+    <p class="progress">"{standup.board.jobs.size} claimed, {standup.board.finished.size} done"</p>
     <ol class="bins">
       for i, bin in bins key i {
         <li class="bin is-{bin.name}">

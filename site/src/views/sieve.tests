@@ -9,6 +9,7 @@ fn tip(tab: BrowserTab, id: Str) -> Text? { tab.attribute(css(".tile", text: id)
 test "every unclaimed ticket is in one bin" {
   tab = open_tab("/")
   expect tab.texts(css("#sieve-title")) == ["36 unclaimed tickets, sifted for Priya"]
+  expect tab.texts(css(".progress")) == ["3 claimed, 1 done"]
   expect tab.texts(css(".bin h3")) == ["21 Blocked", "4 Code in use", "3 Days off", "8 Ready"]
   expect tab.count(css(".tile.is-blocked")) == 21
   expect tiles(tab, "in_use") == "112 113 114 115"

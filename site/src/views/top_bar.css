@@ -15,6 +15,11 @@ strong { color: var(--foreground) }
 .next { margin-inline-start: 0.25rem; background: var(--foreground); color: var(--surface) }
 .next:hover { background: color-mix(in srgb, var(--foreground) 82%, var(--surface)) }
 
+@media (max-width: 68rem) {
+  header { column-gap: 0.75rem }
+  .prompt { display: none }
+}
+
 @media (max-width: 38rem) {
   header { gap: 0.5rem; padding-block: 0.875rem 0.75rem }
   h1 { font-size: 1.375rem }

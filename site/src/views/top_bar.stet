@@ -11,7 +11,7 @@ pub view TopBar() {
       <p>
         "Team Larder's standup, "
         <strong id="today">{date_text(standup.board.today, pattern: "%A %-d %B")}</strong>
-        <span class="wide-only">". Who needs a ticket?"</span>
+        <span class="prompt">". Who needs a ticket?"</span>
       </p>
     </hgroup>
     <tabs.Tabs
