@@ -114,13 +114,16 @@ test "the page can be played until the backlog is finished" {
   expect tab.texts(css(".empty")) == ["Nothing is waiting. The whole backlog is finished."]
 }
 
-test "every screen fits a phone" {
+test "every screen fits a phone, a tablet and a laptop" {
+  set_time_limit(120s)
   tab = open_tab("/")
-  tab.resize(360, 740)
   tab.click("Claim #105")
-  for screen in ["Shortlist", "Chains", "Backlog"] {
-    tab.click(screen)
-    expect not tab.overflows_horizontally(css("html"))
+  for width in [360, 820, 1120] {
+    tab.resize(width, 740)
+    for screen in ["Shortlist", "Chains", "Backlog"] {
+      tab.click(screen)
+      expect not tab.overflows_horizontally(css("html"))
+    }
   }
 }
 

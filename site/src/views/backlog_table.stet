@@ -26,14 +26,14 @@ pub view BacklogTable() {
     column("title", "Ticket", width: 310, cell_class: "wrap"),
     column("area", "Area", filter: true, width: 100),
     column("days", "Days", width: 72, searchable: false),
-    column("releases", "Days released", width: 120, searchable: false),
+    column("releases", "Days released", width: 140, searchable: false),
     column(
       "standing",
       "Status",
       options: Standing.all.map(it => FilterOption { value: it.name, label: it.label }),
       width: 140,
     ),
-    column("reason", "Why", sortable: false, width: 380, cell_class: "wrap"),
+    column("reason", "Why", sortable: false, width: 340, cell_class: "wrap"),
   ]
   live table = data_table.table(@rows, row => "{row.id}", @columns, is_paged: false)
 
@@ -41,7 +41,7 @@ pub view BacklogTable() {
     <header>
       <h2 id="backlog-title">"The whole backlog, as it stands for {standup.person.first_name}"</h2>
     </header>
-    <DataTable table={@table} label="Tickets">
+    <DataTable table={@table} label="Tickets" style.max-height="max(24rem, 100dvh - 23rem)">
       view cell(row, field) {
         match field {
           "title" => <button class="plain title" on.click={standup.open(row.id)}>
