@@ -1,0 +1,64 @@
+// A tab that's frozen, or in the back/forward cache, misses what other tabs save. These tests
+// play the other tab by writing to the storage unheard.
+import test_tabs { BrowserTab, css, open_tab }
+
+with test_tabs
+
+const warning = "The board has just changed, so that can't be done now. ×"
+
+fn saved_text(played: List<Move>) -> Text { json.encode(Saved { moves: played }) }
+
+fn save_unheard(tab: BrowserTab, played: List<Move>) {
+  tab.store(:local, "standup", saved_text(played), is_heard: false)
+}
+
+fn warnings(tab: BrowserTab) -> List<Text> { tab.texts(css("[data-kind='warning']")) }
+
+test "a claim that the newest saved board refuses gets a warning, and isn't saved" {
+  // Priya's #105 has been taken, or its code has, or she is busy, or off, or has no reviewer.
+  newest: List<Move> = each(
+    [:pick_up(:kenji, 105)],
+    [:pick_up(:kenji, 117)],
+    [:pick_up(:priya, 106)],
+    [:toggle_day_off(:priya, 2)],
+    [:toggle_day_off(:noor, 2), :toggle_day_off(:jonas, 2)],
+  )
+  tab = open_tab("/")
+  save_unheard(tab, newest)
+  tab.click("Claim #105")
+  expect warnings(tab) == [warning] and tab.count(css("[data-kind='info']")) == 0
+  expect tab.stored(:local, "standup") == saved_text(newest)
+}
+
+test "a tab whose move was refused catches up" {
+  tab = open_tab("/")
+  save_unheard(tab, [:pick_up(:kenji, 105)])
+  expect tab.texts(css(".doing"))[..2] == ["Free", "Free"]
+  tab.click("Claim #105")
+  expect tab.texts(css(".doing"))[..2] == ["Free", "#105, ends Wed 3"]
+}
+
+test "a ticket that has gone can't be finished or put back" {
+  tab = open_tab("/")
+  tab.click("Mateo")
+  save_unheard(tab, [:put_back(:mateo)])
+  tab.click(each("Finished early", "Put it back"))
+  expect warnings(tab) == [warning]
+  expect tab.stored(:local, "standup") == saved_text([:put_back(:mateo)])
+}
+
+test "a day that has passed can't be booked off" {
+  tab = open_tab("/")
+  save_unheard(tab, [:end_day])
+  tab.click("Kenji off on Tue 2 Mar")
+  expect warnings(tab) == [warning]
+  expect tab.stored(:local, "standup") == saved_text([:end_day])
+}
+
+test "a claim that's still allowed is saved after the moves that the tab missed" {
+  tab = open_tab("/")
+  save_unheard(tab, [:pick_up(:kenji, 106)])
+  tab.click("Claim #105")
+  expect warnings(tab).is_empty() and tab.count(css("[data-kind='info']")) == 1
+  expect tab.stored(:local, "standup") == saved_text([:pick_up(:kenji, 106), :pick_up(:priya, 105)])
+}
