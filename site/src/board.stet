@@ -31,13 +31,19 @@ pub type Board {
   claim every owner, job in @jobs { is_planned(job, owner, @today, @calendar) }
 
 spec fn is_planned(job: Job, owner: Person, today: Day, days: Calendar) -> Bool {
-  (area, last_day) = (job.ticket.area, job.last_day)
-  has_right_reviewer = match job.reviewer {
-    some(reviewer) => can_review(reviewer, owner, area, last_day, days)
-    none => every other: Person { not can_review(other, owner, area, last_day, days) }
+  nobody_can = every other: Person {
+    not can_review(other, owner, job.ticket.area, job.last_day, days)
   }
 
-  last_day >= today and days.is_in(owner, last_day) and has_right_reviewer
+  fits(job, owner, today, days) and (job.reviewer is not none or nobody_can)
+}
+
+spec fn fits(job: Job, owner: Person, today: Day, days: Calendar) -> Bool {
+  job.last_day >= today
+    and days.is_in(owner, job.last_day)
+    and if job.reviewer is some(reviewer) {
+      can_review(reviewer, owner, job.ticket.area, job.last_day, days)
+    }
 }
 
 pub type Refusal = not_on_offer | already_busy | not_busy | day_out_of_view
@@ -140,23 +146,38 @@ fn Board.replan(edit self, take days: Calendar, today: Day) {
   var jobs = @jobs
   for owner, job in @jobs {
     invariant every person: Person { jobs.get(person)?.ticket == @jobs.get(person)?.ticket }
-    invariant every person, planned in jobs {
-      _rest.has(person) or is_planned(planned, person, today, days)
+    invariant every person, moved in jobs { _rest.has(person) or fits(moved, person, today, days) }
+
+    jobs[owner] = job.moved(owner, today, @calendar, days)
+  }
+
+  // This comes second, so that nobody is passed over for a promise that they're about to lose.
+  for at, owner in Person.all {
+    invariant every person: Person { jobs.get(person)?.ticket == @jobs.get(person)?.ticket }
+    invariant every person, job in jobs { fits(job, person, today, days) }
+    invariant every person, job in jobs {
+      Int(person) >= at or is_planned(job, person, today, days)
     }
 
-    // A job that's only waiting for its review still needs a day.
-    days_left = max(1, @calendar.days_in(owner, today, job.last_day))
-    last_day = days.last_day_of(owner, today, days_left)
-    reviewer = reviewers.keep_or_suggest(
-      job.reviewer,
-      owner,
-      job.ticket.area,
-      last_day,
-      days,
-      promised_reviews(jobs),
-    )
-    jobs[owner] = Job { ..job, last_day, reviewer }
+    find_reviewer(edit jobs, owner, days)
   }
 
   self = Board { ..self, calendar: days, today, jobs }
+}
+
+// Someone who has promised a review keeps it for as long as they can do it.
+fn Job.moved(self, owner: Person, today: Day, from: Calendar, to: Calendar) -> Job {
+  // A job that's only waiting for its review still needs a day.
+  days_left = max(1, from.days_in(owner, today, @last_day))
+  last_day = to.last_day_of(owner, today, days_left)
+  is_kept = @reviewer is some(reviewer) and can_review(reviewer, owner, @ticket.area, last_day, to)
+  Job { ticket: @ticket, last_day, reviewer: if is_kept { @reviewer } else { none } }
+}
+
+// Asks someone to review the owner's job, if it has no reviewer.
+fn find_reviewer(edit jobs: Map<Person, Job>, owner: Person, days: Calendar) {
+  promised = promised_reviews(jobs)
+  if edit jobs.get(owner) is some(job) and job.reviewer is none {
+    job.reviewer = reviewers.suggest(owner, job.ticket.area, job.last_day, days, promised)
+  }
 }

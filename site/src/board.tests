@@ -69,3 +69,38 @@ test "days off can be booked two weeks ahead, and no further" {
   board.toggle_day_off(:priya, 9)
   expect board.toggle_day_off(:priya, 10) fails :day_out_of_view
 }
+
+fn reviewers_of(board: Board, owners: [Person]) -> List<Person?> {
+  owners.map(owner => board.jobs.get(owner)?.reviewer)
+}
+
+// Priya, Kenji and Mateo know checkout. Only Kenji can review Jonas's work on delivery.
+test "a review that's passed on goes to whoever has promised the fewest" {
+  var board = Board([], Calendar {})
+  board.pick_up(:noor, ticket(1, :cart))
+  board.pick_up(:jonas, ticket(2, :slots))
+  expect reviewers_of(board, [:noor, :jonas]) == [:priya, :kenji]
+  board.toggle_day_off(:priya, 0)
+  expect reviewers_of(board, [:noor, :jonas]) == [:mateo, :kenji]
+}
+
+test "two reviews that are passed on together are shared out, in the team's order" {
+  var board = Board([], Calendar { days_off: [(:kenji, 0), (:mateo, 0), (:priya, 1)] })
+  board.pick_up(:noor, ticket(1, :cart))
+  board.pick_up(:amara, ticket(2, :coupons))
+  board.toggle_day_off(:priya, 0)
+  expect reviewers_of(board, [:amara, :noor]) == [none, none]
+  board.end_day()
+  expect reviewers_of(board, [:amara, :noor]) == [:kenji, :mateo]
+}
+
+// Priya's day off loses Noor her reviewer, and also moves her own work to a day when Mateo is off.
+test "a promise that the same day off cancels isn't counted against its reviewer" {
+  var board = Board([], Calendar { days_off: [(:amara, 1), (:mateo, 2)] })
+  board.pick_up(:noor, ticket(1, :cart))
+  board.pick_up(:jonas, ticket(2, :slots))
+  board.pick_up(:priya, ticket(3, :gateway, days: 2))
+  expect reviewers_of(board, [:noor, :jonas, :priya]) == [:priya, :kenji, :mateo]
+  board.toggle_day_off(:priya, 0)
+  expect reviewers_of(board, [:noor, :jonas, :priya]) == [:mateo, :kenji, :amara]
+}

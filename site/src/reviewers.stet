@@ -33,22 +33,6 @@ pub fn suggest(
   able.min_by(person => reviews_by(person, promised))
 }
 
-// Someone who has promised a review keeps it for as long as they can do it.
-pub fn keep_or_suggest(
-  current: Person?,
-  author: Person,
-  area: Area,
-  last_day: Day,
-  calendar: Calendar,
-  promised: [Person],
-) -> Person? {
-  if current is some(reviewer) and can_review(reviewer, author, area, last_day, calendar) {
-    return reviewer
-  }
-
-  suggest(author, area, last_day, calendar, promised)
-}
-
 fn reviews_by(reviewer: Person, promised: [Person]) -> Int {
   promised.count(person => person == reviewer)
 }
