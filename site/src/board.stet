@@ -29,6 +29,10 @@ pub type Board {
   // On a job's last day its owner is in, and so is its reviewer, who is someone else. It lacks a
   // reviewer only if nobody could be one.
   claim every owner, job in @jobs { is_planned(job, owner, @today, @calendar) }
+  // No move changes the backlog, makes a finished ticket unfinished or goes back a day.
+  claim every method {
+    @tickets == old @tickets and @finished.starts_with(old @finished) and @today >= old @today
+  }
 
 spec fn is_planned(job: Job, owner: Person, today: Day, days: Calendar) -> Bool {
   nobody_can = every other: Person {
@@ -71,11 +75,18 @@ pub fn promised_reviews(jobs: Map<Person, Job>) -> List<Person> {
   jobs.values().filter_map(job => job.reviewer)
 }
 
+// One person's move leaves the date, the days off and every colleague's job as they were.
+spec fn leaves_the_rest(before: Board, after: Board, person: Person) -> Bool {
+  after.today == before.today and after.calendar == before.calendar and every other: Person {
+    other == person or after.jobs.get(other) == before.jobs.get(other)
+  }
+}
+
 // Each person has one ticket at a time.
 pub fn Board.pick_up(edit self, person: Person, ticket: Ticket) {
   claim succeeds == (not (old @jobs).has(person) and is_pickable(old self, person, ticket))
   claim if fails { identical(self, old self) }
-  claim every owner, job in old @jobs { @jobs.get(owner) == job }
+  claim leaves_the_rest(old self, self, person) and @finished == old @finished
 
   // From now on, no colleague is offered this ticket or any other that shares its code.
   claim if succeeds {
@@ -104,7 +115,8 @@ pub fn Board.pick_up(edit self, person: Person, ticket: Ticket) {
 pub fn Board.finish(edit self, person: Person) {
   claim succeeds == (old @jobs).has(person)
   claim if (old @jobs).get(person) is some(job) { @finished == old @finished + [job.ticket.id] }
-  claim not @jobs.has(person)
+  claim not @jobs.has(person) and leaves_the_rest(old self, self, person)
+  claim if fails { identical(self, old self) }
 
   job = @jobs.swap_remove(person) else fail Refusal.not_busy
   @finished.push(job.ticket.id)
@@ -113,6 +125,8 @@ pub fn Board.finish(edit self, person: Person) {
 pub fn Board.put_back(edit self, person: Person) {
   claim succeeds == (old @jobs).has(person)
   claim @finished == old @finished and not @jobs.has(person)
+  claim leaves_the_rest(old self, self, person)
+  claim if fails { identical(self, old self) }
 
   _ = @jobs.swap_remove(person) else fail Refusal.not_busy
 }
@@ -143,6 +157,8 @@ pub fn Board.end_day(edit self) {
 
 // Fits what's left of each job into a calendar, from `today` on.
 fn Board.replan(edit self, take days: Calendar, today: Day) {
+  proved require today >= @today
+
   var jobs = @jobs
   for owner, job in @jobs {
     invariant every person: Person { jobs.get(person)?.ticket == @jobs.get(person)?.ticket }

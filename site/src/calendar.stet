@@ -28,6 +28,11 @@ pub spec fn is_present(calendar: Calendar, person: Person, day: Int) -> Bool {
   calendar.days_off.all(((who, when)) => who != person or when != day)
 }
 
+// This is `days_in` for claims.
+pub spec fn days_present(calendar: Calendar, person: Person, first: Int, last: Int) -> Int {
+  range_list(first, last + 1).count(day => is_present(calendar, person, day))
+}
+
 pub fn Calendar.is_in(self, person: Person, day: Day) -> Bool {
   claim result == is_present(self, person, day)
 
@@ -50,6 +55,11 @@ pub fn Calendar.toggle(edit self, person: Person, day: Day) {
 
 pub fn Calendar.first_day_off(self, person: Person, first: Day, last: Day) -> Day? {
   claim (result is none) == every day in first..=last { is_present(self, person, day) }
+  claim if result is some(day_off) {
+    first <= day_off <= last
+      and not is_present(self, person, day_off)
+      and every day in first..day_off { is_present(self, person, day) }
+  }
 
   for day in first..=last {
     if not @is_in(person, day) { return day }
@@ -60,6 +70,8 @@ pub fn Calendar.first_day_off(self, person: Person, first: Day, last: Day) -> Da
 
 // How many of the days from `first` to `last` the person is in for.
 pub fn Calendar.days_in(self, person: Person, first: Day, last: Day) -> Int {
+  claim result == days_present(self, person, first, last)
+
   var count = 0
   for day in first..=last {
     if @is_in(person, day) { count += 1 }
@@ -71,9 +83,12 @@ pub fn Calendar.days_in(self, person: Person, first: Day, last: Day) -> Int {
 // The day on which `days` of work will end, if it starts on `first` and stops for days off.
 pub fn Calendar.last_day_of(self, person: Person, first: Day, days: Int) -> Day {
   claim result >= first and @is_in(person, result)
+  claim days_present(self, person, first, result) == max(1, days)
 
   var day = first, left = days
   loop {
+    invariant days_present(self, person, first, day - 1) + max(1, left) == max(1, days)
+
     if @is_in(person, day) {
       if left <= 1 { return day }
       left -= 1
