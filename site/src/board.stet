@@ -1,6 +1,6 @@
 // Where the team stands on one day: what's finished, who is on what, and who will review it.
 import ./backlog { Ticket, TicketId, are_apart, is_ready }
-import ./calendar { Calendar, Day, days_in_view }
+import ./calendar { Calendar, Day, days_in_view, days_present, each_day_in_counts }
 import ./reviewers { can_review }
 import ./team { Person }
 import ./verdict { is_pickable }
@@ -135,6 +135,24 @@ pub fn Board.put_back(edit self, person: Person) {
 // reviewer.
 pub fn Board.toggle_day_off(edit self, person: Person, day: Day) {
   claim succeeds == (@today <= day < @today + days_in_view)
+  claim if fails { identical(self, old self) }
+  claim @today == old @today and @finished == old @finished
+
+  // Just that day changes, for just that person.
+  claim if succeeds {
+    every who: Person {
+      every when: Day {
+        (@calendar.is_in(who, when) != (old @calendar).is_in(who, when))
+          == (who == person and when == day)
+      }
+    }
+  }
+
+  // Everyone keeps their ticket, with as many days of work to do on it as before.
+  claim every owner: Person {
+    @jobs.get(owner)?.ticket == (old @jobs).get(owner)?.ticket
+      and work_left(self, owner, @today) == work_left(old self, owner, @today)
+  }
 
   if not 0 <= day - @today < days_in_view { fail Refusal.day_out_of_view }
   var days = @calendar
@@ -144,9 +162,52 @@ pub fn Board.toggle_day_off(edit self, person: Person, day: Day) {
 
 // Moves on to the next working day. Work that was due is finished, unless nobody could review it.
 pub fn Board.end_day(edit self) {
-  claim @today == old @today + 1
+  claim @today == old @today + 1 and @calendar == old @calendar
 
-  for owner in Person.all {
+  // Just the work that's due, and has a reviewer, is finished.
+  claim every id: TicketId {
+    @finished.has(id)
+      == ((old @finished).has(id)
+        or any _, job in old @jobs { job.ticket.id == id and is_done_on(job, old @today) })
+  }
+
+  // Every other job goes on, and nobody gets a new one.
+  claim every owner: Person {
+    if (old @jobs).get(owner) is some(job) and not is_done_on(job, old @today) {
+      @jobs.get(owner)?.ticket == job.ticket
+    } else {
+      not @jobs.has(owner)
+    }
+  }
+
+  // Work that isn't due keeps its last day. Work that waits for a review ends on its owner's next
+  // day in.
+  claim every owner, job in @jobs {
+    (old @jobs).get(owner) is some(was)
+      and if was.last_day > old @today {
+        job.last_day == was.last_day
+      } else {
+        work_left(self, owner, @today) == 1
+      }
+  }
+
+  for at, owner in Person.all {
+    invariant @today == old @today and @calendar == old @calendar
+    invariant every person: Person {
+      if Int(person) < at and (old @jobs).get(person) is some(job) and is_done_on(job, @today) {
+        not @jobs.has(person) and @finished.has(job.ticket.id)
+      } else {
+        @jobs.get(person) == (old @jobs).get(person)
+      }
+    }
+
+    invariant every id in @finished {
+      (old @finished).has(id)
+        or any _, job in old @jobs { job.ticket.id == id and is_done_on(job, @today) }
+    }
+
+    invariant @finished.starts_with(old @finished)
+
     if @jobs.get(owner) is some(job) and job.last_day == @today and job.reviewer is not none {
       @finish(owner) catch _ { panic("the owner of a job is busy") }
     }
@@ -155,14 +216,33 @@ pub fn Board.end_day(edit self) {
   @replan(copy @calendar, @today + 1)
 }
 
+spec fn is_done_on(job: Job, day: Day) -> Bool { job.last_day == day and job.reviewer is not none }
+
+// How many days the owner is in for, from `first` to the end of their job.
+spec fn work_left(board: Board, owner: Person, first: Day) -> Int {
+  job = board.jobs.get(owner) else return 0
+  days_present(board.calendar, owner, first, job.last_day)
+}
+
 // Fits what's left of each job into a calendar, from `today` on.
 fn Board.replan(edit self, take days: Calendar, today: Day) {
   proved require today >= @today
+  claim @today == today and @calendar == days and @finished == old @finished
+  claim every owner: Person { @jobs.get(owner)?.ticket == (old @jobs).get(owner)?.ticket }
+  claim every owner, job in @jobs {
+    (old @jobs).get(owner) is some(was)
+      and has_same_work(job, was, owner, today, old @calendar, days)
+  }
 
   var jobs = @jobs
   for owner, job in @jobs {
     invariant every person: Person { jobs.get(person)?.ticket == @jobs.get(person)?.ticket }
     invariant every person, moved in jobs { _rest.has(person) or fits(moved, person, today, days) }
+    invariant every person, moved in jobs {
+      _rest.has(person)
+        or (@jobs.get(person) is some(was)
+          and has_same_work(moved, was, person, today, @calendar, days))
+    }
 
     jobs[owner] = job.moved(owner, today, @calendar, days)
   }
@@ -171,6 +251,10 @@ fn Board.replan(edit self, take days: Calendar, today: Day) {
   for at, owner in Person.all {
     invariant every person: Person { jobs.get(person)?.ticket == @jobs.get(person)?.ticket }
     invariant every person, job in jobs { fits(job, person, today, days) }
+    invariant every person, job in jobs {
+      @jobs.get(person) is some(was) and has_same_work(job, was, person, today, @calendar, days)
+    }
+
     invariant every person, job in jobs {
       Int(person) >= at or is_planned(job, person, today, days)
     }
@@ -181,11 +265,38 @@ fn Board.replan(edit self, take days: Calendar, today: Day) {
   self = Board { ..self, calendar: days, today, jobs }
 }
 
+// The job has as many days of work in the new calendar as it had in the old, or else one.
+spec fn has_same_work(
+  job: Job,
+  was: Job,
+  owner: Person,
+  today: Day,
+  from: Calendar,
+  to: Calendar,
+) -> Bool {
+  days_present(to, owner, today, job.last_day)
+      == max(1, days_present(from, owner, today, was.last_day))
+    and if from == to and was.last_day >= today and from.is_in(owner, was.last_day) {
+      job.last_day == was.last_day
+    }
+}
+
 // Someone who has promised a review keeps it for as long as they can do it.
 fn Job.moved(self, owner: Person, today: Day, from: Calendar, to: Calendar) -> Job {
+  claim result.ticket == @ticket and fits(result, owner, today, to)
+  claim has_same_work(result, self, owner, today, from, to)
+
   // A job that's only waiting for its review still needs a day.
   days_left = max(1, from.days_in(owner, today, @last_day))
   last_day = to.last_day_of(owner, today, days_left)
+  prove if last_day < @last_day and from == to and from.is_in(owner, @last_day) { false } by {
+    each_day_in_counts(to, owner, today, last_day, @last_day)
+  }
+
+  prove if last_day > @last_day { days_present(to, owner, today, @last_day) < days_left } by {
+    each_day_in_counts(to, owner, today, @last_day, last_day)
+  }
+
   is_kept = @reviewer is some(reviewer) and can_review(reviewer, owner, @ticket.area, last_day, to)
   Job { ticket: @ticket, last_day, reviewer: if is_kept { @reviewer } else { none } }
 }

@@ -33,6 +33,19 @@ pub spec fn days_present(calendar: Calendar, person: Person, first: Int, last: I
   range_list(first, last + 1).count(day => is_present(calendar, person, day))
 }
 
+// Each day that someone is in adds to the count, so the count settles on which day work ends.
+pub proof fn each_day_in_counts(
+  calendar: Calendar,
+  person: Person,
+  first: Int,
+  earlier: Int,
+  later: Int,
+) {
+  require earlier < later and first <= later and is_present(calendar, person, later)
+  claim days_present(calendar, person, first, earlier)
+    < days_present(calendar, person, first, later)
+}
+
 pub fn Calendar.is_in(self, person: Person, day: Day) -> Bool {
   claim result == is_present(self, person, day)
 
