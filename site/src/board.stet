@@ -1,19 +1,16 @@
 // Where the team stands on one day: what's finished, who is on what, and who will review it.
 import ./backlog { Ticket, TicketId, are_apart, is_ready }
-import ./calendar { Calendar, Day, days_in_view, days_present, each_day_in_counts }
-import ./reviewers { can_review }
+import ./calendar { Calendar, Day, days_in_view, days_present }
+import ./plans { Job, Jobs, is_planned }
 import ./team { Person }
 import ./verdict { is_pickable }
-
-// A ticket that someone has claimed.
-pub data Job { ticket: Ticket, last_day: Day, reviewer: Person? }
 
 pub type Board {
   pub readonly tickets: List<Ticket>,
   pub readonly calendar: Calendar,
   pub readonly today: Day = 0,
   pub readonly finished: List<TicketId> = [],
-  pub readonly jobs: Map<Person, Job> = Map(),
+  pub readonly jobs: Jobs = Map(),
 }
   // Nobody is working on a ticket that's blocked or finished.
   claim every _, job in @jobs {
@@ -26,29 +23,12 @@ pub type Board {
         or (job.ticket.id != theirs.ticket.id and are_apart(job.ticket, theirs.ticket))
     }
   }
-  // On a job's last day its owner is in, and so is its reviewer, who is someone else. It lacks a
-  // reviewer only if nobody could be one.
+  // Every job ends on a day when its owner is in, and has a reviewer then if it can have one.
   claim every owner, job in @jobs { is_planned(job, owner, @today, @calendar) }
   // No move changes the backlog, makes a finished ticket unfinished or goes back a day.
   claim every method {
     @tickets == old @tickets and @finished.starts_with(old @finished) and @today >= old @today
   }
-
-spec fn is_planned(job: Job, owner: Person, today: Day, days: Calendar) -> Bool {
-  nobody_can = every other: Person {
-    not can_review(other, owner, job.ticket.area, job.last_day, days)
-  }
-
-  fits(job, owner, today, days) and (job.reviewer is not none or nobody_can)
-}
-
-spec fn fits(job: Job, owner: Person, today: Day, days: Calendar) -> Bool {
-  job.last_day >= today
-    and days.is_in(owner, job.last_day)
-    and if job.reviewer is some(reviewer) {
-      can_review(reviewer, owner, job.ticket.area, job.last_day, days)
-    }
-}
 
 pub type Refusal = not_on_offer | already_busy | not_busy | day_out_of_view
 
@@ -68,11 +48,6 @@ pub fn Board.owner_of(self, id: TicketId) -> Person? {
   }
 
   none
-}
-
-// Has a name for each review that has been promised.
-pub fn promised_reviews(jobs: Map<Person, Job>) -> List<Person> {
-  jobs.values().filter_map(job => job.reviewer)
 }
 
 // One person's move leaves the date, the days off and every colleague's job as they were.
@@ -227,84 +202,7 @@ spec fn work_left(board: Board, owner: Person, first: Day) -> Int {
 // Fits what's left of each job into a calendar, from `today` on.
 fn Board.replan(edit self, take days: Calendar, today: Day) {
   proved require today >= @today
-  claim @today == today and @calendar == days and @finished == old @finished
-  claim every owner: Person { @jobs.get(owner)?.ticket == (old @jobs).get(owner)?.ticket }
-  claim every owner, job in @jobs {
-    (old @jobs).get(owner) is some(was)
-      and has_same_work(job, was, owner, today, old @calendar, days)
-  }
 
-  var jobs = @jobs
-  for owner, job in @jobs {
-    invariant every person: Person { jobs.get(person)?.ticket == @jobs.get(person)?.ticket }
-    invariant every person, moved in jobs { _rest.has(person) or fits(moved, person, today, days) }
-    invariant every person, moved in jobs {
-      _rest.has(person)
-        or (@jobs.get(person) is some(was)
-          and has_same_work(moved, was, person, today, @calendar, days))
-    }
-
-    jobs[owner] = job.moved(owner, today, @calendar, days)
-  }
-
-  // This comes second, so that nobody is passed over for a promise that they're about to lose.
-  for at, owner in Person.all {
-    invariant every person: Person { jobs.get(person)?.ticket == @jobs.get(person)?.ticket }
-    invariant every person, job in jobs { fits(job, person, today, days) }
-    invariant every person, job in jobs {
-      @jobs.get(person) is some(was) and has_same_work(job, was, person, today, @calendar, days)
-    }
-
-    invariant every person, job in jobs {
-      Int(person) >= at or is_planned(job, person, today, days)
-    }
-
-    find_reviewer(edit jobs, owner, days)
-  }
-
+  jobs = plans.replanned(@jobs, today, @calendar, days)
   self = Board { ..self, calendar: days, today, jobs }
-}
-
-// The job has as many days of work in the new calendar as it had in the old, or else one.
-spec fn has_same_work(
-  job: Job,
-  was: Job,
-  owner: Person,
-  today: Day,
-  from: Calendar,
-  to: Calendar,
-) -> Bool {
-  days_present(to, owner, today, job.last_day)
-      == max(1, days_present(from, owner, today, was.last_day))
-    and if from == to and was.last_day >= today and from.is_in(owner, was.last_day) {
-      job.last_day == was.last_day
-    }
-}
-
-// Someone who has promised a review keeps it for as long as they can do it.
-fn Job.moved(self, owner: Person, today: Day, from: Calendar, to: Calendar) -> Job {
-  claim result.ticket == @ticket and fits(result, owner, today, to)
-  claim has_same_work(result, self, owner, today, from, to)
-
-  // A job that's only waiting for its review still needs a day.
-  days_left = max(1, from.days_in(owner, today, @last_day))
-  last_day = to.last_day_of(owner, today, days_left)
-  prove if last_day < @last_day and from == to and from.is_in(owner, @last_day) { false } by {
-    each_day_in_counts(to, owner, today, last_day, @last_day)
-  }
-
-  prove if last_day > @last_day { days_present(to, owner, today, @last_day) < days_left } by {
-    each_day_in_counts(to, owner, today, @last_day, last_day)
-  }
-
-  is_kept = @reviewer is some(reviewer) and can_review(reviewer, owner, @ticket.area, last_day, to)
-  Job { ticket: @ticket, last_day, reviewer: if is_kept { @reviewer } else { none } }
-}
-
-// Asks someone to review the owner's job, if it has no reviewer.
-fn find_reviewer(edit jobs: Map<Person, Job>, owner: Person, days: Calendar) {
-  promised = promised_reviews(jobs)
-  if edit jobs.get(owner) is some(job) and job.reviewer is none {
-    job.reviewer = reviewers.suggest(owner, job.ticket.area, job.last_day, days, promised)
-  }
 }

@@ -41,9 +41,9 @@ pub proof fn each_day_in_counts(
   earlier: Int,
   later: Int,
 ) {
-  require earlier < later and first <= later and is_present(calendar, person, later)
-  claim days_present(calendar, person, first, earlier)
-    < days_present(calendar, person, first, later)
+  claim if earlier < later and first <= later and is_present(calendar, person, later) {
+    days_present(calendar, person, first, earlier) < days_present(calendar, person, first, later)
+  }
 }
 
 pub fn Calendar.is_in(self, person: Person, day: Day) -> Bool {

@@ -1,7 +1,8 @@
 // Whether one person could pick up one ticket today, and if not, why not.
 import ./backlog { Ticket, TicketId, are_apart, is_ready }
-import ./board { Board, promised_reviews }
+import ./board { Board }
 import ./calendar { Day, is_present }
+import ./plans { promised_reviews }
 import ./reviewers
 import ./team { Module, Person, knows }
 

@@ -1,8 +1,8 @@
 // What the chosen person is on now. It's drawn even when they're free, so that a claim doesn't
 // slide its buttons under the second half of a double click.
 import icons { Icon }
-import ../board { Job }
 import ../calendar { date_text }
+import ../plans { Job }
 import ../standup
 import ../team { Area, knows }
 import ../words { listed }
