@@ -1,7 +1,7 @@
 // Where the team stands on one day: what's finished, who is on what, and who will review it.
 import ./backlog { Ticket, TicketId, are_apart, is_ready }
 import ./calendar { Calendar, Day, days_in_view, days_present }
-import ./plans { Job, Jobs, is_planned }
+import ./plans { Job, Jobs, is_planned, is_shared_out }
 import ./team { Person }
 import ./verdict { is_pickable }
 
@@ -129,6 +129,8 @@ pub fn Board.toggle_day_off(edit self, person: Person, day: Day) {
       and work_left(self, owner, @today) == work_left(old self, owner, @today)
   }
 
+  claim if succeeds { is_shared_out(old @jobs, @jobs, @calendar) }
+
   if not 0 <= day - @today < days_in_view { fail Refusal.day_out_of_view }
   var days = @calendar
   days.toggle(person, day)
@@ -165,6 +167,8 @@ pub fn Board.end_day(edit self) {
         work_left(self, owner, @today) == 1
       }
   }
+
+  claim is_shared_out(old @jobs, @jobs, @calendar)
 
   for at, owner in Person.all {
     invariant @today == old @today and @calendar == old @calendar

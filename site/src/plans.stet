@@ -29,7 +29,90 @@ spec fn is_able(reviewer: Person, job: Job, owner: Person, days: Calendar) -> Bo
 
 // Has a name for each review that has been promised.
 pub fn promised_reviews(jobs: Jobs) -> List<Person> {
-  jobs.values().filter_map(job => job.reviewer)
+  claim every reviewer: Person {
+    result.count(name => name == reviewer) == reviews_owed(jobs, reviewer)
+  }
+
+  var names = List<Person>()
+  for at, owner in Person.all {
+    invariant every reviewer: Person {
+      names.count(name => name == reviewer)
+        == Person.all[..at].count(it => jobs.get(it)?.reviewer == reviewer)
+    }
+
+    if jobs.get(owner)?.reviewer is some(reviewer) { names.push(reviewer) }
+  }
+
+  names
+}
+
+pub spec fn reviews_owed(jobs: Jobs, reviewer: Person) -> Int {
+  Person.all.count(owner => jobs.get(owner)?.reviewer == reviewer)
+}
+
+// A reviewer keeps a promise for as long as they can. The other reviews are given out in the team's
+// order, each to whoever has promised the fewest by then.
+pub spec fn is_shared_out(before: Jobs, after: Jobs, days: Calendar) -> Bool {
+  every owner, job in after {
+    if before.get(owner)?.reviewer is some(promised) and is_able(promised, job, owner, days) {
+      job.reviewer == promised
+    } else {
+      went_to_least_busy(job, owner, before, after, days)
+    }
+  }
+}
+
+spec fn went_to_least_busy(
+  job: Job,
+  owner: Person,
+  before: Jobs,
+  after: Jobs,
+  days: Calendar,
+) -> Bool {
+  every other: Person {
+    if is_able(other, job, owner, days) {
+      job.reviewer is some(reviewer)
+        and owed_by_then(reviewer, owner, before, after)
+          <= owed_by_then(other, owner, before, after)
+    }
+  }
+}
+
+// The reviews that someone has kept, or has been given before it's the turn of `next`'s job.
+spec fn owed_by_then(reviewer: Person, next: Person, before: Jobs, after: Jobs) -> Int {
+  Person.all.count(owner => promised_by_then(owner, next, before, after) == reviewer)
+}
+
+spec fn promised_by_then(owner: Person, next: Person, before: Jobs, after: Jobs) -> Person? {
+  reviewer = after.get(owner)?.reviewer
+  if Int(owner) < Int(next) or before.get(owner)?.reviewer == reviewer { reviewer } else { none }
+}
+
+// Two histories that agree on each job's promise agree on what each reviewer owes.
+pub proof fn same_promises_owe_the_same(
+  reviewer: Person,
+  next: Person,
+  before: Jobs,
+  after: Jobs,
+  other_before: Jobs,
+  other_after: Jobs,
+) {
+  about owed_by_then(reviewer, next, before, after),
+    owed_by_then(reviewer, next, other_before, other_after)
+
+  require every owner: Person {
+    promised_by_then(owner, next, before, after)
+      == promised_by_then(owner, next, other_before, other_after)
+  }
+
+  claim owed_by_then(reviewer, next, before, after)
+    == owed_by_then(reviewer, next, other_before, other_after)
+
+  count_same(
+    Person.all,
+    owner => promised_by_then(owner, next, before, after) == reviewer,
+    owner => promised_by_then(owner, next, other_before, other_after) == reviewer,
+  )
 }
 
 // Fits what's left of each job into a new calendar, from `today` on.
@@ -40,6 +123,8 @@ pub fn replanned(jobs: Jobs, today: Day, from: Calendar, to: Calendar) -> Jobs {
       and jobs.get(owner) is some(was)
       and has_same_work(job, was, owner, today, from, to)
   }
+
+  claim is_shared_out(jobs, result, to)
 
   var planned = Jobs()
   for owner, job in jobs {
@@ -55,7 +140,14 @@ pub fn replanned(jobs: Jobs, today: Day, from: Calendar, to: Calendar) -> Jobs {
   }
 
   // This comes second, so that nobody is passed over for a promise that they're about to lose.
+  spec kept = planned
   find_reviewers(edit planned, to)
+  prove every reviewer: Person {
+    every next: Person {
+      owed_by_then(reviewer, next, kept, planned) == owed_by_then(reviewer, next, jobs, planned)
+    }
+  }
+
   planned
 }
 
@@ -110,6 +202,11 @@ fn find_reviewers(edit jobs: Jobs, days: Calendar) {
     (old jobs).get(owner)?.reviewer is not none or has_right_reviewer(job, owner, days)
   }
 
+  claim every owner, job in jobs {
+    (old jobs).get(owner)?.reviewer is not none
+      or went_to_least_busy(job, owner, old jobs, jobs, days)
+  }
+
   for at, owner in Person.all {
     invariant only_gains_reviewers(old jobs, jobs)
     invariant every person: Person {
@@ -122,9 +219,29 @@ fn find_reviewers(edit jobs: Jobs, days: Calendar) {
         or has_right_reviewer(job, person, days)
     }
 
+    invariant every person, job in jobs {
+      Int(person) >= at
+        or (old jobs).get(person)?.reviewer is not none
+        or went_to_least_busy(job, person, old jobs, jobs, days)
+    }
+
+    spec earlier = jobs
     promised = promised_reviews(jobs)
     if edit jobs.get(owner) is some(job) and job.reviewer is none {
       job.reviewer = reviewers.suggest(owner, job.ticket.area, job.last_day, days, promised)
+    }
+
+    prove every reviewer: Person {
+      owed_by_then(reviewer, owner, old jobs, jobs) == reviews_owed(earlier, reviewer)
+    }
+
+    prove every reviewer: Person {
+      every next: Person {
+        if Int(next) < at {
+          owed_by_then(reviewer, next, old jobs, jobs)
+            == owed_by_then(reviewer, next, old jobs, earlier)
+        }
+      }
     }
   }
 }
