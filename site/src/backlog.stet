@@ -25,6 +25,12 @@ pub spec fn is_ready(ticket: Ticket, finished: [TicketId]) -> Bool {
     and (if ticket.parent is some(epic) { epic.blockers.all(id => finished.has(id)) } else { true })
 }
 
+// `id` is an unfinished blocker of the ticket or of its parent. Only claims use this.
+pub spec fn waits_for(ticket: Ticket, id: TicketId, finished: [TicketId]) -> Bool {
+  is_inherited = ticket.parent is some(epic) and epic.blockers.has(id)
+  (ticket.blockers.has(id) or is_inherited) and not finished.has(id)
+}
+
 // The ticket's own blockers and then its parent's, with each named once.
 pub fn Ticket.all_blockers(self) -> List<TicketId> {
   claim every id: TicketId {
@@ -37,6 +43,7 @@ pub fn Ticket.all_blockers(self) -> List<TicketId> {
 
 pub fn Ticket.unfinished_blockers(self, finished: [TicketId]) -> List<TicketId> {
   claim result.is_empty() == is_ready(self, finished)
+  claim every id: TicketId { result.has(id) == waits_for(self, id, finished) }
 
   @all_blockers().filter(id => not finished.has(id))
 }
@@ -65,6 +72,7 @@ pub proof fn credit_is_never_shared(
 // The first module that both tickets would change.
 pub fn Ticket.shared_module(self, other: Ticket) -> Module? {
   claim (result is none) == are_apart(self, other)
+  claim if result is some(module) { @touches.has(module) and other.touches.has(module) }
 
   @touches.first_where(module => other.touches.has(module))
 }

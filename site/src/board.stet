@@ -1,7 +1,7 @@
 // Where the team stands on one day: what's finished, who is on what, and who will review it.
 import ./backlog { Ticket, TicketId, are_apart, is_ready }
 import ./calendar { Calendar, Day, days_in_view, days_present }
-import ./plans { Job, Jobs, is_planned, is_shared_out }
+import ./plans { Job, Jobs, is_least_busy, is_planned, is_shared_out }
 import ./team { Person }
 import ./verdict { is_pickable }
 
@@ -42,6 +42,7 @@ pub fn Board.ticket(self, id: TicketId) -> Ticket? {
 
 pub fn Board.owner_of(self, id: TicketId) -> Person? {
   claim (result is none) == every _, job in @jobs { job.ticket.id != id }
+  claim if result is some(owner) { @jobs.get(owner)?.ticket.id == id }
 
   for owner, job in @jobs {
     if job.ticket.id == id { return owner }
@@ -78,7 +79,8 @@ pub fn Board.pick_up(edit self, person: Person, ticket: Ticket) {
     @jobs.get(person) is some(job)
       and job.ticket == ticket
       and job.last_day == @today + ticket.days - 1
-      and job.reviewer is not none
+      and job.reviewer is some(reviewer)
+      and is_least_busy(reviewer, person, ticket.area, job.last_day, old @jobs, @calendar)
   }
 
   if @jobs.has(person) { fail Refusal.already_busy }

@@ -1,8 +1,8 @@
 // When each claimed ticket will end and who will review it, as the days off and the date change.
 import ./backlog { Ticket }
-import ./calendar { Calendar, Day, days_present, each_day_in_counts }
+import ./calendar { Calendar, Day, days_present, each_day_in_counts, is_present }
 import ./reviewers { can_review }
-import ./team { Person }
+import ./team { Area, Person, knows }
 
 // A ticket that someone has claimed.
 pub data Job { ticket: Ticket, last_day: Day, reviewer: Person? }
@@ -46,8 +46,24 @@ pub fn promised_reviews(jobs: Jobs) -> List<Person> {
   names
 }
 
-pub spec fn reviews_owed(jobs: Jobs, reviewer: Person) -> Int {
+spec fn reviews_owed(jobs: Jobs, reviewer: Person) -> Int {
   Person.all.count(owner => jobs.get(owner)?.reviewer == reviewer)
+}
+
+// Nobody else who could review the author's work on that day has promised fewer reviews.
+pub spec fn is_least_busy(
+  reviewer: Person,
+  author: Person,
+  area: Area,
+  day: Int,
+  jobs: Jobs,
+  days: Calendar,
+) -> Bool {
+  every other: Person {
+    if other != author and knows(other, area) and is_present(days, other, day) {
+      reviews_owed(jobs, reviewer) <= reviews_owed(jobs, other)
+    }
+  }
 }
 
 // A reviewer keeps a promise for as long as they can. The other reviews are given out in the team's

@@ -1,7 +1,8 @@
 // The tickets that one person could pick up today, best first.
-import ./backlog { Ticket, TicketId, is_ready, total_days }
+import ./backlog { Ticket, TicketId, is_ready, total_days, waits_for }
 import ./board { Board }
 import ./calendar { Day, is_present }
+import ./plans { is_least_busy }
 import ./team { Area, Person, knows }
 import ./verdict { is_pickable }
 
@@ -36,6 +37,10 @@ spec fn is_freed(ticket: Ticket, blocker: TicketId, board: Board) -> Bool {
 
 // The tickets that wait for `id` and for something else too, so that it gets no credit for them.
 pub fn jointly_blocked_by(board: Board, id: TicketId) -> List<Ticket> {
+  claim result == board.tickets.filter(
+    ticket => waits_for(ticket, id, board.finished) and not is_freed(ticket, id, board)
+  )
+
   board.tickets.filter(ticket => {
     ticket.unfinished_blockers(board.finished).has(id)
       and not ticket.is_released_by(id, board.finished)
@@ -58,6 +63,12 @@ pub fn shortlist(board: Board, person: Person, familiarity: Familiarity) -> List
       and pick.reviewer != person
       and knows(pick.reviewer, pick.ticket.area)
       and is_present(board.calendar, pick.reviewer, pick.last_day)
+  }
+
+  claim every pick in result {
+    is_least_busy(
+      pick.reviewer, person, pick.ticket.area, pick.last_day, board.jobs, board.calendar,
+    )
   }
 
   // Each pick is credited with just what it would free, and those that free the most come first.

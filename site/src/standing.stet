@@ -29,12 +29,19 @@ pub data Judged { ticket: Ticket, standing: Standing, reason: Text }
 pub fn judged(board: Board, person: Person, ticket: Ticket) -> Judged {
   // Wherever the page says "Ready", the ticket has passed every test.
   claim (result.standing == :ready) == is_pickable(board, person, ticket)
+  claim result.ticket == ticket
 
   found = verdict.judge(board, person, ticket)
   Judged { ticket, standing: standing_of(found), reason: explain(found, person, ticket) }
 }
 
 pub fn judge_all(board: Board, person: Person) -> List<Judged> {
+  claim result.size == board.tickets.size
+  claim every i, ticket in board.tickets {
+    result[i].ticket == ticket
+      and (result[i].standing == :ready) == is_pickable(board, person, ticket)
+  }
+
   board.tickets.map(ticket => judged(board, person, ticket))
 }
 

@@ -1,8 +1,8 @@
 // Whether one person could pick up one ticket today, and if not, why not.
-import ./backlog { Ticket, TicketId, are_apart, is_ready }
+import ./backlog { Ticket, TicketId, are_apart, is_ready, waits_for }
 import ./board { Board }
 import ./calendar { Day, is_present }
-import ./plans { promised_reviews }
+import ./plans { is_least_busy, promised_reviews }
 import ./reviewers
 import ./team { Module, Person, knows }
 
@@ -37,7 +37,10 @@ pub fn judge(board: Board, person: Person, ticket: Ticket) -> Verdict {
       and reviewer != person
       and knows(reviewer, ticket.area)
       and is_present(board.calendar, reviewer, last_day)
+      and is_least_busy(reviewer, person, ticket.area, last_day, board.jobs, board.calendar)
   }
+
+  claim is_true(result, board, person, ticket)
 
   if board.finished.has(ticket.id) { return :finished }
   if board.owner_of(ticket.id) is some(owner) { return :taken(owner) }
@@ -49,6 +52,29 @@ pub fn judge(board: Board, person: Person, ticket: Ticket) -> Verdict {
   }
 
   judge_timing(board, person, ticket)
+}
+
+// Whatever reason is given for leaving a ticket out, it's a fact.
+spec fn is_true(found: Verdict, board: Board, person: Person, ticket: Ticket) -> Bool {
+  (today, days) = (board.today, board.calendar)
+  ends_on = today + ticket.days - 1
+  match found {
+    :finished => board.finished.has(ticket.id)
+    :taken(owner) => board.jobs.get(owner)?.ticket.id == ticket.id
+    :blocked(ids) => not ids.is_empty()
+      and every id: TicketId { ids.has(id) == waits_for(ticket, id, board.finished) }
+    :overlaps(colleague, module) => colleague != person
+      and ticket.touches.has(module)
+      and board.jobs.get(colleague) is some(job)
+      and job.ticket.touches.has(module)
+    :leaves_first(day_off) => today <= day_off <= ends_on
+      and not is_present(days, person, day_off)
+      and every day in today..day_off { is_present(days, person, day) }
+    :no_reviewer(last_day) => last_day == ends_on and every other: Person {
+      other == person or not knows(other, ticket.area) or not is_present(days, other, last_day)
+    }
+    :ready(_, _) => true
+  }
 }
 
 fn overlap(board: Board, person: Person, ticket: Ticket) -> (Person, Module)? {
