@@ -12,6 +12,8 @@ pub type Board {
   pub readonly finished: List<TicketId> = [],
   pub readonly jobs: Jobs = Map(),
 }
+  // No two tickets have the same number.
+  claim @tickets.all_distinct(ticket => ticket.id)
   // Nobody is working on a ticket that's blocked or finished.
   claim every _, job in @jobs {
     is_ready(job.ticket, @finished) and not @finished.has(job.ticket.id)
@@ -33,6 +35,8 @@ pub type Board {
 pub type Refusal = not_on_offer | already_busy | not_busy | day_out_of_view
 
 pub fn Board.new(take tickets: List<Ticket>, take days: Calendar) -> Board {
+  proved require tickets.all_distinct(ticket => ticket.id)
+
   Board { tickets, calendar: days }
 }
 

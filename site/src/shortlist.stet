@@ -57,6 +57,9 @@ pub fn shortlist(board: Board, person: Person, familiarity: Familiarity) -> List
     if is_wanted(ticket, board, person, familiarity) { result.any(pick => pick.ticket == ticket) }
   }
 
+  // No ticket is listed twice.
+  claim result.all_distinct(pick => pick.ticket.id)
+
   // Nobody is left to review their own work, or to wait for a reviewer who's away.
   claim every pick in result {
     pick.last_day == board.today + pick.ticket.days - 1
@@ -81,8 +84,20 @@ pub fn shortlist(board: Board, person: Person, familiarity: Familiarity) -> List
       >= result[i].releases.sum(ticket => ticket.days)
   }
 
+  // A tie goes to the shorter ticket, and then to the lower number.
+  claim every i in 1..result.size {
+    (first, second) = (result[i - 1].ticket, result[i].ticket)
+    if result[i - 1].releases.sum(ticket => ticket.days)
+        == result[i].releases.sum(ticket => ticket.days) {
+      first.days < second.days or (first.days == second.days and first.id < second.id)
+    }
+  }
+
   var picks = List<Pick>()
-  for ticket in board.tickets {
+  for at, ticket in board.tickets {
+    invariant picks.all_distinct(pick => pick.ticket.id)
+    invariant every pick in picks { board.tickets[..at].has(pick.ticket) }
+
     if not familiarity.allows(person, ticket.area) { continue }
     :ready(last_day, reviewer) = verdict.judge(board, person, ticket) else continue
     picks.push(Pick { ticket, last_day, reviewer, releases: released_by(board, ticket.id) })
