@@ -14,6 +14,13 @@ pub type Board {
 }
   // No two tickets have the same number.
   claim @tickets.all_distinct(ticket => ticket.id)
+  // Only the backlog's own tickets are claimed, and so no copy can leave out a blocker.
+  claim every _, job in @jobs { @tickets.has(job.ticket) }
+  // Each finished ticket is counted once, and none is finished while it has an unfinished blocker.
+  claim @finished.all_distinct(id => id)
+  claim every id in @finished {
+    @tickets.any(ticket => ticket.id == id and is_ready(ticket, @finished))
+  }
   // Nobody is working on a ticket that's blocked or finished.
   claim every _, job in @jobs {
     is_ready(job.ticket, @finished) and not @finished.has(job.ticket.id)
@@ -36,11 +43,16 @@ pub type Refusal = not_on_offer | already_busy | not_busy | day_out_of_view
 
 pub fn Board.new(take tickets: List<Ticket>, take days: Calendar) -> Board {
   proved require tickets.all_distinct(ticket => ticket.id)
+  claim result.tickets == tickets and result.calendar == days
+  claim result.today == 0 and result.finished.is_empty() and result.jobs.is_empty()
 
   Board { tickets, calendar: days }
 }
 
 pub fn Board.ticket(self, id: TicketId) -> Ticket? {
+  claim every ticket in @tickets { (result == ticket) == (ticket.id == id) }
+  claim if result is some(found) { @tickets.has(found) }
+
   @tickets.first_where(ticket => ticket.id == id)
 }
 
@@ -64,6 +76,7 @@ spec fn leaves_the_rest(before: Board, after: Board, person: Person) -> Bool {
 
 // Each person has one ticket at a time.
 pub fn Board.pick_up(edit self, person: Person, ticket: Ticket) {
+  require @tickets.has(ticket)
   claim succeeds == (not (old @jobs).has(person) and is_pickable(old self, person, ticket))
   claim if fails { identical(self, old self) }
   claim leaves_the_rest(old self, self, person) and @finished == old @finished

@@ -1,8 +1,7 @@
-import ./helpers { ticket }
+import ./helpers { claimed, ticket }
 
 test "each person has one ticket, and each ticket has one person" {
-  var board = Board([], Calendar {})
-  board.pick_up(:priya, ticket(1, :cart))
+  var board = claimed([(:priya, ticket(1, :cart))], unclaimed: [ticket(2, :jobs)])
   expect board.pick_up(:priya, ticket(2, :jobs)) fails :already_busy
   expect board.pick_up(:kenji, ticket(1, :cart)) fails :not_on_offer
 }
@@ -13,10 +12,10 @@ fn plan_of(board: Board, person: Person) -> (Day, Person?)? {
 }
 
 test "finishing frees what was waiting, and putting back doesn't" {
-  var board = Board([], Calendar {})
   waiting = ticket(2, :jobs, after: [1])
-  board.pick_up(:priya, ticket(1, :cart))
+  var board = claimed([(:priya, ticket(1, :cart))], unclaimed: [waiting])
   board.put_back(:priya)
+  expect board.put_back(:priya) fails :not_busy
   expect board.pick_up(:kenji, waiting) fails :not_on_offer
   expect board.finish(:priya) fails :not_busy
 
@@ -26,8 +25,7 @@ test "finishing frees what was waiting, and putting back doesn't" {
 }
 
 test "work is finished when its last day ends" {
-  var board = Board([], Calendar {})
-  board.pick_up(:priya, ticket(1, :cart, days: 2))
+  var board = claimed([(:priya, ticket(1, :cart, days: 2))])
   board.end_day()
   expect board.finished.is_empty() and plan_of(board, :priya) == (1, :kenji)
   board.end_day()
@@ -35,8 +33,7 @@ test "work is finished when its last day ends" {
 }
 
 test "a day off in the middle of a job moves its end, and canceling it moves that back" {
-  var board = Board([], Calendar { days_off: [(:kenji, 3)] })
-  board.pick_up(:priya, ticket(1, :cart, days: 3))
+  var board = claimed([(:priya, ticket(1, :cart, days: 3))], days_off: [(:kenji, 3)])
   expect plan_of(board, :priya) == (2, :kenji)
   board.toggle_day_off(:priya, 1)
   expect plan_of(board, :priya) == (3, :mateo)
@@ -45,8 +42,7 @@ test "a day off in the middle of a job moves its end, and canceling it moves tha
 }
 
 test "a day off that has been taken does no work, and can't be canceled" {
-  var board = Board([], Calendar {})
-  board.pick_up(:priya, ticket(1, :cart, days: 2))
+  var board = claimed([(:priya, ticket(1, :cart, days: 2))])
   board.toggle_day_off(:priya, 0)
   board.end_day()
   expect plan_of(board, :priya) == (2, :kenji)
@@ -54,8 +50,7 @@ test "a day off that has been taken does no work, and can't be canceled" {
 }
 
 test "work that has lost its only reviewer waits until one is back" {
-  var board = Board([], Calendar {})
-  board.pick_up(:priya, ticket(1, :index))
+  var board = claimed([(:priya, ticket(1, :index))])
   board.toggle_day_off(:noor, 0)
   expect plan_of(board, :priya) == (0, none)
   board.end_day()
@@ -76,18 +71,16 @@ fn reviewers_of(board: Board, owners: [Person]) -> List<Person?> {
 
 // Priya, Kenji and Mateo know checkout. Only Kenji can review Jonas's work on delivery.
 test "a review that's passed on goes to whoever has promised the fewest" {
-  var board = Board([], Calendar {})
-  board.pick_up(:noor, ticket(1, :cart))
-  board.pick_up(:jonas, ticket(2, :slots))
+  var board = claimed([(:noor, ticket(1, :cart)), (:jonas, ticket(2, :slots))])
   expect reviewers_of(board, [:noor, :jonas]) == [:priya, :kenji]
   board.toggle_day_off(:priya, 0)
   expect reviewers_of(board, [:noor, :jonas]) == [:mateo, :kenji]
 }
 
 test "two reviews that are passed on together are shared out, in the team's order" {
-  var board = Board([], Calendar { days_off: [(:kenji, 0), (:mateo, 0), (:priya, 1)] })
-  board.pick_up(:noor, ticket(1, :cart))
-  board.pick_up(:amara, ticket(2, :coupons))
+  var board = claimed([(:noor, ticket(1, :cart)), (:amara, ticket(2, :coupons))], days_off: [
+    (:kenji, 0), (:mateo, 0), (:priya, 1),
+  ])
   board.toggle_day_off(:priya, 0)
   expect reviewers_of(board, [:amara, :noor]) == [none, none]
   board.end_day()
@@ -96,10 +89,14 @@ test "two reviews that are passed on together are shared out, in the team's orde
 
 // Priya's day off loses Noor her reviewer, and also moves her own work to a day when Mateo is off.
 test "a promise that the same day off cancels isn't counted against its reviewer" {
-  var board = Board([], Calendar { days_off: [(:amara, 1), (:mateo, 2)] })
-  board.pick_up(:noor, ticket(1, :cart))
-  board.pick_up(:jonas, ticket(2, :slots))
-  board.pick_up(:priya, ticket(3, :gateway, days: 2))
+  var board = claimed(
+    [
+      (:noor, ticket(1, :cart)),
+      (:jonas, ticket(2, :slots)),
+      (:priya, ticket(3, :gateway, days: 2)),
+    ],
+    days_off: [(:amara, 1), (:mateo, 2)],
+  )
   expect reviewers_of(board, [:noor, :jonas, :priya]) == [:priya, :kenji, :mateo]
   board.toggle_day_off(:priya, 0)
   expect reviewers_of(board, [:noor, :jonas, :priya]) == [:mateo, :kenji, :amara]

@@ -1,5 +1,7 @@
 import ./backlog { Epic, Estimate, Ticket, TicketId }
-import ./team { Module }
+import ./board { Board }
+import ./calendar { Calendar, Day }
+import ./team { Module, Person }
 
 pub fn ticket(
   id: TicketId,
@@ -17,4 +19,15 @@ pub fn ticket(
     blockers: after,
     parent,
   }
+}
+
+// A board on its first day, on which each of these people has claimed their ticket in turn.
+pub fn claimed(
+  claims: List<(Person, Ticket)>,
+  unclaimed: List<Ticket> = [],
+  days_off: List<(Person, Day)> = [],
+) -> Board {
+  var board = Board(claims.map(((_, theirs)) => theirs) + unclaimed, Calendar { days_off })
+  for (person, theirs) in claims { board.pick_up(person, theirs) }
+  board
 }

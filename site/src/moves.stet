@@ -6,6 +6,7 @@ import ./board { Board, Refusal }
 import ./calendar { Day }
 import ./sample
 import ./team { Person }
+import ./verdict { is_pickable }
 
 pub type Move =
   | pick_up(person: Person, id: TicketId)
@@ -27,6 +28,18 @@ const opening: List<Move> = [
 ]
 
 pub fn play(edit board: Board, move: Move) {
+  claim if fails { identical(board, old board) }
+
+  // A claim goes through just when the person is free and the ticket with that number is on offer.
+  claim if move is :pick_up(person, id) {
+    succeeds
+        == (not (old board).jobs.has(person)
+          and (old board).tickets.any(
+            ticket => ticket.id == id and is_pickable(old board, person, ticket)
+          ))
+      and if succeeds { board.jobs.get(person)?.ticket.id == id }
+  }
+
   match move {
     :pick_up(person, id) => board.pick_up(person, board.ticket(id) else fail Refusal.not_on_offer)
     :finish(person) => board.finish(person)

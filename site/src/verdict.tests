@@ -1,6 +1,6 @@
 import ./backlog { Epic }
 import ./calendar { Calendar }
-import ./helpers { ticket }
+import ./helpers { claimed, ticket }
 
 test "a ticket whose parent is blocked isn't ready" {
   child = ticket(2, :cart, parent: Epic { title: "Epic", blockers: [1] })
@@ -8,8 +8,7 @@ test "a ticket whose parent is blocked isn't ready" {
 }
 
 test "a colleague's code is out of bounds, but one's own isn't" {
-  var board = Board([], Calendar {})
-  board.pick_up(:kenji, ticket(1, :cart))
+  board = claimed([(:kenji, ticket(1, :cart))])
   expect judge(board, :priya, ticket(1, :cart)) == :taken(:kenji)
   expect judge(board, :priya, ticket(2, :cart)) == :overlaps(:kenji, :cart)
   expect judge(board, :priya, ticket(3, :coupons)) == :ready(0, :kenji)
