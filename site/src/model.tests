@@ -1,6 +1,8 @@
 // Plays random standups on the real board and on a slow model that's written from the brief. The
 // model calls none of the rules, and counts a job's days down where the board plans its last day.
+import random
 import ./backlog { Ticket }
+import ./board { Board }
 import ./moves
 import ./sample
 import ./shortlist { shortlist }
@@ -8,14 +10,19 @@ import ./team { Person, knows }
 
 type Small = Int where 0 <= it <= 5
 
+// These go one past each end of the backlog and of the calendar, so that some moves are refused.
+type AnyId = Int where 100 <= it <= 141
+type DaysAhead = Int where -1 <= it <= 10
+
 type Step =
   | pick_up(person: Person, rank: Small)
+  | try_to_pick_up(person: Person, id: AnyId)
   | finish(person: Person)
   | put_back(person: Person)
-  | toggle_day_off(person: Person, days_ahead: Small)
+  | toggle_day_off(person: Person, days_ahead: DaysAhead)
   | end_day
 
-data Work { owner: Person, ticket: Ticket, days_left: Int }
+data Work { owner: Person, ticket: Ticket, days_left: Int, reviewer: Person? }
 data Model { today: Int, done: Set<Int>, work: List<Work>, days_off: Set<(Person, Int)> }
 
 fn opening_model() -> Model {
@@ -23,9 +30,9 @@ fn opening_model() -> Model {
     today: 1,
     done: Set.of([101]),
     work: [
-      Work { owner: :mateo, ticket: sample.tickets[1], days_left: 3 },
-      Work { owner: :noor, ticket: sample.tickets[2], days_left: 2 },
-      Work { owner: :jonas, ticket: sample.tickets[3], days_left: 3 },
+      Work { owner: :mateo, ticket: sample.tickets[1], days_left: 3, reviewer: :amara },
+      Work { owner: :noor, ticket: sample.tickets[2], days_left: 2, reviewer: :priya },
+      Work { owner: :jonas, ticket: sample.tickets[3], days_left: 3, reviewer: :kenji },
     ],
     days_off: Set.of(sample.days_off.days_off.map(((person, day)) => (person, Int(day)))),
   }
@@ -39,6 +46,35 @@ fn Model.waits_for(self, ticket: Ticket) -> Set<Int> {
 
 fn Model.reviewers(self, author: Person, ticket: Ticket, day: Int) -> List<Person> {
   Person.all.filter(it => it != author and knows(it, ticket.area) and not @days_off.has((it, day)))
+}
+
+fn Model.least_busy(self, author: Person, ticket: Ticket, day: Int) -> Person? {
+  able = @reviewers(author, ticket, day)
+  able.sorted_by(person => @work.count(work => work.reviewer == person)).first()
+}
+
+fn Model.last_day(self, work: Work) -> Int {
+  var days_in = List<Int>(), day = @today
+  while days_in.size < work.days_left {
+    if not @days_off.has((work.owner, day)) { days_in.push(day) }
+    day += 1
+  }
+
+  day - 1
+}
+
+fn Model.pass_on_reviews(edit self) {
+  @work.sort_by(work => Int(work.owner))
+  for i, work in copy @work {
+    able = @reviewers(work.owner, work.ticket, @last_day(work))
+    if not able.any(person => person == work.reviewer) { @work[i].reviewer = none }
+  }
+
+  for i, work in copy @work {
+    if work.reviewer is none {
+      @work[i].reviewer = @least_busy(work.owner, work.ticket, @last_day(work))
+    }
+  }
 }
 
 fn Model.offers(self, person: Person, ticket: Ticket) -> Bool {
@@ -82,49 +118,103 @@ fn Model.end_day(edit self) {
   @today += 1
 }
 
-// Returns the same step as a move for the real board, if it's one that can be taken.
-fn Model.step(edit self, step: Step) -> moves.Move? {
+fn Model.move_for(self, step: Step) -> moves.Move? {
   match step {
-    :pick_up(owner, rank) => {
-      if @work.any(work => work.owner == owner) { return none }
-      ticket = copy try @ranked(owner).get(rank)
-      @work.push(Work { owner, ticket, days_left: ticket.days })
-      :pick_up(owner, ticket.id)
+    :pick_up(owner, rank) => :pick_up(owner, (try @ranked(owner).get(rank)).id)
+    :try_to_pick_up(owner, id) => :pick_up(owner, id)
+    :finish(owner) => :finish(owner)
+    :put_back(owner) => :put_back(owner)
+    :toggle_day_off(person, days_ahead) => :toggle_day_off(person, @today + days_ahead)
+    :end_day => :end_day
+  }
+}
+
+// Returns false if the move isn't allowed.
+fn Model.play(edit self, move: moves.Move) -> Bool {
+  match move {
+    :pick_up(owner, id) => {
+      if @work.any(work => work.owner == owner) { return false }
+      ticket = copy @ranked(owner).first_where(it => it.id == id) else return false
+      reviewer = @least_busy(owner, ticket, @today + ticket.days - 1)
+      @work.push(Work { owner, ticket, days_left: ticket.days, reviewer })
     }
     :finish(owner) => {
-      @done.add(@work.remove(try @work.find_where(work => work.owner == owner)).ticket.id)
-      :finish(owner)
+      at = @work.find_where(work => work.owner == owner) else return false
+      @done.add(@work.remove(at).ticket.id)
     }
     :put_back(owner) => {
-      _ = @work.remove(try @work.find_where(work => work.owner == owner))
-      :put_back(owner)
+      at = @work.find_where(work => work.owner == owner) else return false
+      _ = @work.remove(at)
     }
-    :toggle_day_off(person, days_ahead) => {
-      day = @today + days_ahead
+    :toggle_day_off(person, day) => {
+      if day < @today or day > @today + 9 { return false }
       if not @days_off.swap_remove((person, day)) { @days_off.add((person, day)) }
-      :toggle_day_off(person, day)
     }
-    :end_day => {
-      @end_day()
-      :end_day
+    :end_day => @end_day()
+  }
+
+  @pass_on_reviews()
+  true
+}
+
+fn is_accepted(edit board: Board, move: moves.Move) -> Bool {
+  moves.play(edit board, move) catch _ { return false }
+  true
+}
+
+fn compare(board: Board, model: Model) {
+  expect board.today == model.today and Set.of(board.finished).same_as(model.done)
+  expect board.jobs.size == model.work.size
+  for work in model.work {
+    expect board.jobs.get(work.owner).map(job => (job.ticket, Int(job.last_day), job.reviewer))
+      == (work.ticket, model.last_day(work), work.reviewer)
+  }
+
+  for person in Person.all {
+    picks = shortlist(board, person, :either)
+    expect picks.map(pick => pick.ticket) == model.ranked(person)
+    for pick in picks {
+      expect pick.last_day == model.today + pick.ticket.days - 1
+      expect pick.reviewer == model.least_busy(person, pick.ticket, pick.last_day)
+      expect pick.releases.sum(ticket => ticket.days) == model.credit(pick.ticket.id)
     }
   }
 }
 
-test "every shortlist agrees with the model after every step" (steps: List<Step>) {
-  set_time_limit(120s)
+fn play_on_both(steps: [Step]) {
   var board = moves.replay([]), model = opening_model()
+  compare(board, model)
   for step in steps {
-    moves.play(edit board, model.step(step) else continue)
-    expect Set.of(board.finished).same_as(model.done)
-    for person in Person.all {
-      picks = shortlist(board, person, :either)
-      expect picks.map(pick => pick.ticket) == model.ranked(person)
-      for pick in picks {
-        last_day = model.today + pick.ticket.days - 1
-        expect model.reviewers(person, pick.ticket, last_day).has(pick.reviewer)
-        expect pick.releases.sum(ticket => ticket.days) == model.credit(pick.ticket.id)
-      }
-    }
+    move = model.move_for(step) else continue
+    expect is_accepted(edit board, move) == model.play(move)
+    compare(board, model)
   }
+}
+
+test "every job, refusal and shortlist agrees with the model after every step" (steps: List<Step>) {
+  set_time_limit(120s)
+  play_on_both(steps)
+}
+
+// A generated list is too short and idle to pass reviews around. Here most people are busy, and
+// days off fall on work that's under way.
+fn busy_steps(seed: Int, count: Int) -> List<Step> {
+  var rng = random.new(seed), steps = List<Step>()
+  for _ in 0..count {
+    person = Person.all[rng.below(Person.all.size)]
+    steps.push(match rng.below(20) {
+      0..=7 => :pick_up(person, rng.below(3))
+      8..=15 => :toggle_day_off(person, rng.below(3))
+      16 => :finish(person)
+      17 => :put_back(person)
+      else => :end_day
+    })
+  }
+
+  steps
+}
+
+test "a long, busy run agrees with the model" (seed: Int) {
+  set_time_limit(120s)
+  play_on_both(busy_steps(seed, 80))
 }
