@@ -1,8 +1,11 @@
 // Plays random standups on the real board and on a slow model that's written from the brief. The
 // model calls none of the rules, and counts a job's days down where the board plans its last day.
+import json
 import random
+import test_tabs { BrowserTab, css, open_blank_tab }
 import ./backlog { Ticket }
 import ./board { Board }
+import ./calendar { date_text }
 import ./moves
 import ./sample
 import ./shortlist { shortlist }
@@ -217,4 +220,57 @@ fn busy_steps(seed: Int, count: Int) -> List<Step> {
 test "a long, busy run agrees with the model" (seed: Int) {
   set_time_limit(120s)
   play_on_both(busy_steps(seed, 80))
+}
+
+fn compare_shortlist(tab: BrowserTab, model: Model, person: Person) {
+  ranked = model.ranked(person)
+  expect tab.texts(css(".pick .id")) == ranked.map(ticket => "#{ticket.id}")
+  expect tab.texts(css(".score strong")) == ranked.map(ticket => "{model.credit(ticket.id)}")
+  expect tab.texts(css(".tile.is-ready")) == ranked.map(ticket => "{ticket.id}").sorted()
+  expect tab.texts(css(".pick .reviewer")) == ranked.map(ticket => {
+    day = model.today + ticket.days - 1
+    reviewer = model.least_busy(person, ticket, day) else panic("what's offered has a reviewer")
+    "{reviewer.first_name} reviews on {date_text(day)}"
+  })
+
+  blocked = sample.tickets.filter(ticket => not model.waits_for(ticket).is_empty())
+  expect tab.texts(css(".tile.is-blocked")) == blocked.map(ticket => "{ticket.id}")
+}
+
+// Each unfinished ticket is called ready just when it's offered, and has a solid line leading to it
+// just when it has one blocker left.
+fn compare_chains(tab: BrowserTab, model: Model, person: Person) {
+  ready = tab.texts(css(".stop.is-ready span"))
+  expect ready.sorted() == model.ranked(person).map(ticket => ticket.title).sorted()
+
+  last_links = sample.tickets.filter_map(ticket => {
+    [blocker] = model.waits_for(ticket).keys() else return none
+    "{blocker}-{ticket.id}"
+  })
+
+  expect tab.count(css("path.last")) == last_links.size
+  expect last_links.all(link => tab.count(css("path.last[data-link='{link}']")) == 1)
+}
+
+// No claim covers what's drawn. The saved moves include those that the model refuses.
+test "the page shows what the model does, part of the way through a busy run" with test_tabs {
+  set_time_limit(120s)
+  seed = each(1..=6)
+  var model = opening_model(), played = List<moves.Move>()
+  for step in busy_steps(seed, 15 * seed) {
+    move = model.move_for(step) else continue
+    _ = model.play(move)
+    played.push(move)
+  }
+
+  tab = open_blank_tab()
+  tab.store(:local, "standup", `{"moves":` + json.encode(played) + "}")
+  tab.visit("/")
+  for person in Person.all {
+    tab.click(person.first_name)
+    tab.click("Shortlist")
+    compare_shortlist(tab, model, person)
+    tab.click("Chains")
+    compare_chains(tab, model, person)
+  }
 }
