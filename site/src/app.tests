@@ -158,3 +158,12 @@ test "the standup goes on when the browser can't save" {
   tab.click("Finished early")
   expect shortlisted(tab) == "#105 #107 #106 #108 #116 #117 #119 #133"
 }
+
+test "Undo works when the browser can't save" {
+  tab = open_tab("/")
+  tab.click("Claim #110")
+  tab.set_storage_full(true)
+  tab.click("Finished early")
+  tab.click("Undo")
+  expect tab.texts(css(".doing"))[0] == "#110, ends today"
+}

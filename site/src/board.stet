@@ -39,7 +39,7 @@ pub type Board {
     @tickets == old @tickets and @finished.starts_with(old @finished) and @today >= old @today
   }
 
-pub type Refusal = not_on_offer | already_busy | not_busy | day_out_of_view
+pub type Refusal = not_on_offer | already_busy | not_busy | day_out_of_view | out_of_date
 
 pub fn Board.new(take tickets: List<Ticket>, take days: Calendar) -> Board {
   proved require tickets.all_distinct(ticket => ticket.id)

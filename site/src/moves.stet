@@ -3,7 +3,7 @@
 import json { Json }
 import ./backlog { TicketId }
 import ./board { Board, Refusal }
-import ./calendar { Day }
+import ./calendar { Day, days_in_view }
 import ./sample
 import ./team { Person }
 import ./verdict { is_pickable }
@@ -28,17 +28,9 @@ const opening: List<Move> = [
 ]
 
 pub fn play(edit board: Board, move: Move) {
+  claim succeeds == is_allowed(move, old board)
   claim if fails { identical(board, old board) }
-
-  // A claim goes through just when the person is free and the ticket with that number is on offer.
-  claim if move is :pick_up(person, id) {
-    succeeds
-        == (not (old board).jobs.has(person)
-          and (old board).tickets.any(
-            ticket => ticket.id == id and is_pickable(old board, person, ticket)
-          ))
-      and if succeeds { board.jobs.get(person)?.ticket.id == id }
-  }
+  claim if succeeds and move is :pick_up(person, id) { board.jobs.get(person)?.ticket.id == id }
 
   match move {
     :pick_up(person, id) => board.pick_up(person, board.ticket(id) else fail Refusal.not_on_offer)
@@ -46,6 +38,16 @@ pub fn play(edit board: Board, move: Move) {
     :put_back(person) => board.put_back(person)
     :toggle_day_off(person, day) => board.toggle_day_off(person, day)
     :end_day => board.end_day()
+  }
+}
+
+spec fn is_allowed(move: Move, board: Board) -> Bool {
+  match move {
+    :pick_up(person, id) => not board.jobs.has(person)
+      and board.tickets.any(ticket => ticket.id == id and is_pickable(board, person, ticket))
+    :finish(person) | :put_back(person) => board.jobs.has(person)
+    :toggle_day_off(_, day) => board.today <= day < board.today + days_in_view
+    :end_day => true
   }
 }
 
@@ -57,4 +59,34 @@ pub fn replay(moves: [Move]) -> Board {
   }
 
   board
+}
+
+// Adds a move that was made while `shown` was on the screen. It's tried on the board that `played`
+// gives, since another tab may have got there first.
+pub fn record(edit played: List<Move>, move: Move, shown: Board) {
+  spec newest = replay(old played)
+  claim succeeds == (is_allowed(move, newest) and means_the_same(move, shown, newest))
+  claim played == if succeeds { old played + [move] } else { old played }
+
+  // Nobody finishes or puts back a ticket other than the one that they saw.
+  claim if succeeds and move is :finish(person) | :put_back(person) {
+    newest.jobs.get(person)?.ticket.id == shown.jobs.get(person)?.ticket.id
+  }
+
+  var current = replay(played)
+  if not means_the_same(move, shown, current) { fail Refusal.out_of_date }
+  play(edit current, move)
+  played.push(move)
+}
+
+// Only a claim names its ticket. What the other moves do depends on the board that they meet.
+fn means_the_same(move: Move, shown: Board, newest: Board) -> Bool {
+  match move {
+    :pick_up(_, _) => true
+    :finish(person) | :put_back(person) =>
+      shown.jobs.get(person)?.ticket.id == newest.jobs.get(person)?.ticket.id
+    :toggle_day_off(person, day) =>
+      shown.calendar.is_in(person, day) == newest.calendar.is_in(person, day)
+    :end_day => shown.today == newest.today
+  }
 }

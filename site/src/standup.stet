@@ -3,6 +3,7 @@ import json { Json }
 import storage
 import widgets/toasts
 import ./backlog { TicketId }
+import ./board { Refusal }
 import ./moves { Move }
 import ./news
 import ./shortlist { Familiarity, shortlist }
@@ -58,24 +59,33 @@ pub fn select(chosen: Person) { @person = chosen }
 
 pub fn set_familiarity(chosen: Familiarity) { @familiarity = chosen }
 
-// The move is tried on the newest saved board, since another tab may have got there first.
 pub fn play(move: Move) {
-  @saved.change(newest => {
-    var current = moves.replay(newest.moves)
-    moves.play(edit current, move)
-    newest.moves.push(move)
-  }) catch _ {
-    toasts.show("The board has just changed, so that can't be done now.", kind: :warning)
+  shown = copy @board
+  @saved.change(newest => moves.record(edit newest.moves, move, shown)) catch _ {
+    warn_of_change()
     return
   }
 
   toasts.show(news.headline(move, @previous, @board))
 }
 
+// A tab that has missed a move would otherwise take back one that it has never shown.
 pub fn undo() {
   if not @has_moves { return }
-  @saved.change(newest => { _ = newest.moves.pop() })
+  shown = copy @saved.value.moves
+  @saved.change(newest => {
+    if newest.moves != shown { fail Refusal.out_of_date }
+    _ = newest.moves.pop()
+  }) catch _ {
+    warn_of_change()
+    return
+  }
+
   toasts.show("The last move was undone.")
+}
+
+fn warn_of_change() {
+  toasts.show("The board has just changed, so that can't be done now.", kind: :warning)
 }
 
 pub fn start_over() { @saved.set(Saved {}) }

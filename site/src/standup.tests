@@ -62,3 +62,50 @@ test "a claim that's still allowed is saved after the moves that the tab missed"
   expect warnings(tab).is_empty() and tab.count(css("[data-kind='info']")) == 1
   expect tab.stored(:local, "standup") == saved_text([:pick_up(:kenji, 106), :pick_up(:priya, 105)])
 }
+
+test "a stale tab can't finish or put back a ticket other than the one that it shows" {
+  newest: List<Move> = [:put_back(:mateo), :pick_up(:mateo, 105)]
+  tab = open_tab("/")
+  tab.click("Mateo")
+  save_unheard(tab, newest)
+  tab.click(each("Finished early", "Put it back"))
+  expect warnings(tab) == [warning] and tab.stored(:local, "standup") == saved_text(newest)
+}
+
+test "doing what another tab has just done doesn't cancel a day off, or skip a standup" {
+  (button, move) =
+    each(("Kenji off on Wed 3 Mar", Move.toggle_day_off(:kenji, 2)), ("Next standup", Move.end_day))
+  tab = open_tab("/")
+  save_unheard(tab, [move])
+  tab.click(button)
+  expect warnings(tab) == [warning] and tab.stored(:local, "standup") == saved_text([move])
+
+  // Now that the tab has caught up, the same click is meant.
+  tab.click(button)
+  expect tab.stored(:local, "standup") == saved_text([move, move])
+}
+
+test "a stale tab's other moves go through, if they still mean what they did" {
+  (button, move) = each(
+    ("Finished early", Move.finish(:mateo)),
+    ("Put it back", Move.put_back(:mateo)),
+    ("Kenji off on Wed 3 Mar", Move.toggle_day_off(:kenji, 2)),
+    ("Next standup", Move.end_day),
+  )
+  tab = open_tab("/")
+  tab.click("Mateo")
+  save_unheard(tab, [:toggle_day_off(:mateo, 2)])
+  tab.click(button)
+  expect tab.stored(:local, "standup") == saved_text([:toggle_day_off(:mateo, 2), move])
+}
+
+test "Undo doesn't take back a move that the tab has never shown" {
+  newest: List<Move> = [:pick_up(:priya, 105), :pick_up(:kenji, 106)]
+  tab = open_tab("/")
+  tab.click("Claim #105")
+  save_unheard(tab, newest)
+  tab.click("Undo")
+  expect warnings(tab) == [warning] and tab.stored(:local, "standup") == saved_text(newest)
+  tab.click("Undo")
+  expect tab.stored(:local, "standup") == saved_text([:pick_up(:priya, 105)])
+}
