@@ -26,8 +26,12 @@ These were my readings, and the owner may want others.
 
 - **"Before anyone leaves" includes the author.** A ticket isn't offered to someone who has a day
   off before it would end. Today counts as its first day, and weekends don't count.
+- **A ticket has one area, which is that of the first module that it lists.** That alone decides who
+  can review it and which side of the switch it's on. Seven tickets have modules in two areas. #104
+  (delivery/slots, checkout/orders) is Delivery, and #132 (checkout/cart, accounts/profile) is
+  Checkout, so a reviewer may not know all of the code. Overlap looks at every module.
 - **A reviewer has to know the ticket's area.** Of those who do, the one who has promised the fewest
-  reviews is suggested.
+  reviews is suggested. A tie goes to whoever comes first in the row of names.
 - **Waiting work is measured in estimated days,** and only of tickets that are released directly.
   A tie goes to the shorter ticket, and then to the lower number.
 - **A parent is an epic.** It has blockers, but no parent or work of its own.
