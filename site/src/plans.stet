@@ -123,12 +123,6 @@ pub proof fn same_promises_owe_the_same(
 
   claim owed_by_then(reviewer, next, before, after)
     == owed_by_then(reviewer, next, other_before, other_after)
-
-  count_same(
-    Person.all,
-    owner => promised_by_then(owner, next, before, after) == reviewer,
-    owner => promised_by_then(owner, next, other_before, other_after) == reviewer,
-  )
 }
 
 // Fits what's left of each job into a new calendar, from `today` on.
