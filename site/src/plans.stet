@@ -149,8 +149,9 @@ pub fn replanned(jobs: Jobs, today: Day, from: Calendar, to: Calendar) -> Jobs {
     planned[owner] = job.moved(owner, today, from, to)
   }
 
-  // This comes second, so that nobody is passed over for a promise that they're about to lose.
   spec kept = planned
+
+  // This comes second, so that nobody is passed over for a promise that they're about to lose.
   find_reviewers(edit planned, to)
   prove every reviewer: Person {
     every next: Person {
@@ -183,8 +184,11 @@ fn Job.moved(self, owner: Person, today: Day, from: Calendar, to: Calendar) -> J
 
   days_left = max(1, from.days_in(owner, today, @last_day))
   last_day = to.last_day_of(owner, today, days_left)
+
+  // If the calendar is the same, the work can end neither sooner nor later than it did.
   proof each_day_in_counts(to, owner, today, last_day, @last_day)
   proof each_day_in_counts(to, owner, today, @last_day, last_day)
+
   is_kept = @reviewer is some(reviewer) and can_review(reviewer, owner, @ticket.area, last_day, to)
   Job { ticket: @ticket, last_day, reviewer: if is_kept { @reviewer } else { none } }
 }
@@ -241,6 +245,7 @@ fn find_reviewers(edit jobs: Jobs, days: Calendar) {
       job.reviewer = reviewers.suggest(owner, job.ticket.area, job.last_day, days, promised)
     }
 
+    // This turn used the right counts, and doesn't change those that earlier turns used.
     prove every reviewer: Person {
       owed_by_then(reviewer, owner, old jobs, jobs) == reviews_owed(earlier, reviewer)
     }
