@@ -41,42 +41,88 @@ These were my readings, and the owner may want others.
   they started today, but has to finish or put back their ticket to claim from it.
 - **A day off that's booked later moves the end of claimed work,** or passes its review to someone
   else. If nobody can review it, it waits. "Finished early" is taken to mean that it was reviewed.
+- **A review is passed on only when its reviewer can't do it,** and goes to whoever has promised the
+  fewest of the reviews that still stand. If several are passed on at once, they're given out in the
+  order of their authors' names in the row.
+- **A tab that has missed another's moves gets a warning,** and nothing is saved, if its move is no
+  longer allowed or would now do something else, such as finish a different ticket or skip a standup.
 - **The calendar is made up too.** It starts on Tuesday 2 March, and moves only at "Next standup".
 
 ## What's proved
 
-These hold for any backlog and any days off, with this team.
+These hold with this team, for any days off and for any backlog whose tickets have different numbers,
+as the sample's are proved to.
+
+**Shortlists**
 
 - A ticket is never called ready while it or its parent has an unfinished blocker.
 - A ticket is credited with releasing another just when that one is blocked now, and wouldn't be if
   this one were finished. No two tickets get credit for the same one.
 - A suggested reviewer is someone else, who knows the area and is in on the day the work should end.
+  Nobody else like that has promised fewer reviews.
 - A shortlist has every ticket that's unfinished, unclaimed, unblocked, clear of colleagues' code,
-  done before the person's next day off, reviewable and allowed by the switch. It has no others, and
-  those that release the most days come first.
+  done before the person's next day off, reviewable and allowed by the switch. It has each just once,
+  and no others. Those that release the most days come first, then the shorter, then the lower number.
+- The reason that's found for a ticket not being ready is true, as are the blockers, colleague, module
+  or day that it names.
+
+**Moves**
+
 - A claim succeeds just when the person is free and the ticket passes those tests, apart from the
   switch. No colleague is then offered that ticket, or any that shares its code.
+- Finishing finishes just that person's ticket, and putting back finishes none. Neither they nor a
+  claim change a colleague's job, the date or the days off.
+- Booking or canceling a day off changes just that day for that person, and finishes nothing. Everyone
+  keeps their ticket, with as many days of work left on it as before.
+- A new standup finishes just the work that was due and had a reviewer. Other work keeps its last day,
+  or if it was waiting for a review, moves to its author's next day in.
+- Through days off and new standups, a reviewer keeps a promise for as long as they can. A review
+  that's passed on goes to whoever can do it and has promised the fewest by then.
+- A move that's refused changes nothing.
 - Whatever moves are made, no two people hold the same ticket or module, and nobody holds a blocked
-  ticket. Claimed work has a reviewer who meets the rule above, unless nobody does.
+  ticket. Claimed work has a reviewer who is someone else, knows the area and is in on its last day,
+  unless there's nobody like that. No ticket is finished twice or while it's blocked, and only Undo
+  and Start over make one unfinished.
+
+**Saving**
+
+- A move is added to a list of moves just when the board that the list gives allows it. Finishing or
+  putting back also has to be of the ticket that the tab was showing.
+- Start over happens only after a yes in a dialog. Only it, a move and Undo write to the storage.
+
+### Where the proofs stop
+
+- They cover calls that return. They don't rule out a panic, such as from an absurd estimate.
+- They end at the values that the views are given. No claim says what's drawn, or which person, ticket
+  or board a view passes in.
+- They take the data as given: each ticket's area, modules and blockers, and who knows which area.
+- The two claims about Start over and the storage rely on Stet's model of a page, which is experimental.
+- `Board.pick_up` requires a ticket from its own backlog. That's checked at run time wherever it isn't
+  proved.
 
 ## What's only tested
 
-- How far a day off moves claimed work, which work a new standup finishes, the order of ties, and
-  the count of the reviews that each person has promised. Random standups are also compared with a
-  slow model, in site/src/model.tests.
-- Which reason is given for leaving a ticket out, the dates, and the news of what a move changed.
-- That the sample backlog has no cycles and can be finished.
-- Saving, Undo, and all that's drawn. Page tests compare the lists, figures, calendar and chains with
-  answers that were worked out by hand.
+- That each button and each saved move calls the right rule, and that replaying skips a refused move.
+  Random standups, some long and busy, are compared with a slow model in site/src/model.tests, down to
+  each job's last day and reviewer.
+- Which of two equally busy reviewers is asked, and which reason is given when several are true.
+- The wording of the reasons, the dates, and the news of what a move changed.
+- Each sample ticket's area, and that the sample has no cycles and can be finished.
+- That the page tries each move on the newest saved list, and warns if it's refused.
+- Undo, storage that's full or damaged, and that a stale tab can't skip a standup or cancel a day off
+  that it meant to book.
+- All that's drawn. Page tests compare the lists, figures, calendar and chains with answers that were
+  worked out by hand, and the shortlists, ready and blocked tiles and solid lines with the model.
 
 The browser has no lock on its storage, so if two tabs make a move within a few milliseconds, one of
-the moves may be lost. The rules still hold, since the board is rebuilt from the saved moves.
+the moves may be lost. No test has that race. The board's rules still hold, since it's rebuilt from
+the saved moves.
 
 ## The code
 
-In site/src, the rules build up from `backlog`, `calendar` and `reviewers` to `verdict`, `board` and
-`shortlist`. `sample` is the backlog, and `moves` plays a list of moves on it. `standup` has the
-page's state, and views/ draws it.
+In site/src, the rules build up from `backlog`, `calendar`, `reviewers` and `plans` to `verdict`,
+`board` and `shortlist`. `sample` is the backlog, and `moves` plays a list of moves on it. `standup`
+has the page's state, and views/ draws it.
 
 The page uses Stet's look, icons, avatar, data table, tabs, dialogs, toasts, tooltips and shortcuts.
 It leaves these parts:
