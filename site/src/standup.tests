@@ -109,3 +109,21 @@ test "Undo doesn't take back a move that the tab has never shown" {
   tab.click("Undo")
   expect tab.stored(:local, "standup") == saved_text([:pick_up(:priya, 105)])
 }
+
+test "a stale tab's Next standup doesn't finish a ticket that the tab has never shown" {
+  newest: List<Move> = [:pick_up(:kenji, 110)]
+  tab = open_tab("/")
+  save_unheard(tab, newest)
+  tab.click("Next standup")
+  expect warnings(tab) == [warning] and tab.stored(:local, "standup") == saved_text(newest)
+}
+
+test "a stale tab's claim doesn't get a reviewer or a day that its card didn't show" {
+  // Jonas would review it instead, or else Noor would, but on Thursday.
+  newest: List<Move> = each([:toggle_day_off(:noor, 2)], [:toggle_day_off(:noor, 3), :end_day])
+  tab = open_tab("/")
+  save_unheard(tab, newest)
+  expect tab.texts(css("[data-ticket='105'] .reviewer")) == ["Noor reviews on Wed 3 Mar"]
+  tab.click("Claim #105")
+  expect warnings(tab) == [warning] and tab.stored(:local, "standup") == saved_text(newest)
+}
