@@ -98,6 +98,7 @@ pub fn Board.pick_up(edit self, person: Person, ticket: Ticket) {
       and job.last_day == @today + ticket.days - 1
       and job.reviewer is some(reviewer)
       and is_least_busy(reviewer, person, ticket.area, job.last_day, old @jobs, @calendar)
+      and verdict.judge(old self, person, ticket) == :ready(job.last_day, reviewer)
   }
 
   if @jobs.has(person) { fail Refusal.already_busy }
@@ -214,7 +215,9 @@ pub fn Board.end_day(edit self) {
   @replan(copy @calendar, @today + 1)
 }
 
-spec fn is_done_on(job: Job, day: Day) -> Bool { job.last_day == day and job.reviewer is not none }
+pub spec fn is_done_on(job: Job, day: Day) -> Bool {
+  job.last_day == day and job.reviewer is not none
+}
 
 // How many days the owner is in for, from `first` to the end of their job.
 spec fn work_left(board: Board, owner: Person, first: Day) -> Int {

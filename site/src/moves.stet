@@ -2,11 +2,11 @@
 // played on it, so that list is all that has to be saved, and Undo only has to shorten it.
 import json { Json }
 import ./backlog { TicketId }
-import ./board { Board, Refusal }
+import ./board { Board, Refusal, is_done_on }
 import ./calendar { Day, days_in_view }
 import ./sample
 import ./team { Person }
-import ./verdict { is_pickable }
+import ./verdict { is_pickable, judge }
 
 pub type Move =
   | pick_up(person: Person, id: TicketId)
@@ -31,6 +31,10 @@ pub fn play(edit board: Board, move: Move) {
   claim succeeds == is_allowed(move, old board)
   claim if fails { identical(board, old board) }
   claim if succeeds and move is :pick_up(person, id) { board.jobs.get(person)?.ticket.id == id }
+  claim every id: TicketId {
+    board.finished.has(id)
+      == ((old board).finished.has(id) or (succeeds and finishes(move, old board, id)))
+  }
 
   match move {
     :pick_up(person, id) => board.pick_up(person, board.ticket(id) else fail Refusal.not_on_offer)
@@ -51,6 +55,14 @@ spec fn is_allowed(move: Move, board: Board) -> Bool {
   }
 }
 
+spec fn finishes(move: Move, board: Board, id: TicketId) -> Bool {
+  match move {
+    :finish(person) => board.jobs.get(person)?.ticket.id == id
+    :end_day => any _, job in board.jobs { job.ticket.id == id and is_done_on(job, board.today) }
+    :pick_up(_, _) | :put_back(_) | :toggle_day_off(_, _) => false
+  }
+}
+
 pub fn replay(moves: [Move]) -> Board {
   var board = Board(sample.tickets, sample.days_off)
   for move in opening + moves {
@@ -68,9 +80,28 @@ pub fn record(edit played: List<Move>, move: Move, shown: Board) {
   claim succeeds == (is_allowed(move, newest) and means_the_same(move, shown, newest))
   claim played == if succeeds { old played + [move] } else { old played }
 
+  // A tab that's up to date can make any move that the rules allow.
+  claim if identical(shown, newest) { succeeds == is_allowed(move, newest) }
+
+  // Whatever the move, it finishes just the tickets that it would have on the board that was shown.
+  claim if succeeds {
+    every id: TicketId { finishes(move, newest, id) == finishes(move, shown, id) }
+  }
+
   // Nobody finishes or puts back a ticket other than the one that they saw.
   claim if succeeds and move is :finish(person) | :put_back(person) {
     newest.jobs.get(person)?.ticket.id == shown.jobs.get(person)?.ticket.id
+  }
+
+  // A claim gets the last day and the reviewer that its card showed.
+  claim if succeeds and move is :pick_up(person, id) and newest.ticket(id) is some(ticket) {
+    judge(newest, person, ticket) == judge(shown, person, ticket)
+  }
+
+  // No standup is skipped, and a click that was meant to book a day off never cancels one.
+  claim if succeeds and move is :end_day { newest.today == shown.today }
+  claim if succeeds and move is :toggle_day_off(person, day) {
+    newest.calendar.is_in(person, day) == shown.calendar.is_in(person, day)
   }
 
   var current = replay(played)

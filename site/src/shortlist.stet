@@ -74,6 +74,11 @@ pub fn shortlist(board: Board, person: Person, familiarity: Familiarity) -> List
     )
   }
 
+  // Each pick shows the plan that claiming it would give, even if two reviewers are equally busy.
+  claim every pick in result {
+    verdict.judge(board, person, pick.ticket) == :ready(pick.last_day, pick.reviewer)
+  }
+
   // Each pick is credited with just what it would free, and those that free the most come first.
   claim every pick in result {
     pick.releases == board.tickets.filter(ticket => is_freed(ticket, pick.ticket.id, board))
