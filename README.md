@@ -45,7 +45,8 @@ These were my readings, and the owner may want others.
   fewest of the reviews that still stand. If several are passed on at once, they're given out in the
   order of their authors' names in the row.
 - **A tab that has missed another's moves gets a warning,** and nothing is saved, if its move is no
-  longer allowed or would now do something else, such as finish a different ticket or skip a standup.
+  longer allowed or would now do something else, such as finish a different ticket, skip a standup
+  or claim a ticket with another reviewer or last day than its card showed.
 - **The calendar is made up too.** It starts on Tuesday 2 March, and moves only at "Next standup".
 
 ## What's proved
@@ -69,7 +70,8 @@ as the sample's are proved to.
 **Moves**
 
 - A claim succeeds just when the person is free and the ticket passes those tests, apart from the
-  switch. No colleague is then offered that ticket, or any that shares its code.
+  switch. It gets the shortlist's last day and reviewer. No colleague is then offered that ticket, or
+  any that shares its code.
 - Finishing finishes just that person's ticket, and putting back finishes none. Neither they nor a
   claim change a colleague's job, the date or the days off.
 - Booking or canceling a day off changes just that day for that person, and finishes nothing. Everyone
@@ -86,8 +88,11 @@ as the sample's are proved to.
 
 **Saving**
 
-- A move is added to a list of moves just when the board that the list gives allows it. Finishing or
-  putting back also has to be of the ticket that the tab was showing.
+- A move is added to a list of moves only if the board that the list gives allows it. If that's the
+  board that the tab was showing, every allowed move is added.
+- A move from a stale tab finishes or puts back just the tickets that it would have on the board that
+  was shown. A claim gets the last day and reviewer that were shown, no standup is skipped, and a day
+  off isn't canceled when it was meant to be booked.
 - Start over happens only after a yes in a dialog. Only it, a move and Undo write to the storage.
 
 ### Where the proofs stop
@@ -109,8 +114,8 @@ as the sample's are proved to.
 - The wording of the reasons, the dates, and the news of what a move changed.
 - Each sample ticket's area, and that the sample has no cycles and can be finished.
 - That the page tries each move on the newest saved list, and warns if it's refused.
-- Undo, storage that's full or damaged, and that a stale tab can't skip a standup or cancel a day off
-  that it meant to book.
+- Undo, storage that's full or damaged, and that a stale tab's move goes through if it still means the
+  same.
 - All that's drawn. Page tests compare the lists, figures, calendar and chains with answers that were
   worked out by hand, and the shortlists, ready and blocked tiles and solid lines with the model.
 

@@ -157,6 +157,12 @@ pub fn Board.toggle_day_off(edit self, person: Person, day: Day) {
   @replan(days, @today)
 }
 
+// The person's ticket, if the next standup would finish it.
+pub fn Board.due_ticket(self, person: Person) -> TicketId? {
+  job = try @jobs.get(person)
+  if job.last_day == @today and job.reviewer is not none { job.ticket.id } else { none }
+}
+
 // Moves on to the next working day. Work that was due is finished, unless nobody could review it.
 pub fn Board.end_day(edit self) {
   claim @today == old @today + 1 and @calendar == old @calendar
@@ -207,7 +213,7 @@ pub fn Board.end_day(edit self) {
 
     invariant @finished.starts_with(old @finished)
 
-    if @jobs.get(owner) is some(job) and job.last_day == @today and job.reviewer is not none {
+    if @due_ticket(owner) is not none {
       @finish(owner) catch _ { panic("the owner of a job is busy") }
     }
   }

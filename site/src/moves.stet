@@ -110,14 +110,16 @@ pub fn record(edit played: List<Move>, move: Move, shown: Board) {
   played.push(move)
 }
 
-// Only a claim names its ticket. What the other moves do depends on the board that they meet.
+// What a move does depends on the board that it meets.
 fn means_the_same(move: Move, shown: Board, newest: Board) -> Bool {
   match move {
-    :pick_up(_, _) => true
+    :pick_up(person, id) => newest.ticket(id) is some(ticket)
+      and judge(shown, person, ticket) == judge(newest, person, ticket)
     :finish(person) | :put_back(person) =>
       shown.jobs.get(person)?.ticket.id == newest.jobs.get(person)?.ticket.id
     :toggle_day_off(person, day) =>
       shown.calendar.is_in(person, day) == newest.calendar.is_in(person, day)
     :end_day => shown.today == newest.today
+      and Person.all.all(owner => shown.due_ticket(owner) == newest.due_ticket(owner))
   }
 }
