@@ -22,3 +22,20 @@ test "the keys do nothing behind the help, or in the search box" {
   tab.press_in(css("input[type=search]"), "n")
   expect tab.texts(css("#today")) == ["Tuesday 2 March"]
 }
+
+test "holding N down goes on by one standup" {
+  tab = open_tab("/")
+  tab.key_down("n")
+  for _ in 0..3 { tab.key_repeat("n") }
+  tab.key_up("n")
+  expect tab.texts(css("#today")) == ["Wednesday 3 March"]
+}
+
+test "holding Ctrl+Z down undoes one move" {
+  tab = open_tab("/")
+  for _ in 0..3 { tab.press("n") }
+  tab.key_down("ctrl")
+  tab.key_down("z")
+  for _ in 0..3 { tab.key_repeat("z") }
+  expect tab.texts(css("#today")) == ["Thursday 4 March"]
+}
