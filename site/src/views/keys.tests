@@ -39,3 +39,18 @@ test "holding Ctrl+Z down undoes one move" {
   for _ in 0..3 { tab.key_repeat("z") }
   expect tab.texts(css("#today")) == ["Thursday 4 March"]
 }
+
+// What's saved and what shows after the keys have been held, in a browser with some moves to lose.
+fn after_holding(keys: Str, repeats: Int) -> (Text?, Text) {
+  tab = open_tab("/", browser: "held for {repeats}")
+  for _ in 0..3 { tab.click("Next standup") }
+  held = keys.replace("mod", "ctrl").split('+').list()
+  for key in held { tab.key_down(key) }
+  for _ in 0..repeats { tab.key_repeat(held[held.size - 1]) }
+  (tab.stored(:local, "standup"), tab.screen())
+}
+
+test "every shortcut does the same when it's held down as when it's pressed once" {
+  keys = commands[each(0..commands.size)].keys
+  expect after_holding(keys, 3) == after_holding(keys, 0)
+}
