@@ -11,7 +11,8 @@ would release. It runs in the browser, with no server.
 - **Finish early,** put a ticket back, or go on to the **next standup.**
 - **Chains** draws what's waiting for what, and **Backlog** is a table of everything.
 
-Moves are saved in the browser, and can be undone. Press `?` for the keys.
+Moves are saved in the browser, and can be undone. Press `?` for the keys. One that's held down
+acts once.
 
     stet run --watch    # serves it at http://127.0.0.1:8080, and needs Node 22.15 or later
     stet test           # some of the tests need Chromium

@@ -27,7 +27,12 @@ view Page() {
 
   <div
     class="page"
-    on.keydown={if @listener.press(event, keys.commands) is some(shortcut) { keys.run(shortcut) }}
+    on.keydown={
+      // A key that's held would otherwise run through the standups, or undo every move.
+      if @listener.press(event, keys.commands) is some(shortcut) and not event.repeat {
+        keys.run(shortcut)
+      }
+    }
   >
     <TopBar/>
     <main>
