@@ -1,10 +1,11 @@
 // A tab that's frozen, or in the back/forward cache, misses what other tabs save. These tests
 // play the other tab by writing to the storage unheard.
-import test_tabs { BrowserTab, css, open_tab }
+import test_tabs { BrowserTab, css, open_blank_tab, open_tab }
 
 with test_tabs
 
 const warning = "The board has just changed, so that can't be done now. ×"
+const unreadable = "The saved moves couldn't be read, so the board doesn't show them."
 
 fn saved_text(played: List<Move>) -> Text { json.encode(Saved { moves: played }) }
 
@@ -126,4 +127,32 @@ test "a stale tab's claim doesn't get a reviewer or a day that its card didn't s
   expect tab.texts(css("[data-ticket='105'] .reviewer")) == ["Noor reviews on Wed 3 Mar"]
   tab.click("Claim #105")
   expect warnings(tab) == [warning] and tab.stored(:local, "standup") == saved_text(newest)
+}
+
+fn alerts(tab: BrowserTab) -> List<Text> { tab.texts(css("[role='alert']")) }
+
+fn open_with(saved: Str) -> BrowserTab {
+  tab = open_blank_tab()
+  tab.store(:local, "standup", saved)
+  tab.visit("/")
+  tab
+}
+
+test "the page says if its saved moves can't be read" {
+  tab = open_with(`{"moves":["end_day",{"toggle_day_off":["priya",-1]},"end_day"]}`)
+  expect tab.texts(css("#today")) == ["Tuesday 2 March"]
+  expect alerts(tab) == [unreadable]
+
+  tab.click("Next standup")
+  expect alerts(tab).is_empty()
+}
+
+test "the page says if it has left saved moves out" {
+  tab = open_with(saved_text([:end_day, :pick_up(:priya, 120), :finish(:priya)]))
+  expect alerts(tab) == ["The board leaves out 2 saved moves that the rules don't allow."]
+
+  tab.click("Undo")
+  expect alerts(tab) == ["The board leaves out 1 saved move that the rules don't allow."]
+  tab.click("Undo")
+  expect alerts(tab).is_empty()
 }
