@@ -252,20 +252,28 @@ fn compare_chains(tab: BrowserTab, model: Model, person: Person) {
   expect last_links.all(link => tab.count(css("path.last[data-link='{link}']")) == 1)
 }
 
+// No saved move is missing from the board unless the page says so.
+fn compare_refusals(tab: BrowserTab, refused: Int) {
+  counts = tab.texts(css("[role='alert']"))
+    .flat_map(text => text.words().list().filter_map(word => word.to_int()))
+  expect counts == if refused == 0 { [] } else { [refused] }
+}
+
 // No claim covers what's drawn. The saved moves include those that the model refuses.
 test "the page shows what the model does, part of the way through a busy run" with test_tabs {
   set_time_limit(120s)
   seed = each(1..=6)
-  var model = opening_model(), played = List<moves.Move>()
+  var model = opening_model(), played = List<moves.Move>(), refused = 0
   for step in busy_steps(seed, 15 * seed) {
     move = model.move_for(step) else continue
-    _ = model.play(move)
+    if not model.play(move) { refused += 1 }
     played.push(move)
   }
 
   tab = open_blank_tab()
   tab.store(:local, "standup", `{"moves":` + json.encode(played) + "}")
   tab.visit("/")
+  compare_refusals(tab, refused)
   for person in Person.all {
     tab.click(person.first_name)
     tab.click("Shortlist")

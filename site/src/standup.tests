@@ -156,3 +156,9 @@ test "the page says if it has left saved moves out" {
   tab.click("Undo")
   expect alerts(tab).is_empty()
 }
+
+test "whichever byte a save has lost, the page says that moves are missing" {
+  whole = saved_text([:pick_up(:priya, 105), :end_day])
+  at = each(0..whole.size)
+  expect alerts(open_with(whole[..at] + whole[at + 1..])).size == 1
+}
