@@ -48,6 +48,8 @@ These were my readings, and the owner may want others.
 - **A tab that has missed another's moves gets a warning,** and nothing is saved, if its move is no
   longer allowed or would now do something else, such as finish a different ticket, skip a standup
   or claim a ticket with another reviewer or last day than its card showed.
+- **A saved move that the rules refuse is left out,** and a save that can't be read is set aside. The
+  page says so in either case.
 - **The calendar is made up too.** It starts on Tuesday 2 March, and moves only at "Next standup".
 
 ## What's proved
@@ -108,9 +110,9 @@ as the sample's are proved to.
 
 ## What's only tested
 
-- That each button and each saved move calls the right rule, and that replaying skips a refused move.
-  Random standups, some long and busy, are compared with a slow model in site/src/model.tests, down to
-  each job's last day and reviewer.
+- That each button and each saved move calls the right rule, and that replaying skips a refused move
+  and the page counts it. Random standups, some long and busy, are compared with a slow model in
+  site/src/model.tests, down to each job's last day and reviewer.
 - Which of two equally busy reviewers is asked, and which reason is given when several are true.
 - The wording of the reasons, the dates, and the news of what a move changed.
 - Each sample ticket's area, and that the sample has no cycles and can be finished.

@@ -2,6 +2,7 @@
 
 main { display: grid; grid-template-columns: minmax(0, 1fr); gap: 1rem; padding: 0 }
 
+.alert { margin: 0 }
 .workspace { display: grid; grid-template-columns: minmax(0, 1fr); gap: 1rem; align-items: start }
 .column { display: grid; grid-template-columns: minmax(0, 1fr); gap: 1rem; margin: 0; padding: 0 }
 

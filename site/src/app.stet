@@ -36,6 +36,7 @@ view Page() {
   >
     <TopBar/>
     <main>
+      <MissingMoves/>
       <Roster/>
       <tabs.Panel id="screens" class="column">
         match standup.screen {
@@ -51,6 +52,19 @@ view Page() {
     <toasts.ToastList/>
     <tooltips.Tooltips/>
   </div>
+}
+
+view MissingMoves() {
+  if standup.is_unreadable {
+    <p class="alert warning" role="alert">
+      "The saved moves couldn't be read, so the board doesn't show them."
+    </p>
+  } else if standup.moves_left_out > 0 {
+    count = standup.moves_left_out.with_noun("saved move", "saved moves")
+    <p class="alert warning" role="alert">
+      "The board leaves out {count} that the rules don't allow."
+    </p>
+  }
 }
 
 view ShortlistScreen() {

@@ -63,15 +63,24 @@ spec fn finishes(move: Move, board: Board, id: TicketId) -> Bool {
   }
 }
 
-pub fn replay(moves: [Move]) -> Board {
-  var board = Board(sample.tickets, sample.days_off)
-  for move in opening + moves {
-    // Saved moves may have been edited by hand. One that breaks the rules is left out.
-    play(edit board, move) catch _ { continue }
+// Saved moves may have been edited by hand, or made under other rules. One that breaks today's
+// rules is left out, and counted.
+pub data Replay { board: Board, left_out: Int }
+
+pub fn Replay.new(moves: [Move]) -> Replay {
+  var board = Board(sample.tickets, sample.days_off), left_out = 0
+  for move in opening {
+    play(edit board, move) catch _ { panic("the opening keeps the rules") }
   }
 
-  board
+  for move in moves {
+    play(edit board, move) catch _ { left_out += 1 }
+  }
+
+  Replay { board, left_out }
 }
+
+pub fn replay(moves: [Move]) -> Board { Replay(moves).board }
 
 // Adds a move that was made while `shown` was on the screen. It's tried on the board that `played`
 // gives, since another tab may have got there first.

@@ -4,7 +4,7 @@ import storage
 import widgets/toasts
 import ./backlog { TicketId }
 import ./board { Refusal }
-import ./moves { Move }
+import ./moves { Move, Replay }
 import ./news
 import ./shortlist { Familiarity, shortlist }
 import ./standing
@@ -13,13 +13,18 @@ import ./team { Person }
 data Saved { moves: List<Move> = [] }
 Saved is Json
 
+// The page always writes its list, so a save that lacks one is damaged, and not empty.
+fn read_saved(text: Str) -> Saved? {
+  if text.contains(`"moves"`) { json.try_decode<Saved>(text) } else { none }
+}
+
 pub table Screen | label: Str {
   shortlist      | "Shortlist"
   chains         | "Chains"
   backlog        | "Backlog"
 }
 
-live saved = storage.slot("standup", Saved {})
+live saved = storage.slot("standup", Saved {}, from_text: read_saved)
 
 pub var screen = Screen.shortlist
 pub var person = Person.priya
@@ -28,7 +33,10 @@ pub var is_help_open = false
 var pointed_at: TicketId? = none
 var opened_id: TicketId? = none
 
-pub live board = moves.replay(@saved.value.moves)
+live replayed = Replay(@saved.value.moves)
+pub live board = @replayed.board
+pub live moves_left_out = @replayed.left_out
+pub live is_unreadable = @saved.is_unreadable
 
 // The board as it was before the latest move, to show what that changed.
 pub live previous = moves.replay(@saved.value.moves[..max(0, @saved.value.moves.size - 1)])
