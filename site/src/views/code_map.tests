@@ -1,4 +1,4 @@
-import test_tabs { css, open_tab }
+import test_tabs { css, open_tab, role, wait }
 
 with test_tabs
 
@@ -18,4 +18,11 @@ test "each area names those who can review it" {
   tab = open_tab("/")
   expect tab.attribute(css(".area:first-child .experts"), "aria-label")
     == "Known by Priya, Kenji and Mateo"
+}
+
+test "the keyboard can find out whose dots those are" {
+  tab = open_tab("/")
+  tab.press_in("Jonas off on Mon 15 Mar", "tab")
+  wait(1s)
+  expect tab.texts(role(:tooltip)) == ["Known by Priya, Kenji and Mateo"]
 }

@@ -1,4 +1,4 @@
-import test_tabs { css, open_tab }
+import test_tabs { css, open_tab, role, wait }
 
 with test_tabs
 
@@ -38,4 +38,12 @@ test "three people who each claim their best pick, in tabs of their own, get dif
     expect tab.texts(css(".doing"))[..3]
       == ["#105, ends Wed 3", "#109, ends Thu 4", "#110, ends today"]
   }
+}
+
+test "the keyboard can find out which tickets someone has lost" {
+  tab = open_tab("/")
+  tab.click("Claim #106")
+  tab.press_in("Priya", "tab")
+  wait(1s)
+  expect tab.texts(role(:tooltip)) == ["Lost #106 and #116"]
 }
