@@ -127,6 +127,19 @@ test "every screen fits a phone, a tablet and a laptop" {
   }
 }
 
+// Tab passes over the tiles, since the Backlog table has their titles and reasons.
+test "every tooltip is on something that Tab stops at" {
+  tab = open_tab("/")
+  tab.click("Claim #108")
+  tab.click("Finished early")
+  tab.click("Next standup")
+  expect tab.count(css(".gained")) > 0 and tab.count(css(".lost")) > 0
+
+  tab.click(each("Shortlist", "Chains", "Backlog", "#109, Days off", "How it works"))
+  tab_stops = "button:enabled:not([tabindex='-1']), [tabindex='0']"
+  expect tab.count(css("[data-tip]:not(.tile)")) == tab.count(css("[data-tip]:is({tab_stops})"))
+}
+
 test "clicking at random breaks nothing" {
   set_time_limit(120s)
   open_tab("/").run_random_steps(80)
