@@ -26,7 +26,7 @@ view Experts(area: Area) {
   live experts = Person.all.filter(person => knows(person, area))
   live label = "Known by {listed(@experts.map(person => Text(person.first_name)))}"
 
-  <span class="experts" role="img" aria-label={@label} data-tip={@label}>
+  <span class="experts" role="img" tabindex="0" aria-label={@label} data-tip={@label}>
     for person in @experts { <span class="dot person-{person.name}"></span> }
   </span>
 }

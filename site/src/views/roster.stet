@@ -24,6 +24,7 @@ view Member(person: Person) {
     aria-label={person.first_name}
     aria-describedby="about-{person.name}"
     aria-pressed={standup.person == person}
+    data-tip={changes(@ripple)}
     on.click={standup.select(person)}
   >
     <Face person={person}/>
@@ -33,19 +34,22 @@ view Member(person: Person) {
       <span class="options">
         <span class="count">"{@options.size} ready"</span>
         if not @ripple.gained.is_empty() {
-          <span class="change gained" data-tip="Gained {numbers(@ripple.gained)}">
-            "+{@ripple.gained.size}"
-          </span>
+          <span class="change gained">"+{@ripple.gained.size}"</span>
         }
         if not @ripple.lost.is_empty() {
-          <span class="change lost" data-tip="Lost {numbers(@ripple.lost)}">
-            "−{@ripple.lost.size}"
-          </span>
+          <span class="change lost">"−{@ripple.lost.size}"</span>
         }
         if @options.first() is some(best) { <span class="best">"#{best.ticket.id} first"</span> }
       </span>
     </span>
   </button>
+}
+
+fn changes(ripple: news.Ripple) -> Text? {
+  var phrases = List<Text>()
+  if not ripple.gained.is_empty() { phrases.push("Gained {numbers(ripple.gained)}") }
+  if not ripple.lost.is_empty() { phrases.push("Lost {numbers(ripple.lost)}") }
+  if phrases.is_empty() { none } else { phrases.join(". ") }
 }
 
 fn doing(person: Person) -> Text {

@@ -10,7 +10,7 @@ test "a claim shows what each person has lost, until it's undone" {
 
   // Priya keeps #116, which is in her own code. Amara and Noor never had time for #106.
   expect tab.texts(css(".change")) == ["−1", "−2", "−1", "−2", "−1", "−2"]
-  expect tab.attribute(css(".person-kenji .lost"), "data-tip") == "Lost #106 and #116"
+  expect tab.attribute(css(".member.person-kenji"), "data-tip") == "Lost #106 and #116"
   tab.click("Undo")
   expect tab.count(css(".change")) == 0
 }
@@ -46,4 +46,13 @@ test "the keyboard can find out which tickets someone has lost" {
   tab.press_in("Priya", "tab")
   wait(1s)
   expect tab.texts(role(:tooltip)) == ["Lost #106 and #116"]
+}
+
+// #110 releases #133, and Kenji, who is off on Friday, no longer has time for three days' work.
+test "a name's tooltip has both its gains and its losses" {
+  tab = open_tab("/")
+  expect tab.attribute("Kenji", "data-tip") is none
+  tab.click("Claim #110")
+  tab.click("Next standup")
+  expect tab.attribute("Kenji", "data-tip") == "Gained #133. Lost #106 and #109"
 }
