@@ -32,3 +32,10 @@ test "a row opens its ticket" {
   tab.click("Keep all prices in one table")
   expect tab.texts(css(".outlook")) == ["Done Finished and reviewed."]
 }
+
+test "searching for #105 finds that ticket, and those that wait for it" {
+  tab = open_tab("/")
+  tab.click("Backlog")
+  tab.type(css("input[type=search]"), "#105")
+  expect tab.texts(css("tbody td:first-child")) == ["105", "120", "121", "122", "123", "140"]
+}
