@@ -1,4 +1,5 @@
 import test_tabs { css, open_tab }
+import ../sample
 
 with test_tabs
 
@@ -38,4 +39,15 @@ test "searching for #105 finds that ticket, and those that wait for it" {
   tab.click("Backlog")
   tab.type(css("input[type=search]"), "#105")
   expect tab.texts(css("tbody td:first-child")) == ["105", "120", "121", "122", "123", "140"]
+}
+
+test "every ticket can be found by its number, however that's written" {
+  set_time_limit(120s)
+  prefix = each("#", "")
+  tab = open_tab("/")
+  tab.click("Backlog")
+  for ticket in sample.tickets {
+    tab.type(css("input[type=search]"), "{prefix}{ticket.id}")
+    expect tab.texts(css("tbody td:first-child")).has("{ticket.id}")
+  }
 }
