@@ -9,6 +9,7 @@ import ./parts { StandingBadge }
 
 data Row {
   id: Int,
+  number: Text,  // This is only for the search, since the rest of the page writes "#105".
   title: Text,
   area: Text,
   days: Int,
@@ -22,7 +23,7 @@ Row is fields.Fields
 pub view BacklogTable() {
   live rows = standup.judged.map(it => row_for(it))
   live columns = [
-    column("id", "#", width: 64),
+    column("id", "#", width: 64, also_shows: ["number"]),
     column("title", "Ticket", width: 310, cell_class: "wrap"),
     column("area", "Area", filter: true, width: 100),
     column("days", "Days", width: 72, searchable: false),
@@ -59,6 +60,7 @@ fn row_for(judged: Judged) -> Row {
   ticket = judged.ticket
   Row {
     id: ticket.id,
+    number: "#{ticket.id}",
     title: ticket.title,
     area: ticket.area.label,
     days: ticket.days,
