@@ -67,3 +67,10 @@ test "the calendar and the next day off move on with the standups" {
   expect row(tab, "amara") == "106 106 106 . . . off off . ."
   expect desk(tab)[1] == "Knows Payments and Accounts. Next day off: Fri 12 Mar."
 }
+
+test "a ticket that was claimed from the keyboard and put back isn't still sketched in" {
+  tab = open_tab("/")
+  tab.press_in("Claim #108", "enter")
+  tab.press_in("Put it back", "enter")
+  expect row(tab, "priya") == "105 105 . . off off . . . ."
+}
