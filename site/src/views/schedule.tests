@@ -1,3 +1,4 @@
+import random
 import test_tabs { BrowserTab, css, open_tab }
 import ./reading { desk, shortlisted }
 
@@ -73,4 +74,24 @@ test "a ticket that was claimed from the keyboard and put back isn't still sketc
   tab.press_in("Claim #108", "enter")
   tab.press_in("Put it back", "enter")
   expect row(tab, "priya") == "105 105 . . off off . . . ."
+}
+
+test "whatever keys are pressed, the sketch is of the card that has the focus, or else the best" {
+  set_time_limit(120s)
+  var rng = random.new(each(1..=3))
+  keys = ["1", "2", "3", "n", "ctrl+z", "ctrl+z", "enter"]
+  tab = open_tab("/")
+  for _ in 0..30 {
+    claimable = tab.texts(css(".pick:has(.plan button:enabled) .id"))
+    if not claimable.is_empty() and rng.below(3) == 0 {
+      tab.focus("Claim {claimable[rng.below(claimable.size)]}")
+    }
+
+    tab.press(keys[rng.below(keys.size)])
+    focused = tab.texts(css(".pick:has(:focus) .id"))
+    best = tab.texts(css(".pick.best:has(.plan button:enabled) .id"))
+    sketched =
+      tab.texts(css(".legend li:has(.swatch)")).map(text => Text(text.cut_last(' ').1 else ""))
+    expect sketched == if best.is_empty() or focused.is_empty() { best } else { focused }
+  }
 }
