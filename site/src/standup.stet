@@ -57,7 +57,11 @@ pub live opened = if @opened_id is some(id) { @board.ticket(id) } else { none }
 
 pub fn open(id: TicketId?) { @opened_id = id }
 
-pub fn point_at(id: TicketId?) { @pointed_at = id }
+pub fn point_at(id: TicketId) { @pointed_at = id }
+
+pub fn stop_pointing_at(id: TicketId) {
+  if @pointed_at == id { @pointed_at = none }
+}
 
 pub fn show(chosen: Screen) { @screen = chosen }
 

@@ -13,14 +13,21 @@ pub view PickCard(pick: Pick, is_best: Bool) {
   live released_days = total_days(pick.releases)
   live is_familiar = knows(standup.person, @ticket.area)
 
+  // A card that's removed while it has the focus gets no focusout.
+  task forget_when_removed {
+    id = pick.ticket.id
+    on_exit(() => standup.stop_pointing_at(id))
+    await sleep(forever)
+  }
+
   <li
     class="panel pick"
     class.best={is_best}
     data-ticket={@ticket.id}
     on.pointerenter={standup.point_at(@ticket.id)}
-    on.pointerleave={standup.point_at(none)}
+    on.pointerleave={standup.stop_pointing_at(@ticket.id)}
     on.focusin={standup.point_at(@ticket.id)}
-    on.focusout={standup.point_at(none)}
+    on.focusout={standup.stop_pointing_at(@ticket.id)}
   >
     <p class="score" class.nothing={@released_days == 0}>
       <strong>"{@released_days}"</strong>
