@@ -96,6 +96,7 @@ as the sample's are proved to.
 - A move from a stale tab finishes or puts back just the tickets that it would have on the board that
   was shown. A claim gets the last day and reviewer that were shown, no standup is skipped, and a day
   off isn't canceled when it was meant to be booked.
+- Undo takes just the latest move off a list, and does so just when that's the list that was shown.
 - Start over happens only after a yes in a dialog. Only it, a move and Undo write to the storage.
 
 ### Where the proofs stop
@@ -116,9 +117,9 @@ as the sample's are proved to.
 - Which of two equally busy reviewers is asked, and which reason is given when several are true.
 - The wording of the reasons, the dates, and the news of what a move changed.
 - Each sample ticket's area, and that the sample has no cycles and can be finished.
-- That the page tries each move on the newest saved list, and warns if it's refused.
-- Undo, storage that's full or damaged, and that a stale tab's move goes through if it still means the
-  same.
+- That the page tries each move and each Undo on the newest saved list, saves the result, and warns if
+  it's refused. A stale tab's move goes through if it still means the same.
+- Storage that's full or damaged, keys that are held, and that the keyboard reaches the tooltips.
 - All that's drawn. Page tests compare the lists, figures, calendar and chains with answers that were
   worked out by hand, and the shortlists, ready and blocked tiles and solid lines with the model.
 

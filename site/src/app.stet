@@ -18,7 +18,7 @@ import ./views/schedule { Schedule }
 import ./views/sieve { Sieve }
 import ./views/top_bar { TopBar }
 
-// Starting over can't be undone, so the saved moves are only ever cleared after a yes.
+// Starting over can't be undone, so it happens only after a yes.
 claim before standup.start_over() { dialog.confirm returned true }
 claim never uses Storage.set except [standup.play, standup.undo, standup.start_over]
 

@@ -119,6 +119,17 @@ pub fn record(edit played: List<Move>, move: Move, shown: Board) {
   played.push(move)
 }
 
+// Takes back the latest of the `shown` moves. A tab that has missed a move would otherwise take back
+// one that it has never shown.
+pub fn take_back(edit played: List<Move>, shown: [Move]) {
+  claim succeeds == (old played == shown and not shown.is_empty())
+  claim if fails { played == old played }
+  claim if succeeds { shown.starts_with(played) and played.size == shown.size - 1 }
+
+  if played != shown { fail Refusal.out_of_date }
+  _ = played.pop() else fail Refusal.out_of_date
+}
+
 // What a move does depends on the board that it meets.
 fn means_the_same(move: Move, shown: Board, newest: Board) -> Bool {
   match move {

@@ -3,7 +3,6 @@ import json { Json }
 import storage
 import widgets/toasts
 import ./backlog { TicketId }
-import ./board { Refusal }
 import ./moves { Move, Replay }
 import ./news
 import ./shortlist { Familiarity, shortlist }
@@ -81,14 +80,10 @@ pub fn play(move: Move) {
   toasts.show(news.headline(move, @previous, @board))
 }
 
-// A tab that has missed a move would otherwise take back one that it has never shown.
 pub fn undo() {
   if not @has_moves { return }
   shown = copy @saved.value.moves
-  @saved.change(newest => {
-    if newest.moves != shown { fail Refusal.out_of_date }
-    _ = newest.moves.pop()
-  }) catch _ {
+  @saved.change(newest => moves.take_back(edit newest.moves, shown)) catch _ {
     warn_of_change()
     return
   }
