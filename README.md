@@ -21,9 +21,29 @@ acts once.
 
 It's written in Stet, whose pages are experimental. This one has only been tried in Chromium.
 
+## Questions for the owner
+
+The brief doesn't settle these, and each can mislead someone or lose a move as it's built today.
+
+1. **Should "Finished early" need a reviewer who's in?** Claim #119 for Priya, and book Noor off on
+   Tuesday and Wednesday. The page says that nobody can review it, but the button still marks it
+   "Finished and reviewed", and would release whatever waited for it. It could be refused instead.
+2. **Should a reviewer know every area that a ticket changes?** Priya may review #115 without knowing
+   its delivery code. But nobody knows both areas of #122, #132 or #135, so they'd need two reviewers.
+3. **Should a busy person's shortlist start from the day that they're free?** Mateo is busy until
+   Thursday, yet his #105 is "Ready", with Noor to review it on Wednesday. He can't claim it on those
+   terms until he's free, and on Friday it's Jonas who would review it, on Monday.
+4. **Does a review need its author to be in?** Work that has waited for a reviewer also waits out its
+   author's days off, and its code stays in use. It could end on the reviewer's first day back.
+5. **Will anything move in two tabs at once?** The browser has no lock on its storage. In Chromium,
+   two scripted clicks at the same instant lost a move 10 times in 10, with no warning. At 2 ms apart
+   that was 3 in 10, and at 5 ms none, though a busy tab widens the gap. One person can't click that
+   fast, and the board's rules still hold. No test has this race. Closing it means saving each move
+   under a key of its own.
+
 ## Where the brief is silent
 
-These were my readings, and the owner may want others.
+These are the page's readings, and the owner may want others.
 
 - **"Before anyone leaves" includes the author.** A ticket isn't offered to someone who has a day
   off before it would end. Today counts as its first day, and weekends don't count.
@@ -47,7 +67,8 @@ These were my readings, and the owner may want others.
   order of their authors' names in the row.
 - **A tab that has missed another's moves gets a warning,** and nothing is saved, if its move is no
   longer allowed or would now do something else, such as finish a different ticket, skip a standup
-  or claim a ticket with another reviewer or last day than its card showed.
+  or claim a ticket with another reviewer or last day than its card showed. Start over erases every
+  tab's moves, whether it has seen them or not.
 - **A saved move that the rules refuse is left out,** and a save that can't be read is set aside. The
   page says so in either case.
 - **The calendar is made up too.** It starts on Tuesday 2 March, and moves only at "Next standup".
@@ -122,10 +143,6 @@ as the sample's are proved to.
 - Storage that's full or damaged, keys that are held, and that the keyboard reaches the tooltips.
 - All that's drawn. Page tests compare the lists, figures, calendar and chains with answers that were
   worked out by hand, and the shortlists, ready and blocked tiles and solid lines with the model.
-
-The browser has no lock on its storage, so if two tabs make a move within a few milliseconds, one of
-the moves may be lost. No test has that race. The board's rules still hold, since it's rebuilt from
-the saved moves.
 
 ## The code
 
