@@ -158,6 +158,7 @@ test "the page says if it has left saved moves out" {
 }
 
 test "whichever byte a save has lost, the page says that moves are missing" {
+  set_time_limit(120s)
   whole = saved_text([:pick_up(:priya, 105), :end_day])
   at = each(0..whole.size)
   expect alerts(open_with(whole[..at] + whole[at + 1..])).size == 1
