@@ -119,8 +119,8 @@ pub fn record(edit played: List<Move>, move: Move, shown: Board) {
   played.push(move)
 }
 
-// Takes back the latest of the `shown` moves. A tab that has missed a move would otherwise take back
-// one that it has never shown.
+// Takes back the latest of the `shown` moves. A tab that has missed a move would otherwise take
+// back one that it has never shown.
 pub fn take_back(edit played: List<Move>, shown: [Move]) {
   claim succeeds == (old played == shown and not shown.is_empty())
   claim if fails { played == old played }
