@@ -71,3 +71,18 @@ test "a double click on Claim claims once" {
   tab.click("Undo")
   expect tab.is_disabled("Undo")
 }
+
+// Amara is off on Wednesday, and she's the only other person who knows Payments.
+test "a ticket can't be finished early while nobody is in to review it" {
+  tab = open_tab("/")
+  tab.click("Next standup")
+  tab.click("Mateo")
+  expect tab.is_disabled("Finished early")
+}
+
+test "a ticket can't be finished early by an author who's off" {
+  tab = open_tab("/")
+  tab.click("Mateo off on Tue 2 Mar")
+  tab.click("Mateo")
+  expect tab.is_disabled("Finished early")
+}
