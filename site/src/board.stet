@@ -1,8 +1,8 @@
 // Where the team stands on one day: what's finished, who is on what, and who will review it.
 import ./backlog { Ticket, TicketId, are_apart, is_ready }
-import ./calendar { Calendar, Day, days_in_view, days_present }
+import ./calendar { Calendar, Day, days_in_view, days_present, is_present }
 import ./plans { Job, Jobs, is_least_busy, is_planned, is_shared_out }
-import ./team { Person }
+import ./team { Person, knows }
 import ./verdict { is_pickable }
 
 pub type Board {
@@ -38,6 +38,22 @@ pub type Board {
   claim every method {
     @tickets == old @tickets and @finished.starts_with(old @finished) and @today >= old @today
   }
+  // However a ticket is finished, its author is in that day, and so is someone who can review it.
+  claim every method {
+    every id in @finished {
+      (old @finished).has(id)
+        or any author, job in old @jobs {
+          job.ticket.id == id and can_finish_today(old self, author, job.ticket)
+        }
+    }
+  }
+
+// A review needs its author, to answer the comments, and someone else who knows the area.
+pub spec fn can_finish_today(board: Board, author: Person, ticket: Ticket) -> Bool {
+  is_present(board.calendar, author, board.today) and any other: Person {
+    other != author and knows(other, ticket.area) and is_present(board.calendar, other, board.today)
+  }
+}
 
 pub type Refusal = not_on_offer | already_busy | not_busy | day_out_of_view | out_of_date
 

@@ -143,6 +143,8 @@ fn Model.play(edit self, move: moves.Move) -> Bool {
     }
     :finish(owner) => {
       at = @work.find_where(work => work.owner == owner) else return false
+      if @days_off.has((owner, @today)) { return false }
+      if @reviewers(owner, @work[at].ticket, @today).is_empty() { return false }
       @done.add(@work.remove(at).ticket.id)
     }
     :put_back(owner) => {
