@@ -25,9 +25,6 @@ It's written in Stet, whose pages are experimental. This one has only been tried
 
 The brief doesn't settle these, and each can mislead someone or lose a move as it's built today.
 
-1. **Should "Finished early" need a reviewer who's in?** Claim #119 for Priya, and book Noor off on
-   Tuesday and Wednesday. The page says that nobody can review it, but the button still marks it
-   "Finished and reviewed", and would release whatever waited for it. It could be refused instead.
 2. **Should a reviewer know every area that a ticket changes?** Priya may review #115 without knowing
    its delivery code. But nobody knows both areas of #122, #132 or #135, so they'd need two reviewers.
 3. **Should a busy person's shortlist start from the day that they're free?** Mateo is busy until
@@ -61,7 +58,11 @@ These are the page's readings, and the owner may want others.
 - **Everyone has one ticket at a time.** Someone who's busy still has a shortlist, worked out as if
   they started today, but has to finish or put back their ticket to claim from it.
 - **A day off that's booked later moves the end of claimed work,** or passes its review to someone
-  else. If nobody can review it, it waits. "Finished early" is taken to mean that it was reviewed.
+  else. If nobody can review it, it waits.
+- **"Finished early" needs the author to be in today, and someone else who knows the ticket's area.**
+  That needn't be whoever promised the review, and the planned last day doesn't matter. Otherwise the
+  button is disabled and says why, naming the author's day off first. "Put it back" still works. Who's
+  in is judged when the ticket is finished, so booking that day off afterwards doesn't reopen it.
 - **A review is passed on only when its reviewer can't do it,** and goes to whoever has promised the
   fewest of the reviews that still stand. If several are passed on at once, they're given out in the
   order of their authors' names in the row.
@@ -96,6 +97,8 @@ as the sample's are proved to.
 - A claim succeeds just when the person is free and the ticket passes those tests, apart from the
   switch. It gets the shortlist's last day and reviewer. No colleague is then offered that ticket, or
   any that shares its code.
+- However a ticket is finished, its author is then in for the day, and so is someone else who knows
+  its area. Finishing early succeeds whenever that's so, and otherwise the reason that's found is true.
 - Finishing finishes just that person's ticket, and putting back finishes none. Neither they nor a
   claim change a colleague's job, the date or the days off.
 - Booking or canceling a day off changes just that day for that person, and finishes nothing. Everyone

@@ -2,6 +2,7 @@
 import ./backlog { Ticket, TicketId, are_apart, is_ready }
 import ./calendar { Calendar, Day, days_in_view, days_present, is_present }
 import ./plans { Job, Jobs, is_least_busy, is_planned, is_shared_out }
+import ./reviewers { can_review }
 import ./team { Person, knows }
 import ./verdict { is_pickable }
 
@@ -41,10 +42,9 @@ pub type Board {
   // However a ticket is finished, its author is in that day, and so is someone who can review it.
   claim every method {
     every id in @finished {
-      (old @finished).has(id)
-        or any author, job in old @jobs {
-          job.ticket.id == id and can_finish_today(old self, author, job.ticket)
-        }
+      (old @finished).has(id) or any author, job in old @jobs {
+        job.ticket.id == id and can_finish_today(old self, author, job.ticket)
+      }
     }
   }
 
@@ -55,7 +55,7 @@ pub spec fn can_finish_today(board: Board, author: Person, ticket: Ticket) -> Bo
   }
 }
 
-pub type Refusal = not_on_offer | already_busy | not_busy | day_out_of_view | out_of_date
+pub type Refusal = not_on_offer | already_busy | not_busy | held_up | day_out_of_view | out_of_date
 
 pub fn Board.new(take tickets: List<Ticket>, take days: Calendar) -> Board {
   proved require tickets.all_distinct(ticket => ticket.id)
@@ -122,15 +122,33 @@ pub fn Board.pick_up(edit self, person: Person, ticket: Ticket) {
   @jobs[person] = Job { ticket, last_day, reviewer }
 }
 
+pub type Holdup = author_off | no_reviewer
+
+// Why the ticket can't be finished today. Anyone who can review it will do, whoever promised to.
+pub fn Board.holdup(self, author: Person, ticket: Ticket) -> Holdup? {
+  claim (result is none) == can_finish_today(self, author, ticket)
+  claim (result is some(:author_off)) == not is_present(@calendar, author, @today)
+
+  if not @calendar.is_in(author, @today) { return :author_off }
+  has_reviewer = Person.all.any(other => can_review(other, author, ticket.area, @today, @calendar))
+  if has_reviewer { none } else { :no_reviewer }
+}
+
 // The person's ticket is done and reviewed, ahead of time or not.
 pub fn Board.finish(edit self, person: Person) {
-  claim succeeds == (old @jobs).has(person)
-  claim if (old @jobs).get(person) is some(job) { @finished == old @finished + [job.ticket.id] }
-  claim not @jobs.has(person) and leaves_the_rest(old self, self, person)
+  claim succeeds
+    == ((old @jobs).get(person) is some(job) and can_finish_today(old self, person, job.ticket))
+  claim if succeeds and (old @jobs).get(person) is some(job) {
+    @finished == old @finished + [job.ticket.id] and not @jobs.has(person)
+  }
+
+  claim leaves_the_rest(old self, self, person)
   claim if fails { identical(self, old self) }
 
-  job = @jobs.swap_remove(person) else fail Refusal.not_busy
+  job = @jobs.get(person) else fail Refusal.not_busy
+  if @holdup(person, job.ticket) is not none { fail Refusal.held_up }
   @finished.push(job.ticket.id)
+  _ = @jobs.swap_remove(person)
 }
 
 pub fn Board.put_back(edit self, person: Person) {
@@ -230,7 +248,7 @@ pub fn Board.end_day(edit self) {
     invariant @finished.starts_with(old @finished)
 
     if @due_ticket(owner) is not none {
-      @finish(owner) catch _ { panic("the owner of a job is busy") }
+      @finish(owner) catch _ { panic("work that's due has its author and its reviewer in") }
     }
   }
 

@@ -239,6 +239,20 @@ fn compare_shortlist(tab: BrowserTab, model: Model, person: Person) {
   expect tab.texts(css(".tile.is-blocked")) == blocked.map(ticket => "{ticket.id}")
 }
 
+fn compare_desk(tab: BrowserTab, model: Model, person: Person) {
+  work = model.work.first_where(work => work.owner == person) else return
+  reasons: List<Text> = if model.days_off.has((person, model.today)) {
+    ["{person.first_name} is off"]
+  } else if model.reviewers(person, work.ticket, model.today).is_empty() {
+    ["nobody else who knows {work.ticket.area.label} is in to review it"]
+  } else {
+    []
+  }
+
+  expect tab.texts(css(".holdup")) == reasons.map(reason => "It can't be finished today: {reason}.")
+  expect tab.is_enabled("Finished early") == reasons.is_empty() and tab.is_enabled("Put it back")
+}
+
 // Each unfinished ticket is called ready just when it's offered, and has a solid line leading to it
 // just when it has one blocker left.
 fn compare_chains(tab: BrowserTab, model: Model, person: Person) {
@@ -279,6 +293,7 @@ test "the page shows what the model does, part of the way through a busy run" wi
   for person in Person.all {
     tab.click(person.first_name)
     tab.click("Shortlist")
+    compare_desk(tab, model, person)
     compare_shortlist(tab, model, person)
     tab.click("Chains")
     compare_chains(tab, model, person)

@@ -2,7 +2,7 @@
 // played on it, so that list is all that has to be saved, and Undo only has to shorten it.
 import json { Json }
 import ./backlog { TicketId }
-import ./board { Board, Refusal, is_done_on }
+import ./board { Board, Refusal, can_finish_today, is_done_on }
 import ./calendar { Day, days_in_view }
 import ./sample
 import ./team { Person }
@@ -49,7 +49,9 @@ spec fn is_allowed(move: Move, board: Board) -> Bool {
   match move {
     :pick_up(person, id) => not board.jobs.has(person)
       and board.tickets.any(ticket => ticket.id == id and is_pickable(board, person, ticket))
-    :finish(person) | :put_back(person) => board.jobs.has(person)
+    :finish(person) =>
+      board.jobs.get(person) is some(job) and can_finish_today(board, person, job.ticket)
+    :put_back(person) => board.jobs.has(person)
     :toggle_day_off(_, day) => board.today <= day < board.today + days_in_view
     :end_day => true
   }

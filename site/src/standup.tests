@@ -129,6 +129,15 @@ test "a stale tab's claim doesn't get a reviewer or a day that its card didn't s
   expect warnings(tab) == [warning] and tab.stored(:local, "standup") == saved_text(newest)
 }
 
+test "a stale tab can't finish a ticket once its author or its only reviewer is off" {
+  newest: List<Move> = [:toggle_day_off(each(Person.amara, Person.mateo), 1)]
+  tab = open_tab("/")
+  tab.click("Mateo")
+  save_unheard(tab, newest)
+  tab.click("Finished early")
+  expect warnings(tab) == [warning] and tab.stored(:local, "standup") == saved_text(newest)
+}
+
 fn alerts(tab: BrowserTab) -> List<Text> { tab.texts(css("[role='alert']")) }
 
 fn open_with(saved: Str) -> BrowserTab {
@@ -155,6 +164,13 @@ test "the page says if it has left saved moves out" {
   expect alerts(tab) == ["The board leaves out 1 saved move that the rules don't allow."]
   tab.click("Undo")
   expect alerts(tab).is_empty()
+}
+
+test "a saved finish that nobody could have reviewed is left out" {
+  tab = open_with(`{"moves":["end_day",{"finish":"mateo"}]}`)
+  expect tab.texts(css("#today")) == ["Wednesday 3 March"]
+  expect tab.texts(css(".doing"))[3] == "#102, ends Thu 4"
+  expect alerts(tab) == ["The board leaves out 1 saved move that the rules don't allow."]
 }
 
 test "whichever byte a save has lost, the page says that moves are missing" {

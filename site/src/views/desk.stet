@@ -1,6 +1,7 @@
 // What the chosen person is on now. It's drawn even when they're free, so that a claim doesn't
 // slide its buttons under the second half of a double click.
 import icons { Icon }
+import ../board { Holdup }
 import ../calendar { date_text }
 import ../plans { Job }
 import ../standup
@@ -37,6 +38,8 @@ fn next_day_off() -> Text {
 }
 
 view Busy(job: Job) {
+  live holdup = standup.board.holdup(standup.person, job.ticket)
+
   <p>
     <strong>"{standup.person.first_name} is on #{job.ticket.id}: {job.ticket.title}"</strong>
     match job.reviewer {
@@ -48,8 +51,25 @@ view Busy(job: Job) {
   </p>
   <div class="buttons">
     <button class="ghost" on.click={standup.play(:put_back(standup.person))}>"Put it back"</button>
-    <button class="primary" on.click={standup.play(:finish(standup.person))}>
+    <button
+      class="primary"
+      disabled={@holdup is not none}
+      aria-describedby={if @holdup is none { none } else { "holdup" }}
+      on.click={standup.play(:finish(standup.person))}
+    >
       <Icon name={icons.check}/>"Finished early"
     </button>
   </div>
+  if @holdup is some(holdup) {
+    <p id="holdup" class="holdup">
+      "It can't be finished today: {explain(holdup, job.ticket.area)}."
+    </p>
+  }
+}
+
+fn explain(holdup: Holdup, area: Area) -> Text {
+  match holdup {
+    :author_off => "{standup.person.first_name} is off"
+    :no_reviewer => "nobody else who knows {area.label} is in to review it"
+  }
 }

@@ -1,4 +1,4 @@
-import test_tabs { css, open_tab }
+import test_tabs { BrowserTab, css, open_tab }
 import ./reading { desk, shortlisted }
 
 with test_tabs
@@ -72,17 +72,65 @@ test "a double click on Claim claims once" {
   expect tab.is_disabled("Undo")
 }
 
+// What's said beside "Finished early", which is disabled just when something is.
+fn holdups(tab: BrowserTab) -> List<Text> {
+  said = tab.texts(css(".holdup"))
+  expect tab.is_disabled("Finished early") == not said.is_empty()
+  said
+}
+
 // Amara is off on Wednesday, and she's the only other person who knows Payments.
 test "a ticket can't be finished early while nobody is in to review it" {
   tab = open_tab("/")
   tab.click("Next standup")
   tab.click("Mateo")
-  expect tab.is_disabled("Finished early")
+  expect holdups(tab)
+    == ["It can't be finished today: nobody else who knows Payments is in to review it."]
+
+  tab.click("Amara off on Wed 3 Mar")
+  expect holdups(tab).is_empty()
+  tab.click("Finished early")
+  expect tab.has_text(css("body"), "Mateo finished early. #102 is done")
 }
 
 test "a ticket can't be finished early by an author who's off" {
   tab = open_tab("/")
   tab.click("Mateo off on Tue 2 Mar")
   tab.click("Mateo")
-  expect tab.is_disabled("Finished early")
+  expect holdups(tab) == ["It can't be finished today: Mateo is off."]
+
+  // That's still the reason when there's no reviewer either.
+  tab.click("Amara off on Tue 2 Mar")
+  expect holdups(tab) == ["It can't be finished today: Mateo is off."]
+}
+
+test "finishing early needs a reviewer today, and not on the planned last day" {
+  tab = open_tab("/")
+  tab.click("Claim #119")
+  tab.click("Noor off on Tue 2 Mar")
+  tab.click("Noor off on Wed 3 Mar")
+  expect holdups(tab)
+    == ["It can't be finished today: nobody else who knows Search is in to review it."]
+
+  tab.click("Noor off on Tue 2 Mar")
+  expect desk(tab)[1] == "Nobody can review it on Wed 3 Mar, so it will wait."
+  expect holdups(tab).is_empty()
+  tab.click("Finished early")
+  expect tab.has_text(css("body"), "Priya finished early. #119 is done.")
+}
+
+test "someone who's off can put a ticket back, and anyone who's in can review in their place" {
+  tab = open_tab("/")
+  tab.click("Claim #106")
+  tab.click("Mateo off on Tue 2 Mar")
+  tab.click("Mateo")
+  expect holdups(tab) == ["It can't be finished today: Mateo is off."]
+  tab.click("Put it back")
+  expect desk(tab)[0] == "Mateo is off today"
+
+  // Kenji knows Checkout too.
+  tab.click("Priya")
+  expect desk(tab)[1] == "Mateo reviews on Thu 4 Mar." and holdups(tab).is_empty()
+  tab.click("Finished early")
+  expect tab.has_text(css("body"), "#106 is done, which releases #124 and #125.")
 }
