@@ -25,8 +25,6 @@ It's written in Stet, whose pages are experimental. This one has only been tried
 
 The brief doesn't settle these, and each can mislead someone or lose a move as it's built today.
 
-2. **Should a reviewer know every area that a ticket changes?** Priya may review #115 without knowing
-   its delivery code. But nobody knows both areas of #122, #132 or #135, so they'd need two reviewers.
 3. **Should a busy person's shortlist start from the day that they're free?** Mateo is busy until
    Thursday, yet his #105 is "Ready", with Noor to review it on Wednesday. He can't claim it on those
    terms until he's free, and on Friday it's Jonas who would review it, on Monday.
@@ -48,8 +46,10 @@ These are the page's readings, and the owner may want others.
   can review it and which side of the switch it's on. Seven tickets have modules in two areas. #104
   (delivery/slots, checkout/orders) is Delivery, and #132 (checkout/cart, accounts/profile) is
   Checkout, so a reviewer may not know all of the code. Overlap looks at every module.
-- **A reviewer has to know the ticket's area.** Of those who do, the one who has promised the fewest
-  reviews is suggested. A tie goes to whoever comes first in the row of names.
+- **A ticket has one reviewer, who has to know its area.** Of those who can review it, someone who
+  knows every area that it changes comes first, however many reviews they've promised. After that it's
+  whoever has promised the fewest, and then whoever comes first in the row of names. That order holds
+  on a card, in a claim and when a review is passed on.
 - **Waiting work is measured in estimated days,** and only of tickets that are released directly.
   A tie goes to the shorter ticket, and then to the lower number.
 - **A parent is an epic.** It has blockers, but no parent or work of its own.
@@ -63,9 +63,9 @@ These are the page's readings, and the owner may want others.
   That needn't be whoever promised the review, and the planned last day doesn't matter. Otherwise the
   button is disabled and says why, naming the author's day off first. "Put it back" still works. Who's
   in is judged when the ticket is finished, so booking that day off afterwards doesn't reopen it.
-- **A review is passed on only when its reviewer can't do it,** and goes to whoever has promised the
-  fewest of the reviews that still stand. If several are passed on at once, they're given out in the
-  order of their authors' names in the row.
+- **A review is passed on only when its reviewer can't do it,** even if a better one comes back.
+  Only the promises that still stand count in choosing the next. If several are passed on at once,
+  they're given out in the order of their authors' names in the row.
 - **A tab that has missed another's moves gets a warning,** and nothing is saved, if its move is no
   longer allowed or would now do something else, such as finish a different ticket, skip a standup
   or claim a ticket with another reviewer or last day than its card showed. Start over erases every
@@ -85,7 +85,8 @@ as the sample's are proved to.
 - A ticket is credited with releasing another just when that one is blocked now, and wouldn't be if
   this one were finished. No two tickets get credit for the same one.
 - A suggested reviewer is someone else, who knows the area and is in on the day the work should end.
-  Nobody else like that has promised fewer reviews.
+  If anyone like that knows every area that the ticket changes, so does the reviewer. Nobody who's level
+  with them on that has promised fewer reviews.
 - A shortlist has every ticket that's unfinished, unclaimed, unblocked, clear of colleagues' code,
   done before the person's next day off, reviewable and allowed by the switch. It has each just once,
   and no others. Those that release the most days come first, then the shorter, then the lower number.
@@ -106,7 +107,9 @@ as the sample's are proved to.
 - A new standup finishes just the work that was due and had a reviewer. Other work keeps its last day,
   or if it was waiting for a review, moves to its author's next day in.
 - Through days off and new standups, a reviewer keeps a promise for as long as they can. A review
-  that's passed on goes to whoever can do it and has promised the fewest by then.
+  that's passed on is given in the same order as on a shortlist, counting the promises made by then.
+- No move gives a review to someone who knows only part of a ticket's code, if someone who knows all
+  of it could take it then.
 - A move that's refused changes nothing.
 - Whatever moves are made, no two people hold the same ticket or module, and nobody holds a blocked
   ticket. Claimed work has a reviewer who is someone else, knows the area and is in on its last day,
@@ -138,7 +141,8 @@ as the sample's are proved to.
 - That each button and each saved move calls the right rule, and that replaying skips a refused move
   and the page counts it. Random standups, some long and busy, are compared with a slow model in
   site/src/model.tests, down to each job's last day and reviewer.
-- Which of two equally busy reviewers is asked, and which reason is given when several are true.
+- Which of two reviewers is asked when they rank the same, and which reason is given when a ticket
+  isn't ready for several.
 - The wording of the reasons, the dates, and the news of what a move changed.
 - Each sample ticket's area, and that the sample has no cycles and can be finished.
 - That the page tries each move and each Undo on the newest saved list, saves the result, and warns if

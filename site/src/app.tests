@@ -1,5 +1,5 @@
-import test_tabs { css, open_tab }
-import ./views/reading { shortlisted }
+import test_tabs { BrowserTab, css, open_tab }
+import ./views/reading { desk, shortlisted }
 
 with test_tabs
 
@@ -33,6 +33,37 @@ test "each card's reviewer is the least busy of those who are in on its last day
     "Noor reviews on Tue 2 Mar",
     "Noor reviews on Wed 3 Mar",
   ]
+}
+
+// Frees #115, which changes Checkout and Delivery. Kenji alone knows both, and now owes a review.
+fn open_with_kenji_reviewing() -> BrowserTab {
+  tab = open_tab("/")
+  for button in ["Jonas", "Finished early", "Claim #107"] { tab.click(button) }
+  expect desk(tab)[1] == "Kenji reviews on Wed 3 Mar."
+  tab
+}
+
+test "a card suggests someone who knows all of its code before someone who's less busy" {
+  tab = open_with_kenji_reviewing()
+  tab.click("Amara")
+  expect tab.texts(css("[data-ticket='115'] .reviewer")) == ["Kenji reviews on Tue 2 Mar"]
+  tab.click("Kenji")
+  expect tab.texts(css("[data-ticket='115'] .reviewer")) == ["Mateo reviews on Tue 2 Mar"]
+}
+
+test "a review passes to someone who knows all of its code, but only once its reviewer is off" {
+  tab = open_with_kenji_reviewing()
+  tab.click("Amara")
+  tab.click("Claim #115")
+  expect desk(tab)[1] == "Kenji reviews on Tue 2 Mar."
+  tab.click("Kenji off on Tue 2 Mar")
+  expect desk(tab)[1] == "Mateo reviews on Tue 2 Mar."
+  tab.click("Kenji off on Tue 2 Mar")
+  expect desk(tab)[1] == "Mateo reviews on Tue 2 Mar."
+
+  // Priya has promised as few reviews as Kenji, and comes before him in the row.
+  tab.click("Mateo off on Tue 2 Mar")
+  expect desk(tab)[1] == "Kenji reviews on Tue 2 Mar."
 }
 
 test "each person has a shortlist of their own" {

@@ -1,8 +1,8 @@
 // Where the team stands on one day: what's finished, who is on what, and who will review it.
 import ./backlog { Ticket, TicketId, are_apart, is_ready }
 import ./calendar { Calendar, Day, days_in_view, days_present, is_present }
-import ./plans { Job, Jobs, is_least_busy, is_planned, is_shared_out }
-import ./reviewers { can_review }
+import ./plans { Job, Jobs, is_first_choice, is_planned, is_shared_out }
+import ./reviewers { can_review, knows_all_of }
 import ./team { Person, knows }
 import ./verdict { is_pickable }
 
@@ -47,6 +47,25 @@ pub type Board {
       }
     }
   }
+  // No review is given to someone who knows part of the code, if one who knows it all could take
+  // it.
+  claim every method {
+    every author, job in @jobs {
+      is_kept = (old @jobs).get(author) is some(was)
+        and was.ticket == job.ticket
+        and was.reviewer == job.reviewer
+      is_kept or not passes_over_expert(job, author, @calendar)
+    }
+  }
+
+spec fn passes_over_expert(job: Job, author: Person, days: Calendar) -> Bool {
+  job.reviewer is some(reviewer) and not knows_all_of(reviewer, job.ticket) and any expert: Person {
+    expert != author
+      and knows(expert, job.ticket.area)
+      and knows_all_of(expert, job.ticket)
+      and is_present(days, expert, job.last_day)
+  }
+}
 
 // A review needs its author, to answer the comments, and someone else who knows the area.
 pub spec fn can_finish_today(board: Board, author: Person, ticket: Ticket) -> Bool {
@@ -113,7 +132,7 @@ pub fn Board.pick_up(edit self, person: Person, ticket: Ticket) {
       and job.ticket == ticket
       and job.last_day == @today + ticket.days - 1
       and job.reviewer is some(reviewer)
-      and is_least_busy(reviewer, person, ticket.area, job.last_day, old @jobs, @calendar)
+      and is_first_choice(reviewer, person, ticket, job.last_day, old @jobs, @calendar)
       and verdict.judge(old self, person, ticket) == :ready(job.last_day, reviewer)
   }
 

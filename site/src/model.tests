@@ -51,9 +51,11 @@ fn Model.reviewers(self, author: Person, ticket: Ticket, day: Int) -> List<Perso
   Person.all.filter(it => it != author and knows(it, ticket.area) and not @days_off.has((it, day)))
 }
 
-fn Model.least_busy(self, author: Person, ticket: Ticket, day: Int) -> Person? {
+fn Model.first_choice(self, author: Person, ticket: Ticket, day: Int) -> Person? {
   able = @reviewers(author, ticket, day)
-  able.sorted_by(person => @work.count(work => work.reviewer == person)).first()
+  experts = able.filter(person => ticket.touches.all(module => knows(person, module.area)))
+  asked = if experts.is_empty() { able } else { experts }
+  asked.sorted_by(person => @work.count(work => work.reviewer == person)).first()
 }
 
 fn Model.last_day(self, work: Work) -> Int {
@@ -75,7 +77,7 @@ fn Model.pass_on_reviews(edit self) {
 
   for i, work in copy @work {
     if work.reviewer is none {
-      @work[i].reviewer = @least_busy(work.owner, work.ticket, @last_day(work))
+      @work[i].reviewer = @first_choice(work.owner, work.ticket, @last_day(work))
     }
   }
 }
@@ -138,7 +140,7 @@ fn Model.play(edit self, move: moves.Move) -> Bool {
     :pick_up(owner, id) => {
       if @work.any(work => work.owner == owner) { return false }
       ticket = copy @ranked(owner).first_where(it => it.id == id) else return false
-      reviewer = @least_busy(owner, ticket, @today + ticket.days - 1)
+      reviewer = @first_choice(owner, ticket, @today + ticket.days - 1)
       @work.push(Work { owner, ticket, days_left: ticket.days, reviewer })
     }
     :finish(owner) => {
@@ -180,7 +182,7 @@ fn compare(board: Board, model: Model) {
     expect picks.map(pick => pick.ticket) == model.ranked(person)
     for pick in picks {
       expect pick.last_day == model.today + pick.ticket.days - 1
-      expect pick.reviewer == model.least_busy(person, pick.ticket, pick.last_day)
+      expect pick.reviewer == model.first_choice(person, pick.ticket, pick.last_day)
       expect pick.releases.sum(ticket => ticket.days) == model.credit(pick.ticket.id)
     }
   }
@@ -231,7 +233,7 @@ fn compare_shortlist(tab: BrowserTab, model: Model, person: Person) {
   expect tab.texts(css(".tile.is-ready")) == ranked.map(ticket => "{ticket.id}").sorted()
   expect tab.texts(css(".pick .reviewer")) == ranked.map(ticket => {
     day = model.today + ticket.days - 1
-    reviewer = model.least_busy(person, ticket, day) else panic("what's offered has a reviewer")
+    reviewer = model.first_choice(person, ticket, day) else panic("what's offered has a reviewer")
     "{reviewer.first_name} reviews on {date_text(day)}"
   })
 

@@ -1,8 +1,8 @@
 // When each claimed ticket will end and who will review it, as the days off and the date change.
 import ./backlog { Ticket }
 import ./calendar { Calendar, Day, days_present, each_day_in_counts, is_present }
-import ./reviewers { can_review }
-import ./team { Area, Person, knows }
+import ./reviewers { can_review, ranks_as_high }
+import ./team { Person, knows }
 
 // A ticket that someone has claimed.
 pub data Job { ticket: Ticket, last_day: Day, reviewer: Person? }
@@ -50,35 +50,41 @@ spec fn reviews_owed(jobs: Jobs, reviewer: Person) -> Int {
   Person.all.count(owner => jobs.get(owner)?.reviewer == reviewer)
 }
 
-// Nobody else who could review the author's work on that day has promised fewer reviews.
-pub spec fn is_least_busy(
+// Nobody else who could review the author's work on that day ranks higher.
+pub spec fn is_first_choice(
   reviewer: Person,
   author: Person,
-  area: Area,
+  ticket: Ticket,
   day: Int,
   jobs: Jobs,
   days: Calendar,
 ) -> Bool {
   every other: Person {
-    if other != author and knows(other, area) and is_present(days, other, day) {
-      reviews_owed(jobs, reviewer) <= reviews_owed(jobs, other)
+    if other != author and knows(other, ticket.area) and is_present(days, other, day) {
+      ranks_as_high(
+        ticket,
+        reviewer,
+        reviews_owed(jobs, reviewer),
+        other,
+        reviews_owed(jobs, other),
+      )
     }
   }
 }
 
 // A reviewer keeps a promise for as long as they can. The other reviews are given out in the team's
-// order, each to whoever has promised the fewest by then.
+// order, each to whoever ranks highest by then.
 pub spec fn is_shared_out(before: Jobs, after: Jobs, days: Calendar) -> Bool {
   every owner, job in after {
     if before.get(owner)?.reviewer is some(promised) and is_able(promised, job, owner, days) {
       job.reviewer == promised
     } else {
-      went_to_least_busy(job, owner, before, after, days)
+      went_to_first_choice(job, owner, before, after, days)
     }
   }
 }
 
-spec fn went_to_least_busy(
+spec fn went_to_first_choice(
   job: Job,
   owner: Person,
   before: Jobs,
@@ -88,8 +94,13 @@ spec fn went_to_least_busy(
   every other: Person {
     if is_able(other, job, owner, days) {
       job.reviewer is some(reviewer)
-        and owed_by_then(reviewer, owner, before, after)
-          <= owed_by_then(other, owner, before, after)
+        and ranks_as_high(
+          job.ticket,
+          reviewer,
+          owed_by_then(reviewer, owner, before, after),
+          other,
+          owed_by_then(other, owner, before, after),
+        )
     }
   }
 }
@@ -218,7 +229,7 @@ fn find_reviewers(edit jobs: Jobs, days: Calendar) {
 
   claim every owner, job in jobs {
     (old jobs).get(owner)?.reviewer is not none
-      or went_to_least_busy(job, owner, old jobs, jobs, days)
+      or went_to_first_choice(job, owner, old jobs, jobs, days)
   }
 
   for at, owner in Person.all {
@@ -236,13 +247,13 @@ fn find_reviewers(edit jobs: Jobs, days: Calendar) {
     invariant every person, job in jobs {
       Int(person) >= at
         or (old jobs).get(person)?.reviewer is not none
-        or went_to_least_busy(job, person, old jobs, jobs, days)
+        or went_to_first_choice(job, person, old jobs, jobs, days)
     }
 
     spec earlier = jobs
     promised = promised_reviews(jobs)
     if edit jobs.get(owner) is some(job) and job.reviewer is none {
-      job.reviewer = reviewers.suggest(owner, job.ticket.area, job.last_day, days, promised)
+      job.reviewer = reviewers.suggest(owner, job.ticket, job.last_day, days, promised)
     }
 
     // This turn used the right counts, and doesn't change those that earlier turns used.

@@ -2,7 +2,7 @@
 import ./backlog { Ticket, TicketId, is_ready, total_days, waits_for }
 import ./board { Board }
 import ./calendar { Day, is_present }
-import ./plans { is_least_busy }
+import ./plans { is_first_choice }
 import ./team { Area, Person, knows }
 import ./verdict { is_pickable }
 
@@ -69,9 +69,7 @@ pub fn shortlist(board: Board, person: Person, familiarity: Familiarity) -> List
   }
 
   claim every pick in result {
-    is_least_busy(
-      pick.reviewer, person, pick.ticket.area, pick.last_day, board.jobs, board.calendar,
-    )
+    is_first_choice(pick.reviewer, person, pick.ticket, pick.last_day, board.jobs, board.calendar)
   }
 
   // Each pick shows the plan that claiming it would give, even if two reviewers are equally busy.

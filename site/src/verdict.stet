@@ -2,7 +2,7 @@
 import ./backlog { Ticket, TicketId, are_apart, is_ready, waits_for }
 import ./board { Board }
 import ./calendar { Day, is_present }
-import ./plans { is_least_busy, promised_reviews }
+import ./plans { is_first_choice, promised_reviews }
 import ./reviewers
 import ./team { Module, Person, knows }
 
@@ -37,7 +37,7 @@ pub fn judge(board: Board, person: Person, ticket: Ticket) -> Verdict {
       and reviewer != person
       and knows(reviewer, ticket.area)
       and is_present(board.calendar, reviewer, last_day)
-      and is_least_busy(reviewer, person, ticket.area, last_day, board.jobs, board.calendar)
+      and is_first_choice(reviewer, person, ticket, last_day, board.jobs, board.calendar)
   }
 
   claim is_true(result, board, person, ticket)
@@ -94,13 +94,7 @@ fn judge_timing(board: Board, person: Person, ticket: Ticket) -> Verdict {
     return :leaves_first(day_off)
   }
 
-  match reviewers.suggest(
-    person,
-    ticket.area,
-    last_day,
-    board.calendar,
-    promised_reviews(board.jobs),
-  ) {
+  match reviewers.suggest(person, ticket, last_day, board.calendar, promised_reviews(board.jobs)) {
     some(reviewer) => :ready(last_day, reviewer)
     none => :no_reviewer(last_day)
   }
