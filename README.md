@@ -21,24 +21,9 @@ acts once.
 
 It's written in Stet, whose pages are experimental. This one has only been tried in Chromium.
 
-## Questions for the owner
+## The rules
 
-The brief doesn't settle these, and each can mislead someone or lose a move as it's built today.
-
-3. **Should a busy person's shortlist start from the day that they're free?** Mateo is busy until
-   Thursday, yet his #105 is "Ready", with Noor to review it on Wednesday. He can't claim it on those
-   terms until he's free, and on Friday it's Jonas who would review it, on Monday.
-4. **Does a review need its author to be in?** Work that has waited for a reviewer also waits out its
-   author's days off, and its code stays in use. It could end on the reviewer's first day back.
-5. **Will anything move in two tabs at once?** The browser has no lock on its storage. In Chromium,
-   two scripted clicks at the same instant lost a move 10 times in 10, with no warning. At 2 ms apart
-   that was 3 in 10, and at 5 ms none, though a busy tab widens the gap. One person can't click that
-   fast, and the board's rules still hold. No test has this race. Closing it means saving each move
-   under a key of its own.
-
-## Where the brief is silent
-
-These are the page's readings, and the owner may want others.
+The owner has settled these, where the brief is silent.
 
 - **"Before anyone leaves" includes the author.** A ticket isn't offered to someone who has a day
   off before it would end. Today counts as its first day, and weekends don't count.
@@ -56,9 +41,12 @@ These are the page's readings, and the owner may want others.
 - **Two tickets overlap if they change the same module.** One's own current ticket doesn't count.
 - **The switch filters,** and doesn't change the order. What people know never changes.
 - **Everyone has one ticket at a time.** Someone who's busy still has a shortlist, worked out as if
-  they started today, but has to finish or put back their ticket to claim from it.
+  they started today, and the line under its heading says so. They have to finish or put back their
+  ticket to claim from it.
 - **A day off that's booked later moves the end of claimed work,** or passes its review to someone
   else. If nobody can review it, it waits.
+- **A review needs its author to be in,** to answer the comments. So work that has waited for a
+  reviewer also waits out its author's days off, and its code stays in use.
 - **"Finished early" needs the author to be in today, and someone else who knows the ticket's area.**
   That needn't be whoever promised the review, and the planned last day doesn't matter. Otherwise the
   button is disabled and says why, naming the author's day off first. "Put it back" still works. Who's
@@ -73,6 +61,13 @@ These are the page's readings, and the owner may want others.
 - **A saved move that the rules refuse is left out,** and a save that can't be read is set aside. The
   page says so in either case.
 - **The calendar is made up too.** It starts on Tuesday 2 March, and moves only at "Next standup".
+
+## A known limit
+
+Two tabs that save within milliseconds of each other may lose a move, with no warning, since the
+browser has no lock on its storage. In Chromium, two scripted clicks at the same instant lost one 10
+times in 10. At 2 ms apart that was 3 in 10, and at 5 ms none, though a busy tab widens the gap. The
+board's rules still hold. No test has this race.
 
 ## What's proved
 

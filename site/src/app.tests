@@ -82,6 +82,16 @@ test "each person has a shortlist of their own" {
   expect shortlisted(tab) == "#110 #116 #117"
 }
 
+test "a busy person's shortlist says that its dates assume a start today" {
+  tab = open_tab("/")
+  line = css("#picks-title + p")
+  expect tab.texts(line) == ["Ranked by the days of waiting work that each one releases"]
+  tab.click("Mateo")
+  expect tab.texts(line)
+    == ["Finish #102 or put it back to claim one of these. The dates assume a start today."]
+  expect tab.texts(css("[data-ticket='105'] .reviewer")) == ["Noor reviews on Wed 3 Mar"]
+}
+
 test "the switch keeps to familiar or unfamiliar areas" {
   tab = open_tab("/")
   tab.click("Familiar 3")

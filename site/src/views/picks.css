@@ -8,6 +8,9 @@ header {
   justify-content: space-between;
 }
 
+/* A long line wraps, so that a claim doesn't push the switch onto a row of its own. */
+hgroup { flex: 1 1 20rem }
+
 h2 { margin: 0; font-size: 1.25rem; letter-spacing: -0.015em }
 hgroup p { margin: 0; color: var(--muted-foreground); font-size: 0.8125rem }
 ol { display: grid; gap: 0.625rem; margin: 0; padding: 0; outline: 0; list-style: none }

@@ -13,7 +13,7 @@ pub view Picks() {
         <h2 id="picks-title">"{standup.person.first_name}'s shortlist"</h2>
         <p>
           if standup.board.jobs.get(standup.person) is some(job) {
-            "Finish #{job.ticket.id} or put it back to claim one of these"
+            "Finish #{job.ticket.id} or put it back to claim one of these. The dates assume a start today."
           } else {
             "Ranked by the days of waiting work that each one releases"
           }
