@@ -61,8 +61,8 @@ view Cell(person: Person, day: Day) {
     on.click={standup.play(:toggle_day_off(person, day))}
   >
     if @is_off { "off" }
-    if @is_working and @job is some(job) { "{job.ticket.id}" }
-    if @would_work and standup.preview is some(pick) { "{pick.ticket.id}" }
+    if @is_working and @job is some(job) { <span class="id">"{job.ticket.id}"</span> }
+    if @would_work and standup.preview is some(pick) { <span class="id">"{pick.ticket.id}"</span> }
     if @would_review or not @reviews.is_empty() {
       <span
         class="review"

@@ -95,3 +95,11 @@ test "whatever keys are pressed, the sketch is of the card that has the focus, o
     expect sketched == if best.is_empty() or focused.is_empty() { best } else { focused }
   }
 }
+
+test "a day with both work and a review shows the ticket's number and the mark" {
+  tab = open_tab("/")
+  tab.click("Claim #106")
+  day = "[aria-label='Priya off on Wed 3 Mar']"
+  number = tab.bounding_box(css("{day} .id", text: "106"))
+  expect number.width > 12.0 and not number.overlaps(tab.bounding_box(css("{day} .review")))
+}
