@@ -1,5 +1,5 @@
 import random
-import test_tabs { BrowserTab, css, open_tab }
+import test_tabs { BoundingBox, BrowserTab, css, open_tab }
 import ./reading { desk, shortlisted }
 
 with test_tabs
@@ -102,4 +102,36 @@ test "a day with both work and a review shows the ticket's number and the mark" 
   day = "[aria-label='Priya off on Wed 3 Mar']"
   number = tab.bounding_box(css("{day} .id", text: "106"))
   expect number.width > 12.0 and not number.overlaps(tab.bounding_box(css("{day} .review")))
+}
+
+// Each number and mark has room to be read, lies within one day, and is clear of all the others.
+fn expect_readable(tab: BrowserTab) {
+  days = tab.bounding_boxes(css(".cell"))
+  signs = tab.bounding_boxes(css(".cell > *"))
+  expect signs.size == tab.count(css(".cell > *"))
+  for sign in signs {
+    expect sign.width >= 12.0 and sign.height >= 10.0
+    expect days.any(day => is_within(sign, day))
+    expect signs.count(other => other.overlaps(sign)) == 1
+  }
+}
+
+fn is_within(inner: BoundingBox, outer: BoundingBox) -> Bool {
+  outer.x <= inner.x
+    and outer.y <= inner.y
+    and inner.x + inner.width <= outer.x + outer.width
+    and inner.y + inner.height <= outer.y + outer.height
+}
+
+test "every number and mark in the calendar can be read, whether it's claimed or sketched" {
+  set_time_limit(120s)
+  tab = open_tab("/")
+  tab.resize(each(360, 820, 1280), 800)
+  for id in tab.texts(css(".pick .id")) {
+    tab.focus("Claim {id}")
+    expect_readable(tab)
+  }
+
+  tab.click("Claim #106")
+  expect_readable(tab)
 }
