@@ -1,4 +1,4 @@
-.days { display: grid; grid-template-columns: auto repeat(10, minmax(0, 1fr)); gap: 5px 2px; align-items: center }
+.days { display: grid; grid-template-columns: auto repeat(10, minmax(0, 1fr)); gap: 3px 2px; align-items: center }
 
 .date { color: var(--muted-foreground); font-size: 0.6875rem; line-height: 1.2; text-align: center }
 .date b { display: block; font-size: 0.8125rem }
@@ -8,10 +8,11 @@
 .name.chosen { font-weight: 700 }
 
 .cell {
-  position: relative;
   display: grid;
+  gap: 2px;
   place-content: center;
-  height: 1.75rem;
+  place-items: center;
+  height: 2.25rem;
   min-width: 0;
   min-height: 0;
   padding: 0;
@@ -20,6 +21,7 @@
   background: var(--paper);
   font-size: 0.6875rem;
   font-weight: 600;
+  line-height: 1;
 }
 
 /* The weekend is a gap before Monday. */
@@ -47,8 +49,9 @@
 .review :global(svg) { width: 0.75rem; height: 0.75rem }
 .review.promised { background: var(--foreground); color: var(--surface) }
 .review.would-review { background: var(--ready); color: var(--surface); outline: 1.5px dashed var(--ready); outline-offset: 1.5px }
-.cell .review { position: absolute; inset: 0; margin: auto }
-.cell:has(.review) { font-size: 0 }
+
+/* Under a ticket's number, the mark is smaller, so that both fit. */
+.id + .review { width: 0.875rem; height: 0.875rem; outline-offset: 0.5px }
 
 .legend {
   display: flex;
