@@ -36,3 +36,18 @@ test "a line runs from the side of its blocker to the side of what it blocks" {
   ]
   expect gaps.all(gap => gap.abs() < 2.0)
 }
+
+fn on_their_own(tab: BrowserTab) -> Text {
+  tab.texts(css(".alone .stop small")).map(text => Text(text.cut(' ').0)).join(" ")
+}
+
+test "tickets with no links are set apart from the chains" {
+  tab = open_tab("/")
+  tab.click("Chains")
+  expect on_their_own(tab) == "#114 #115 #116 #117 #119"
+  expect tab.texts(css(".alone h3")) == ["On their own"]
+
+  heading = tab.bounding_box(css(".alone h3"))
+  expect tab.bounding_boxes(css(".chain .stop")).all(box => box.y + box.height < heading.y)
+  expect tab.bounding_boxes(css(".alone .stop")).all(box => box.y > heading.y)
+}
