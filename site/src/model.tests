@@ -270,6 +270,21 @@ fn compare_chains(tab: BrowserTab, model: Model, person: Person) {
   expect last_links.all(link => tab.count(css("path.last[data-link='{link}']")) == 1)
 }
 
+// A ticket is among the chains just when it waits for another, or another waits for it. The rest
+// are under a heading, which is there just when they are.
+fn compare_links(tab: BrowserTab, model: Model) {
+  unfinished = sample.tickets.filter(ticket => not model.done.has(ticket.id))
+  linked = unfinished.filter(ticket => {
+    not model.waits_for(ticket).is_empty()
+      or unfinished.any(other => model.waits_for(other).has(ticket.id))
+  })
+
+  alone = unfinished.filter(ticket => not linked.has(ticket))
+  expect tab.texts(css(".chain .stop span")).sorted() == linked.map(it => it.title).sorted()
+  expect tab.texts(css(".alone .stop span")) == alone.map(ticket => ticket.title)
+  expect tab.is_visible("On their own") == not alone.is_empty()
+}
+
 // No saved move is missing from the board unless the page says so.
 fn compare_refusals(tab: BrowserTab, refused: Int) {
   counts = tab.texts(css("[role='alert']"))
@@ -299,5 +314,38 @@ test "the page shows what the model does, part of the way through a busy run" wi
     compare_shortlist(tab, model, person)
     tab.click("Chains")
     compare_chains(tab, model, person)
+  }
+}
+
+// Finishing the unlinked tickets first leaves just chains, and finishing them last leaves none.
+test "the chains have just the linked tickets, all the way through the backlog" with test_tabs {
+  set_time_limit(120s)
+  is_unlinked_first = each(true, false)
+  var model = opening_model(), played = List<moves.Move>()
+  for owner in [Person.mateo, Person.noor, Person.jonas] {
+    expect model.play(:put_back(owner))
+    played.push(:put_back(owner))
+  }
+
+  tab = open_blank_tab()
+  tab.visit("/")
+  tab.click("Chains")
+  while model.done.size < sample.tickets.size {
+    offers = Person.all.flat_map(person => model.ranked(person).map(ticket => (person, ticket.id)))
+    next = offers.min_by(((_, id)) => {
+      sample.tickets.any(other => model.waits_for(other).has(id)) == is_unlinked_first
+    })
+
+    turn: List<moves.Move> = match next {
+      some((person, id)) => [:pick_up(person, id), :finish(person)]
+      none => []
+    }
+
+    for move in turn + [moves.Move.end_day] {
+      if model.play(move) { played.push(move) }
+    }
+
+    tab.store(:local, "standup", `{"moves":` + json.encode(played) + "}")
+    compare_links(tab, model)
   }
 }
