@@ -9,7 +9,8 @@ would release. It runs in the browser, with no server.
 - **Claim a ticket,** and everyone's shortlist changes. Each name shows what it gained or lost.
 - **Switch** between familiar and unfamiliar areas, or **click a day** to book someone off.
 - **Finish early,** put a ticket back, or go on to the **next standup.**
-- **Chains** draws what's waiting for what, and **Backlog** is a table of everything.
+- **Chains** draws what's waiting for what, with any tickets that have no links set apart under "On
+  their own". **Backlog** is a table of everything.
 
 Moves are saved in the browser, and can be undone. Press `?` for the keys. One that's held down
 acts once.

@@ -1,4 +1,5 @@
 // The unfinished tickets as diagrams of what's waiting for what.
+import ../backlog { Ticket }
 import ../chains { Chain, Link, Node, chains }
 import ../standing { judged }
 import ../standup
@@ -9,6 +10,8 @@ const ticket_width = 84
 
 pub view ChainMap() {
   live found = chains(standup.board)
+  live linked = @found.filter(chain => not chain.links.is_empty())
+  live alone = @found.filter(chain => chain.links.is_empty()).map(chain => chain.nodes[0].ticket)
 
   <section class="panel" aria-labelledby="chains-title">
     <header>
@@ -24,8 +27,16 @@ pub view ChainMap() {
       <p class="empty">"Nothing is waiting. The whole backlog is finished."</p>
     }
     <div class="chains">
-      for i, chain in @found key i { <Diagram chain={chain}/> }
+      for i, chain in @linked key i { <Diagram chain={chain}/> }
     </div>
+    if not @alone.is_empty() {
+      <section class="alone" aria-labelledby="alone-title">
+        <h3 id="alone-title">"On their own"</h3>
+        <div>
+          for ticket in @alone { <Stop ticket={ticket}/> }
+        </div>
+      </section>
+    }
   </section>
 }
 
@@ -40,7 +51,14 @@ view Diagram(chain: Chain) {
         <Line link={link} from={chain.node(link.from)} to={chain.node(link.to)}/>
       }
     </svg>
-    for node in chain.nodes key node.ticket.id { <Stop node={node}/> }
+    for node in chain.nodes key node.ticket.id {
+      <Stop
+        ticket={node.ticket}
+        style.grid-column={node.column + 1}
+        style.grid-row={node.row + 1}
+        style.width="{ticket_width}%"
+      />
+    }
   </div>
 }
 
@@ -57,18 +75,16 @@ view Line(link: Link, from: Node, to: Node) {
   />
 }
 
-view Stop(node: Node) {
-  live it = judged(standup.board, standup.person, node.ticket)
+view Stop(ticket: Ticket, ...button) {
+  live it = judged(standup.board, standup.person, ticket)
 
   <button
     class="plain stop is-{@it.standing.name}"
-    style.grid-column={node.column + 1}
-    style.grid-row={node.row + 1}
-    style.width="{ticket_width}%"
     data-tip={@it.reason}
-    on.click={standup.open(node.ticket.id)}
+    on.click={standup.open(ticket.id)}
+    ...
   >
-    <small>"#{node.ticket.id} · {days_text(node.ticket.days)} · {@it.standing.label} "</small>
-    <span>{node.ticket.title}</span>
+    <small>"#{ticket.id} · {days_text(ticket.days)} · {@it.standing.label} "</small>
+    <span>{ticket.title}</span>
   </button>
 }
