@@ -63,12 +63,15 @@ The owner has settled these, where the brief is silent.
   page says so in either case.
 - **The calendar is made up too.** It starts on Tuesday 2 March, and moves only at "Next standup".
 
-## A known limit
+## Known limits
 
-Two tabs that save within milliseconds of each other may lose a move, with no warning, since the
-browser has no lock on its storage. In Chromium, two scripted clicks at the same instant lost one 10
-times in 10. At 2 ms apart that was 3 in 10, and at 5 ms none, though a busy tab widens the gap. The
-board's rules still hold. No test has this race.
+- **Two tabs that save within milliseconds of each other may lose a move,** with no warning, since the
+  browser has no lock on its storage. In Chromium, two scripted clicks at the same instant lost one 10
+  times in 10. At 2 ms apart that was 3 in 10, and at 5 ms none, though a busy tab widens the gap. The
+  board's rules still hold. No test has this race.
+- **A finish that's left out of an old save changes the moves after it.** Its author is still on that
+  ticket, so their next claim may be left out too. A saved finish or "put back" names only the person,
+  so their next one then applies to the ticket that they're still on, if the rules allow that.
 
 ## What's proved
 
@@ -137,15 +140,16 @@ as the sample's are proved to.
 - That each button and each saved move calls the right rule, and that replaying skips a refused move
   and the page counts it. Random standups, some long and busy, are compared with a slow model in
   site/src/model.tests, down to each job's last day and reviewer.
-- Which of two reviewers is asked when they rank the same, and which reason is given when a ticket
-  isn't ready for several.
+- That the row of names settles a tie between reviewers, and which reason is given when several keep a
+  ticket from being ready.
 - The wording of the reasons, the dates, and the news of what a move changed.
 - Each sample ticket's area, and that the sample has no cycles and can be finished.
 - That the page tries each move and each Undo on the newest saved list, saves the result, and warns if
   it's refused. A stale tab's move goes through if it still means the same.
 - Storage that's full or damaged, keys that are held, and that the keyboard reaches the tooltips.
 - All that's drawn. Page tests compare the lists, figures, calendar and chains with answers that were
-  worked out by hand, and the shortlists, ready and blocked tiles and solid lines with the model.
+  worked out by hand. They compare the shortlists, ready and blocked tiles, solid lines, tickets on
+  their own and "Finished early" with the model, and measure the calendar's numbers and marks.
 
 ## The code
 

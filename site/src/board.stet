@@ -47,8 +47,7 @@ pub type Board {
       }
     }
   }
-  // No review is given to someone who knows part of the code, if one who knows it all could take
-  // it.
+  // A review never goes to someone who knows part of the code, if one who knows it all can take it.
   claim every method {
     every author, job in @jobs {
       is_kept = (old @jobs).get(author) is some(was)
