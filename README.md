@@ -63,6 +63,32 @@ The owner has settled these, where the brief is silent.
   page says so in either case.
 - **The calendar is made up too.** It starts on Tuesday 2 March, and moves only at "Next standup".
 
+### Changing the backlog
+
+Whatever is changed, no ticket waits for itself, nobody is on a blocked ticket, and a finished ticket
+stays as it is. Each change is one move. Start over restores the sample.
+
+- **A new ticket** has a title of 1 to 80 characters once trimmed, an estimate of 1 to 20 whole days,
+  one to three different modules and perhaps an epic. It takes the next number, and its title, modules
+  and epic are then fixed. A character is a Unicode code point, so a flag counts as two.
+- **The backlog holds 100 tickets,** counting finished ones. "New ticket" is then disabled and says
+  why, and so does "Add ticket" in a form that was already open.
+- **A blocker is typed as 105 or #105.** It's refused if it isn't a number, isn't a ticket, is done, is
+  already the ticket's or its epic's, or would make a loop. The first of those is the reason given, and
+  a loop is shown by a shortest way round.
+- **Blocking claimed work puts it back,** after a yes. Removing the blocker doesn't restore the claim.
+- **Only a ticket's own unfinished blockers can be removed.** An epic's never change.
+- **An estimate moves a day at a time, within 1 to 20.** Claimed work gains or loses the same day, and
+  keeps at least one. Work that's only waiting for its review counts as having one left. The review is
+  kept, passed on or left waiting as for a day off. A ticket that's put back keeps its estimate.
+- **The news names each review that an estimate or a day off has moved,** in the tickets' order.
+- **A stale tab's change to a ticket gets the warning** if that ticket's estimate, blockers or holder
+  have changed. So does a yes, if they changed while the question was open. A blocker that has only been
+  finished isn't such a change. A stale tab's new ticket takes the next free number.
+- **A stale tab can't claim a ticket that has been changed,** but can finish it or put it back.
+- **Undo frees a new ticket's number.** If another ticket takes it, a stale tab's move that meant the
+  first one gets the warning.
+
 ## Known limits
 
 - **Two tabs that save within milliseconds of each other may lose a move,** with no warning, since the
