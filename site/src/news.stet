@@ -26,7 +26,8 @@ pub fn headline(move: Move, before: Board, after: Board) -> Text {
     :finish(person) => "{person.first_name} finished early.{progress(before, after)}"
     :put_back(person) => "{person.first_name}'s ticket is back in the backlog."
     :toggle_day_off(person, day) => {
-      "{person.first_name} is {if after.calendar.is_in(person, day) { "in" } else { "off" }} on {date_text(day)}."
+      state = if after.calendar.is_in(person, day) { "in" } else { "off" }
+      "{person.first_name} is {state} on {date_text(day)}.{moved_reviews(before, after)}"
     }
     :end_day => "It's {date_text(after.today, pattern: "%A")}.{progress(before, after)}"
   }
@@ -38,6 +39,21 @@ fn held_back(claimed: TicketId, claimant: Person, before: Board, after: Board) -
   lost = Set.of(colleagues.flat_map(person => ripple(before, after, person).lost))
   others = lost.keys().filter(id => id != claimed).sorted()
   if others.is_empty() { "" } else { " That takes {numbers(others)} off the others' lists too." }
+}
+
+// A sentence for each claimed ticket whose reviewer has changed.
+fn moved_reviews(before: Board, after: Board) -> Text {
+  moved = Person.all.filter_map(owner => {
+    job = try after.jobs.get(owner)
+    if job.reviewer == before.jobs.get(owner)?.reviewer { none } else { job }
+  })
+
+  sentences = moved.sorted_by(job => job.ticket.id).map(job => match job.reviewer {
+    some(reviewer) => " {reviewer.first_name} now reviews #{job.ticket.id}."
+    none => " Nobody can review #{job.ticket.id}, so it will wait."
+  })
+
+  sentences.join("")
 }
 
 fn progress(before: Board, after: Board) -> Text {

@@ -28,3 +28,17 @@ test "the other headlines say what was done" {
   expect after_last([:toggle_day_off(:noor, 2)]) == "Noor is off on Wed 3 Mar."
   expect after_last([:toggle_day_off(:noor, 3)]) == "Noor is in on Thu 4 Mar."
 }
+
+// Priya comes before Jonas in the row, but his ticket has the lower number.
+test "a day off's headline names each review that it moves, in the tickets' order" {
+  var played: List<Move> = [:pick_up(:priya, 106), :toggle_day_off(:mateo, 3)]
+  expect after_last(played) == "Mateo is off on Thu 4 Mar. Kenji now reviews #106."
+
+  played.push(:toggle_day_off(:kenji, 3))
+  expect after_last(played)
+    == "Kenji is off on Thu 4 Mar. Nobody can review #104, so it will wait. Nobody can review #106, so it will wait."
+
+  played.push(:toggle_day_off(:kenji, 3))
+  expect after_last(played)
+    == "Kenji is in on Thu 4 Mar. Kenji now reviews #104. Kenji now reviews #106."
+}
