@@ -3,8 +3,15 @@ import ./team { Area, Module }
 
 pub type TicketId = Int
 
+pub const most_days = 20
+
 // A length of time, in working days.
-pub type Estimate = Int where it >= 1
+pub type Estimate = Int where 1 <= it <= most_days
+
+pub table Resize | days: Int {
+  day_more       | 1
+  day_less       | -1
+}
 
 // An epic is a ticket's parent. Whatever blocks the epic blocks every ticket in it.
 pub data Epic { title: Text, blockers: List<TicketId> }
@@ -17,6 +24,18 @@ pub data Ticket {
   touches: List<Module>,
   blockers: List<TicketId> = [],
   parent: Epic? = none,
+}
+
+// Whether these are one piece of work, of which only the estimate and blockers can change. The
+// number alone doesn't tell, since Undo frees it for another.
+pub fn Ticket.is_version_of(self, other: Ticket) -> Bool {
+  claim result == (other == Ticket { ..self, days: other.days, blockers: other.blockers })
+
+  @id == other.id
+    and @title == other.title
+    and @area == other.area
+    and @touches == other.touches
+    and @parent == other.parent
 }
 
 // The brief's first rule, as the claims use it. The code below never calls this.

@@ -1,5 +1,5 @@
 // Where the team stands on one day: what's finished, who is on what, and who will review it.
-import ./backlog { Ticket, TicketId, are_apart, is_ready }
+import ./backlog { Estimate, Resize, Ticket, TicketId, are_apart, is_ready }
 import ./calendar { Calendar, Day, days_in_view, days_present, is_present }
 import ./plans { Job, Jobs, is_first_choice, is_planned, is_shared_out }
 import ./reviewers { can_review, knows_all_of }
@@ -35,9 +35,17 @@ pub type Board {
   }
   // Every job ends on a day when its owner is in, and has a reviewer then if it can have one.
   claim every owner, job in @jobs { is_planned(job, owner, @today, @calendar) }
-  // No move changes the backlog, makes a finished ticket unfinished or goes back a day.
+  // No move makes a finished ticket unfinished, or goes back a day.
   claim every method {
-    @tickets == old @tickets and @finished.starts_with(old @finished) and @today >= old @today
+    @finished.starts_with(old @finished) and @today >= old @today
+  }
+  // Only the moves that are meant to change the backlog do so.
+  claim every method except [resize] { @tickets == old @tickets }
+  // No ticket is lost, only its estimate and blockers can change, and a finished one never does.
+  claim every method {
+    @tickets.size >= (old @tickets).size and every at, was in old @tickets {
+      @tickets[at].is_version_of(was) and (@tickets[at] == was or not @finished.has(was.id))
+    }
   }
   // However a ticket is finished, its author is in that day, and so is someone who can review it.
   claim every method {
@@ -51,7 +59,7 @@ pub type Board {
   claim every method {
     every author, job in @jobs {
       is_kept = (old @jobs).get(author) is some(was)
-        and was.ticket == job.ticket
+        and was.ticket.id == job.ticket.id
         and was.reviewer == job.reviewer
       is_kept or not passes_over_expert(job, author, @calendar)
     }
@@ -73,7 +81,14 @@ pub spec fn can_finish_today(board: Board, author: Person, ticket: Ticket) -> Bo
   }
 }
 
-pub type Refusal = not_on_offer | already_busy | not_busy | held_up | day_out_of_view | out_of_date
+pub type Refusal =
+  | not_on_offer
+  | already_busy
+  | not_busy
+  | held_up
+  | day_out_of_view
+  | out_of_date
+  | cannot_change
 
 pub fn Board.new(take tickets: List<Ticket>, take days: Calendar) -> Board {
   proved require tickets.all_distinct(ticket => ticket.id)
@@ -207,6 +222,69 @@ pub fn Board.toggle_day_off(edit self, person: Person, day: Day) {
   var days = @calendar
   days.toggle(person, day)
   @replan(days, @today)
+}
+
+// The backlogs are the same, but for the ticket that has this number.
+spec fn changes_only(id: TicketId, before: Board, after: Board) -> Bool {
+  after.today == before.today
+    and after.calendar == before.calendar
+    and after.finished == before.finished
+    and after.tickets.size == before.tickets.size
+    and every at, was in before.tickets { was.id == id or after.tickets[at] == was }
+}
+
+// The ticket is unfinished, its estimate stays within 1 to 20, and its holder keeps a day of work.
+pub spec fn is_resizable(board: Board, id: TicketId, change: Resize) -> Bool {
+  not board.finished.has(id)
+    and board.tickets.any(ticket => ticket.id == id and 1 <= ticket.days + change.days <= 20)
+    and every owner, job in board.jobs {
+      job.ticket.id != id or work_left(board, owner, board.today) + change.days >= 1
+    }
+}
+
+pub fn Board.can_resize(self, id: TicketId, change: Resize) -> Bool {
+  claim result == is_resizable(self, id, change)
+
+  ticket = @ticket(id) else return false
+  if @finished.has(id) or Estimate.of(ticket.days + change.days) is none { return false }
+  owner = @owner_of(id) else return true
+  @calendar.days_in(owner, @today, @jobs[owner].last_day) + change.days >= 1
+}
+
+// Changes an estimate by a day. Work that's under way moves its last day, and may lose its
+// reviewer.
+pub fn Board.resize(edit self, id: TicketId, change: Resize) {
+  claim succeeds == is_resizable(old self, id, change)
+  claim if fails { identical(self, old self) }
+  claim changes_only(id, old self, self)
+  claim every at, was in old @tickets {
+    if succeeds and was.id == id {
+      @tickets[at].days == was.days + change.days and @tickets[at].blockers == was.blockers
+    }
+  }
+
+  // Its holder keeps it, with that much more or less to do, and nobody else's job changes.
+  claim every owner: Person {
+    if succeeds and (old @jobs).get(owner)?.ticket.id == id {
+      @jobs.get(owner)?.ticket.id == id
+        and work_left(self, owner, @today) == work_left(old self, owner, @today) + change.days
+    } else {
+      @jobs.get(owner) == (old @jobs).get(owner)
+    }
+  }
+
+  claim if succeeds { is_shared_out(old @jobs, @jobs, @calendar) }
+
+  if not @can_resize(id, change) { fail Refusal.cannot_change }
+  (at, holder) = (@position_of(id), @owner_of(id))
+  @tickets[at].days += change.days
+  if holder is some(owner) {
+    @jobs = plans.resized(@jobs, owner, @tickets[at], change, @today, @calendar)
+  }
+}
+
+fn Board.position_of(self, id: TicketId) -> Size {
+  @tickets.find_where(ticket => ticket.id == id) else panic("the ticket is in the backlog")
 }
 
 // The person's ticket, if the next standup would finish it.

@@ -101,3 +101,33 @@ test "a promise that the same day off cancels isn't counted against its reviewer
   board.toggle_day_off(:priya, 0)
   expect reviewers_of(board, [:noor, :jonas, :priya]) == [:mateo, :kenji, :amara]
 }
+
+test "an estimate stays within 1 to 20 days" {
+  var board = Board([ticket(1, :cart), ticket(2, :jobs, days: 19)], Calendar {})
+  expect board.resize(1, :day_less) fails :cannot_change
+  board.resize(2, :day_more)
+  expect board.resize(2, :day_more) fails :cannot_change
+  expect board.resize(3, :day_more) fails :cannot_change
+  expect board.tickets.map(it => it.days) == [1, 20]
+}
+
+test "claimed work keeps a day, and a finished ticket keeps its estimate" {
+  var board = claimed([(:priya, ticket(1, :cart, days: 3))])
+  board.end_day()
+  board.resize(1, :day_less)
+  expect plan_of(board, :priya) == (1, :kenji)
+  expect board.resize(1, :day_less) fails :cannot_change
+  board.end_day()
+  expect board.resize(1, :day_more) fails :cannot_change
+  expect board.finished == [1] and board.tickets[0].days == 2
+}
+
+test "work that's only waiting for its review has one day left" {
+  var board = claimed([(:priya, ticket(1, :index, days: 2))], days_off: [(:priya, 3), (:noor, 2)])
+  board.toggle_day_off(:noor, 1)
+  for _ in 0..2 { board.end_day() }
+  expect plan_of(board, :priya) == (2, none)
+  expect board.resize(1, :day_less) fails :cannot_change
+  board.resize(1, :day_more)
+  expect plan_of(board, :priya) == (4, :noor)
+}

@@ -3,7 +3,7 @@
 import json
 import random
 import test_tabs { BrowserTab, css, open_blank_tab }
-import ./backlog { Ticket }
+import ./backlog { Resize, Ticket }
 import ./board { Board }
 import ./calendar { date_text }
 import ./moves
@@ -24,12 +24,22 @@ type Step =
   | put_back(person: Person)
   | toggle_day_off(person: Person, days_ahead: DaysAhead)
   | end_day
+  | resize(id: AnyId, change: Resize)
+  | resize_work(person: Person, change: Resize)
 
 data Work { owner: Person, ticket: Ticket, days_left: Int, reviewer: Person? }
-data Model { today: Int, done: Set<Int>, work: List<Work>, days_off: Set<(Person, Int)> }
+
+data Model {
+  tickets: List<Ticket>,
+  today: Int,
+  done: Set<Int>,
+  work: List<Work>,
+  days_off: Set<(Person, Int)>,
+}
 
 fn opening_model() -> Model {
   Model {
+    tickets: sample.tickets,
     today: 1,
     done: Set.of([101]),
     work: [
@@ -99,11 +109,11 @@ fn Model.offers(self, person: Person, ticket: Ticket) -> Bool {
 }
 
 fn Model.credit(self, id: Int) -> Int {
-  sample.tickets.filter(other => @waits_for(other).keys() == [id]).sum(other => other.days)
+  @tickets.filter(other => @waits_for(other).keys() == [id]).sum(other => other.days)
 }
 
 fn Model.ranked(self, person: Person) -> List<Ticket> {
-  offered = sample.tickets.filter(ticket => @offers(person, ticket))
+  offered = @tickets.filter(ticket => @offers(person, ticket))
   offered.sorted_by(ticket => ticket.days).sorted_by(ticket => -@credit(ticket.id))
 }
 
@@ -131,7 +141,14 @@ fn Model.move_for(self, step: Step) -> moves.Move? {
     :put_back(owner) => :put_back(owner)
     :toggle_day_off(person, days_ahead) => :toggle_day_off(person, @today + days_ahead)
     :end_day => :end_day
+    :resize(id, change) => :resize(id, change)
+    :resize_work(owner, change) =>
+      :resize((try @work.first_where(work => work.owner == owner)).ticket.id, change)
   }
+}
+
+fn Model.find_unfinished(self, id: Int) -> Size? {
+  @tickets.find_where(ticket => ticket.id == id and not @done.has(id))
 }
 
 // Returns false if the move isn't allowed.
@@ -158,6 +175,18 @@ fn Model.play(edit self, move: moves.Move) -> Bool {
       if not @days_off.swap_remove((person, day)) { @days_off.add((person, day)) }
     }
     :end_day => @end_day()
+    :resize(id, change) => {
+      more = if change == :day_more { 1 } else { -1 }
+      at = @find_unfinished(id) else return false
+      if @tickets[at].days + more is 0 | 21 { return false }
+      if @work.any(work => work.ticket.id == id and work.days_left + more == 0) { return false }
+      @tickets[at].days += more
+      for edit work in @work {
+        if work.ticket.id != id { continue }
+        work.ticket.days += more
+        work.days_left += more
+      }
+    }
   }
 
   @pass_on_reviews()
@@ -171,7 +200,7 @@ fn is_accepted(edit board: Board, move: moves.Move) -> Bool {
 
 fn compare(board: Board, model: Model) {
   expect board.today == model.today and Set.of(board.finished).same_as(model.done)
-  expect board.jobs.size == model.work.size
+  expect board.tickets == model.tickets and board.jobs.size == model.work.size
   for work in model.work {
     expect board.jobs.get(work.owner).map(job => (job.ticket, Int(job.last_day), job.reviewer))
       == (work.ticket, model.last_day(work), work.reviewer)
@@ -226,6 +255,27 @@ test "a long, busy run agrees with the model" (seed: Int) {
   play_on_both(busy_steps(seed, 80))
 }
 
+// The same, with a change to the backlog after each step.
+fn changing_steps(seed: Int, count: Int) -> List<Step> {
+  var rng = random.new(seed), steps = List<Step>()
+  for step in busy_steps(seed, count) {
+    (person, id) = (Person.all[rng.below(Person.all.size)], 100 + rng.below(42))
+    change = Resize.all[rng.below(2)]
+    steps.push(step)
+    steps.push(match rng.below(3) {
+      0 => :resize(id, change)
+      else => :resize_work(person, change)
+    })
+  }
+
+  steps
+}
+
+test "a long run that keeps changing the backlog agrees with the model" (seed: Int) {
+  set_time_limit(120s)
+  play_on_both(changing_steps(seed, 40))
+}
+
 fn compare_shortlist(tab: BrowserTab, model: Model, person: Person) {
   ranked = model.ranked(person)
   expect tab.texts(css(".pick .id")) == ranked.map(ticket => "#{ticket.id}")
@@ -237,7 +287,7 @@ fn compare_shortlist(tab: BrowserTab, model: Model, person: Person) {
     "{reviewer.first_name} reviews on {date_text(day)}"
   })
 
-  blocked = sample.tickets.filter(ticket => not model.waits_for(ticket).is_empty())
+  blocked = model.tickets.filter(ticket => not model.waits_for(ticket).is_empty())
   expect tab.texts(css(".tile.is-blocked")) == blocked.map(ticket => "{ticket.id}")
 }
 
@@ -261,7 +311,7 @@ fn compare_chains(tab: BrowserTab, model: Model, person: Person) {
   ready = tab.texts(css(".stop.is-ready span"))
   expect ready.sorted() == model.ranked(person).map(ticket => ticket.title).sorted()
 
-  last_links = sample.tickets.filter_map(ticket => {
+  last_links = model.tickets.filter_map(ticket => {
     [blocker] = model.waits_for(ticket).keys() else return none
     "{blocker}-{ticket.id}"
   })
@@ -273,7 +323,7 @@ fn compare_chains(tab: BrowserTab, model: Model, person: Person) {
 // A ticket is among the chains just when it waits for another, or another waits for it. The rest
 // are under a heading, which is there just when they are.
 fn compare_links(tab: BrowserTab, model: Model) {
-  unfinished = sample.tickets.filter(ticket => not model.done.has(ticket.id))
+  unfinished = model.tickets.filter(ticket => not model.done.has(ticket.id))
   linked = unfinished.filter(ticket => {
     not model.waits_for(ticket).is_empty()
       or unfinished.any(other => model.waits_for(other).has(ticket.id))
@@ -295,9 +345,10 @@ fn compare_refusals(tab: BrowserTab, refused: Int) {
 // No claim covers what's drawn. The saved moves include those that the model refuses.
 test "the page shows what the model does, part of the way through a busy run" with test_tabs {
   set_time_limit(120s)
-  seed = each(1..=6)
+  seed = each(1..=9)
+  steps = if seed <= 6 { busy_steps(seed, 15 * seed) } else { changing_steps(seed, 5 * seed) }
   var model = opening_model(), played = List<moves.Move>(), refused = 0
-  for step in busy_steps(seed, 15 * seed) {
+  for step in steps {
     move = model.move_for(step) else continue
     if not model.play(move) { refused += 1 }
     played.push(move)

@@ -1,8 +1,8 @@
 // The things that people do at a standup. The board is always the sample with a list of these
 // played on it, so that list is all that has to be saved, and Undo only has to shorten it.
 import json { Json }
-import ./backlog { TicketId }
-import ./board { Board, Refusal, can_finish_today, is_done_on }
+import ./backlog { Resize, TicketId }
+import ./board { Board, Refusal, can_finish_today, is_done_on, is_resizable }
 import ./calendar { Day, days_in_view }
 import ./sample
 import ./team { Person }
@@ -14,6 +14,7 @@ pub type Move =
   | put_back(person: Person)
   | toggle_day_off(person: Person, day: Day)
   | end_day
+  | resize(id: TicketId, change: Resize)
 
 pub Move is Json
 
@@ -42,6 +43,7 @@ pub fn play(edit board: Board, move: Move) {
     :put_back(person) => board.put_back(person)
     :toggle_day_off(person, day) => board.toggle_day_off(person, day)
     :end_day => board.end_day()
+    :resize(id, change) => board.resize(id, change)
   }
 }
 
@@ -54,6 +56,7 @@ spec fn is_allowed(move: Move, board: Board) -> Bool {
     :put_back(person) => board.jobs.has(person)
     :toggle_day_off(_, day) => board.today <= day < board.today + days_in_view
     :end_day => true
+    :resize(id, change) => is_resizable(board, id, change)
   }
 }
 
@@ -61,7 +64,7 @@ spec fn finishes(move: Move, board: Board, id: TicketId) -> Bool {
   match move {
     :finish(person) => board.jobs.get(person)?.ticket.id == id
     :end_day => any _, job in board.jobs { job.ticket.id == id and is_done_on(job, board.today) }
-    :pick_up(_, _) | :put_back(_) | :toggle_day_off(_, _) => false
+    :pick_up(_, _) | :put_back(_) | :toggle_day_off(_, _) | :resize(_, _) => false
   }
 }
 
@@ -106,7 +109,12 @@ pub fn record(edit played: List<Move>, move: Move, shown: Board) {
 
   // A claim gets the last day and the reviewer that its card showed.
   claim if succeeds and move is :pick_up(person, id) and newest.ticket(id) is some(ticket) {
-    judge(newest, person, ticket) == judge(shown, person, ticket)
+    shown.ticket(id) == ticket and judge(newest, person, ticket) == judge(shown, person, ticket)
+  }
+
+  // A change is made only to a ticket whose estimate, blockers and holder are as they were shown.
+  claim if succeeds and move is :resize(id, _) {
+    newest.ticket(id) == shown.ticket(id) and newest.owner_of(id) == shown.owner_of(id)
   }
 
   // No standup is skipped, and a click that was meant to book a day off never cancels one.
@@ -136,6 +144,7 @@ pub fn take_back(edit played: List<Move>, shown: [Move]) {
 fn means_the_same(move: Move, shown: Board, newest: Board) -> Bool {
   match move {
     :pick_up(person, id) => newest.ticket(id) is some(ticket)
+      and shown.ticket(id) == ticket
       and judge(shown, person, ticket) == judge(newest, person, ticket)
     :finish(person) | :put_back(person) =>
       shown.jobs.get(person)?.ticket.id == newest.jobs.get(person)?.ticket.id
@@ -143,5 +152,10 @@ fn means_the_same(move: Move, shown: Board, newest: Board) -> Bool {
       shown.calendar.is_in(person, day) == newest.calendar.is_in(person, day)
     :end_day => shown.today == newest.today
       and Person.all.all(owner => shown.due_ticket(owner) == newest.due_ticket(owner))
+    :resize(id, _) => is_unchanged(id, shown, newest)
   }
+}
+
+fn is_unchanged(id: TicketId, shown: Board, newest: Board) -> Bool {
+  shown.ticket(id) == newest.ticket(id) and shown.owner_of(id) == newest.owner_of(id)
 }

@@ -5,7 +5,7 @@ import ./calendar { date_text }
 import ./moves { Move }
 import ./shortlist { shortlist }
 import ./team { Person }
-import ./words { numbers }
+import ./words { days_text, numbers }
 
 pub data Ripple { gained: List<TicketId>, lost: List<TicketId> }
 
@@ -30,7 +30,18 @@ pub fn headline(move: Move, before: Board, after: Board) -> Text {
       "{person.first_name} is {state} on {date_text(day)}.{moved_reviews(before, after)}"
     }
     :end_day => "It's {date_text(after.today, pattern: "%A")}.{progress(before, after)}"
+    :resize(id, _) => "{new_estimate(id, after)}{moved_reviews(before, after)}"
   }
+}
+
+fn new_estimate(id: TicketId, board: Board) -> Text {
+  ticket = board.ticket(id) else panic("only the backlog's tickets are changed")
+  ending = match board.owner_of(id) {
+    some(owner) => ", and ends on {date_text(board.jobs[owner].last_day)}"
+    none => ""
+  }
+
+  "#{id} now takes {days_text(ticket.days)}{ending}."
 }
 
 // The other tickets that a claim has taken off colleagues' lists.

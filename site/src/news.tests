@@ -42,3 +42,8 @@ test "a day off's headline names each review that it moves, in the tickets' orde
   expect after_last(played)
     == "Kenji is in on Thu 4 Mar. Kenji now reviews #104. Kenji now reviews #106."
 }
+
+test "an estimate's headline gives the last day of work that's claimed" {
+  expect after_last([:resize(110, :day_more)]) == "#110 now takes 2 days."
+  expect after_last([:resize(103, :day_less)]) == "#103 now takes 2 days, and ends on Tue 2 Mar."
+}

@@ -1,5 +1,6 @@
-// When each claimed ticket will end and who will review it, as the days off and the date change.
-import ./backlog { Ticket }
+// When each claimed ticket will end and who will review it, as the days off, the estimates and the
+// date change.
+import ./backlog { Resize, Ticket }
 import ./calendar { Calendar, Day, days_present, each_day_in_counts, is_present }
 import ./reviewers { can_review, ranks_as_high }
 import ./team { Person, knows }
@@ -171,6 +172,21 @@ pub fn replanned(jobs: Jobs, today: Day, from: Calendar, to: Calendar) -> Jobs {
   }
 
   planned
+}
+
+// Gives the owner a day more or less to do on `ticket`, which has its new estimate.
+pub fn resized(
+  take jobs: Jobs,
+  owner: Person,
+  ticket: Ticket,
+  change: Resize,
+  today: Day,
+  days: Calendar,
+) -> Jobs {
+  was = jobs[owner]
+  days_left = days.days_in(owner, today, was.last_day) + change.days
+  jobs[owner] = Job { ..was, ticket, last_day: days.last_day_of(owner, today, days_left) }
+  replanned(jobs, today, days, days)
 }
 
 // The job has as many days of work in the new calendar as it had in the old. One that's only
