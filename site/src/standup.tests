@@ -90,6 +90,7 @@ test "a stale tab's other moves go through, if they still mean what they did" {
   (button, move) = each(
     ("Finished early", Move.finish(:mateo)),
     ("Put it back", Move.put_back(:mateo)),
+    ("Needs another day", Move.resize(102, :day_more)),
     ("Kenji off on Wed 3 Mar", Move.toggle_day_off(:kenji, 2)),
     ("Next standup", Move.end_day),
   )
@@ -136,6 +137,37 @@ test "a stale tab can't finish a ticket once its author or its only reviewer is 
   save_unheard(tab, newest)
   tab.click("Finished early")
   expect warnings(tab) == [warning] and tab.stored(:local, "standup") == saved_text(newest)
+}
+
+test "a stale tab's claim doesn't get an estimate that its card didn't show" {
+  newest: List<Move> = [:resize(105, :day_less)]
+  tab = open_tab("/")
+  save_unheard(tab, newest)
+  tab.click("Claim #105")
+  expect warnings(tab) == [warning] and tab.stored(:local, "standup") == saved_text(newest)
+}
+
+test "a stale tab can't give another day to work whose estimate or holder has changed" {
+  newest: List<Move> = each(
+    [:resize(102, :day_more)],
+    [:put_back(:mateo)],
+    [:finish(:mateo)],
+    [:put_back(:mateo), :pick_up(:priya, 102)],
+  )
+  tab = open_tab("/")
+  tab.click("Mateo")
+  save_unheard(tab, newest)
+  tab.click("Needs another day")
+  expect warnings(tab) == [warning] and tab.stored(:local, "standup") == saved_text(newest)
+}
+
+test "a stale tab can't take away a day that has since been worked" {
+  tab = open_tab("/")
+  tab.click("Backlog")
+  tab.click("Rebuild the search index nightly")
+  save_unheard(tab, [:end_day])
+  tab.click("A day less")
+  expect warnings(tab) == [warning] and tab.stored(:local, "standup") == saved_text([:end_day])
 }
 
 fn alerts(tab: BrowserTab) -> List<Text> { tab.texts(css("[role='alert']")) }

@@ -7,6 +7,7 @@ import ../plans { Job }
 import ../standup
 import ../team { Area, knows }
 import ../words { listed }
+import ./estimate { ResizeButton }
 import ./parts { Face }
 
 pub view Desk() {
@@ -51,6 +52,9 @@ view Busy(job: Job) {
   </p>
   <div class="buttons">
     <button class="ghost" on.click={standup.play(:put_back(standup.person))}>"Put it back"</button>
+    <ResizeButton id={job.ticket.id} change={:day_more} class="ghost">
+      "Needs another day"
+    </ResizeButton>
     <button
       class="primary"
       disabled={@holdup is not none}

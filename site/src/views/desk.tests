@@ -57,6 +57,7 @@ test "starting over asks first" {
   tab = open_tab("/")
   tab.click("Next standup")
   tab.click("Start over")
+  expect tab.is_visible("Every claim, day off and change to the backlog will be forgotten.")
   tab.click("Cancel")
   expect tab.texts(css("#today")) == ["Wednesday 3 March"]
   tab.click("Start over")

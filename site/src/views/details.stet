@@ -7,6 +7,7 @@ import ../standing { judged }
 import ../standup
 import ../team { Person }
 import ../words { days_text }
+import ./estimate { EstimateRow }
 import ./parts { Face, StandingBadge }
 
 pub view Details(ticket: Ticket) {
@@ -32,6 +33,7 @@ pub view Details(ticket: Ticket) {
           "Changes " <code>{ticket.touches.map(module => module.path()).join(", ")}</code>
         </p>
       </header>
+      if not standup.board.finished.has(ticket.id) { <EstimateRow ticket={ticket}/> }
       <Outlook ticket={ticket}/>
       <Related title="Its blockers" tickets={@blockers}/>
       <Related title="It's the last blocker of" tickets={released_by(standup.board, ticket.id)}/>

@@ -26,7 +26,7 @@ pub view Help() {
         "The rest are ranked by the days of waiting work that they release. Only a ticket's last blocker gets credit for it."
       </li>
     </ol>
-    <p>"Your claims and days off are kept in this browser."</p>
+    <p>"Your claims, days off and changes to the backlog are kept in this browser."</p>
     <shortcuts.Sheet commands={keys.commands} class="wide-only"/>
     <button class="primary" on.click={standup.show_help(false)}>"Got it"</button>
   </dialog.Dialog>

@@ -4,3 +4,20 @@ import test_tabs { BrowserTab, css }
 pub fn shortlisted(tab: BrowserTab) -> Text { tab.texts(css(".pick .id")).join(" ") }
 
 pub fn desk(tab: BrowserTab) -> List<Text> { tab.texts(css(".desk p > *")) }
+
+// Each card's number, and the days that it releases.
+pub fn ranking(tab: BrowserTab) -> List<Text> {
+  (ids, scores) = (tab.texts(css(".pick .id")), tab.texts(css(".score strong")))
+  List.filled_by(ids.size, i => "{ids[i]} ({scores[i]})")
+}
+
+// The latest toast.
+pub fn news(tab: BrowserTab) -> Text {
+  (tab.texts(css(".toast")).first() else "").replace(" ×", "")
+}
+
+// This works for a ticket that has no tile, too.
+pub fn open_drawer(tab: BrowserTab, title: Str) {
+  tab.click("Backlog")
+  tab.click(title)
+}

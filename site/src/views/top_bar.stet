@@ -48,7 +48,7 @@ pub view TopBar() {
 action ask_to_start_over() {
   skip if running
 
-  detail = "Every claim and day off that you've changed will be forgotten."
+  detail = "Every claim, day off and change to the backlog will be forgotten."
   if await dialog.confirm(
     "Go back to the first standup?",
     detail: detail,
