@@ -1,6 +1,7 @@
 // Where the team stands on one day: what's finished, who is on what, and who will review it.
-import ./backlog { Estimate, Resize, Ticket, TicketId, are_apart, is_ready }
+import ./backlog { Estimate, Resize, Ticket, TicketId, are_apart, is_ready, waits_for }
 import ./calendar { Calendar, Day, days_in_view, days_present, is_present }
+import ./loops { makes_loop, would_loop }
 import ./plans { Job, Jobs, is_first_choice, is_planned, is_shared_out }
 import ./reviewers { can_review, knows_all_of }
 import ./team { Person, knows }
@@ -40,7 +41,7 @@ pub type Board {
     @finished.starts_with(old @finished) and @today >= old @today
   }
   // Only the moves that are meant to change the backlog do so.
-  claim every method except [resize] { @tickets == old @tickets }
+  claim every method except [resize, add_blocker, remove_blocker] { @tickets == old @tickets }
   // No ticket is lost, only its estimate and blockers can change, and a finished one never does.
   claim every method {
     @tickets.size >= (old @tickets).size and every at, was in old @tickets {
@@ -281,6 +282,92 @@ pub fn Board.resize(edit self, id: TicketId, change: Resize) {
   if holder is some(owner) {
     @jobs = plans.resized(@jobs, owner, @tickets[at], change, @today, @calendar)
   }
+}
+
+// If several apply to a new blocker, the first in this order is given.
+pub type Objection = no_such_ticket | already_done | already_waits | makes_loop
+
+pub fn Board.objection(self, ticket: Ticket, blocker: TicketId) -> Objection? {
+  claim result == if not @tickets.any(other => other.id == blocker) {
+    some(Objection.no_such_ticket)
+  } else if @finished.has(blocker) {
+    some(Objection.already_done)
+  } else if waits_for(ticket, blocker, @finished) {
+    some(Objection.already_waits)
+  } else if would_loop(@tickets, ticket.id, blocker) {
+    some(Objection.makes_loop)
+  } else {
+    none
+  }
+
+  if @ticket(blocker) is none { return :no_such_ticket }
+  if @finished.has(blocker) { return :already_done }
+  if ticket.all_blockers().has(blocker) { return :already_waits }
+  if makes_loop(@tickets, ticket.id, blocker) { :makes_loop } else { none }
+}
+
+// Both tickets are unfinished, the one doesn't wait for the other yet, and no loop would be made.
+pub spec fn is_blockable(board: Board, id: TicketId, blocker: TicketId) -> Bool {
+  not board.finished.has(id)
+    and not board.finished.has(blocker)
+    and board.tickets.any(ticket => ticket.id == blocker)
+    and board.tickets.any(ticket => ticket.id == id and not waits_for(ticket, blocker, []))
+    and not would_loop(board.tickets, id, blocker)
+}
+
+// Whoever is on the ticket puts it back.
+pub fn Board.add_blocker(edit self, id: TicketId, blocker: TicketId) {
+  claim succeeds == is_blockable(old self, id, blocker)
+  claim if fails { identical(self, old self) }
+  claim changes_only(id, old self, self)
+  claim every at, was in old @tickets {
+    if succeeds and was.id == id {
+      @tickets[at].blockers == was.blockers + [blocker] and @tickets[at].days == was.days
+    }
+  }
+
+  claim every owner: Person {
+    if succeeds and (old @jobs).get(owner)?.ticket.id == id {
+      not @jobs.has(owner)
+    } else {
+      @jobs.get(owner) == (old @jobs).get(owner)
+    }
+  }
+
+  ticket = @ticket(id) else fail Refusal.cannot_change
+  if @finished.has(id) or @objection(ticket, blocker) is not none { fail Refusal.cannot_change }
+  at = @position_of(id)
+  if @owner_of(id) is some(owner) { _ = @jobs.swap_remove(owner) }
+  @tickets[at].blockers.push(blocker)
+}
+
+// The blocker is unfinished, and is the ticket's own.
+pub spec fn is_removable(board: Board, id: TicketId, blocker: TicketId) -> Bool {
+  not board.finished.has(blocker)
+    and board.tickets.any(ticket => ticket.id == id and ticket.blockers.has(blocker))
+}
+
+pub fn Board.can_remove(self, id: TicketId, blocker: TicketId) -> Bool {
+  claim result == is_removable(self, id, blocker)
+
+  @ticket(id) is some(ticket) and ticket.blockers.has(blocker) and not @finished.has(blocker)
+}
+
+// Nobody gets the ticket back, even if they put it back for this blocker.
+pub fn Board.remove_blocker(edit self, id: TicketId, blocker: TicketId) {
+  claim succeeds == is_removable(old self, id, blocker)
+  claim if fails { identical(self, old self) }
+  claim changes_only(id, old self, self) and identical(@jobs, old @jobs)
+  claim every at, was in old @tickets {
+    if succeeds and was.id == id {
+      @tickets[at].blockers == was.blockers.filter(other => other != blocker)
+        and @tickets[at].days == was.days
+    }
+  }
+
+  if not @can_remove(id, blocker) { fail Refusal.cannot_change }
+  at = @position_of(id)
+  @tickets[at].blockers.retain(other => other != blocker)
 }
 
 fn Board.position_of(self, id: TicketId) -> Size {

@@ -26,6 +26,10 @@ type Step =
   | end_day
   | resize(id: AnyId, change: Resize)
   | resize_work(person: Person, change: Resize)
+  | add_blocker(id: AnyId, blocker: AnyId)
+  | block_work(person: Person, blocker: AnyId)
+  | reverse_link(id: AnyId, rank: Small)
+  | remove_blocker(id: AnyId, rank: Small)
 
 data Work { owner: Person, ticket: Ticket, days_left: Int, reviewer: Person? }
 
@@ -144,7 +148,28 @@ fn Model.move_for(self, step: Step) -> moves.Move? {
     :resize(id, change) => :resize(id, change)
     :resize_work(owner, change) =>
       :resize((try @work.first_where(work => work.owner == owner)).ticket.id, change)
+    :add_blocker(id, blocker) => :add_blocker(id, blocker)
+    :block_work(owner, blocker) =>
+      :add_blocker((try @work.first_where(work => work.owner == owner)).ticket.id, blocker)
+    :reverse_link(id, rank) => :add_blocker(try @upstream(id).reversed().get(rank), id)
+    :remove_blocker(id, rank) => {
+      ticket = try @tickets.first_where(ticket => ticket.id == id)
+      :remove_blocker(id, try (ticket.blockers + (ticket.parent?.blockers else [])).get(rank))
+    }
   }
+}
+
+// The ticket, and all that it waits for, however indirectly.
+fn Model.upstream(self, id: Int) -> List<Int> {
+  var found = Set.of([id]), size = 0
+  while size < found.size {
+    size = found.size
+    for ticket in @tickets {
+      if found.has(ticket.id) { found.extend(@waits_for(ticket).keys()) }
+    }
+  }
+
+  found.keys()
 }
 
 fn Model.find_unfinished(self, id: Int) -> Size? {
@@ -186,6 +211,18 @@ fn Model.play(edit self, move: moves.Move) -> Bool {
         work.ticket.days += more
         work.days_left += more
       }
+    }
+    :add_blocker(id, blocker) => {
+      at = @find_unfinished(id) else return false
+      if @find_unfinished(blocker) is none or @waits_for(@tickets[at]).has(blocker) { return false }
+      if @upstream(blocker).has(id) { return false }
+      @tickets[at].blockers.push(blocker)
+      @work.retain(work => work.ticket.id != id)
+    }
+    :remove_blocker(id, blocker) => {
+      at = @find_unfinished(id) else return false
+      if @done.has(blocker) { return false }
+      _ = @tickets[at].blockers.remove(@tickets[at].blockers.find(blocker) else return false)
     }
   }
 
@@ -262,8 +299,12 @@ fn changing_steps(seed: Int, count: Int) -> List<Step> {
     (person, id) = (Person.all[rng.below(Person.all.size)], 100 + rng.below(42))
     change = Resize.all[rng.below(2)]
     steps.push(step)
-    steps.push(match rng.below(3) {
+    steps.push(match rng.below(12) {
       0 => :resize(id, change)
+      1..=3 => :add_blocker(id, 100 + rng.below(42))
+      4 => :block_work(person, id)
+      5 => :reverse_link(id, rng.below(2))
+      6..=7 => :remove_blocker(id, rng.below(2))
       else => :resize_work(person, change)
     })
   }

@@ -2,7 +2,7 @@
 // played on it, so that list is all that has to be saved, and Undo only has to shorten it.
 import json { Json }
 import ./backlog { Resize, TicketId }
-import ./board { Board, Refusal, can_finish_today, is_done_on, is_resizable }
+import ./board { Board, Refusal, can_finish_today, is_blockable, is_done_on, is_removable, is_resizable }
 import ./calendar { Day, days_in_view }
 import ./sample
 import ./team { Person }
@@ -15,6 +15,8 @@ pub type Move =
   | toggle_day_off(person: Person, day: Day)
   | end_day
   | resize(id: TicketId, change: Resize)
+  | add_blocker(id: TicketId, blocker: TicketId)
+  | remove_blocker(id: TicketId, blocker: TicketId)
 
 pub Move is Json
 
@@ -44,6 +46,8 @@ pub fn play(edit board: Board, move: Move) {
     :toggle_day_off(person, day) => board.toggle_day_off(person, day)
     :end_day => board.end_day()
     :resize(id, change) => board.resize(id, change)
+    :add_blocker(id, blocker) => board.add_blocker(id, blocker)
+    :remove_blocker(id, blocker) => board.remove_blocker(id, blocker)
   }
 }
 
@@ -57,6 +61,8 @@ spec fn is_allowed(move: Move, board: Board) -> Bool {
     :toggle_day_off(_, day) => board.today <= day < board.today + days_in_view
     :end_day => true
     :resize(id, change) => is_resizable(board, id, change)
+    :add_blocker(id, blocker) => is_blockable(board, id, blocker)
+    :remove_blocker(id, blocker) => is_removable(board, id, blocker)
   }
 }
 
@@ -64,7 +70,8 @@ spec fn finishes(move: Move, board: Board, id: TicketId) -> Bool {
   match move {
     :finish(person) => board.jobs.get(person)?.ticket.id == id
     :end_day => any _, job in board.jobs { job.ticket.id == id and is_done_on(job, board.today) }
-    :pick_up(_, _) | :put_back(_) | :toggle_day_off(_, _) | :resize(_, _) => false
+    :pick_up(_, _) | :put_back(_) | :toggle_day_off(_, _) => false
+    :resize(_, _) | :add_blocker(_, _) | :remove_blocker(_, _) => false
   }
 }
 
@@ -113,7 +120,7 @@ pub fn record(edit played: List<Move>, move: Move, shown: Board) {
   }
 
   // A change is made only to a ticket whose estimate, blockers and holder are as they were shown.
-  claim if succeeds and move is :resize(id, _) {
+  claim if succeeds and move is :resize(id, _) | :add_blocker(id, _) | :remove_blocker(id, _) {
     newest.ticket(id) == shown.ticket(id) and newest.owner_of(id) == shown.owner_of(id)
   }
 
@@ -152,7 +159,7 @@ fn means_the_same(move: Move, shown: Board, newest: Board) -> Bool {
       shown.calendar.is_in(person, day) == newest.calendar.is_in(person, day)
     :end_day => shown.today == newest.today
       and Person.all.all(owner => shown.due_ticket(owner) == newest.due_ticket(owner))
-    :resize(id, _) => is_unchanged(id, shown, newest)
+    :resize(id, _) | :add_blocker(id, _) | :remove_blocker(id, _) => is_unchanged(id, shown, newest)
   }
 }
 

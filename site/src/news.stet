@@ -31,6 +31,11 @@ pub fn headline(move: Move, before: Board, after: Board) -> Text {
     }
     :end_day => "It's {date_text(after.today, pattern: "%A")}.{progress(before, after)}"
     :resize(id, _) => "{new_estimate(id, after)}{moved_reviews(before, after)}"
+    :add_blocker(id, blocker) => match before.owner_of(id) {
+      some(owner) => "{owner.first_name} put #{id} back to wait for #{blocker}."
+      none => "#{id} now waits for #{blocker}."
+    }
+    :remove_blocker(id, blocker) => "#{blocker} is no longer a blocker of #{id}."
   }
 }
 

@@ -47,3 +47,9 @@ test "an estimate's headline gives the last day of work that's claimed" {
   expect after_last([:resize(110, :day_more)]) == "#110 now takes 2 days."
   expect after_last([:resize(103, :day_less)]) == "#103 now takes 2 days, and ends on Tue 2 Mar."
 }
+
+test "a blocker's headline says if someone has put the ticket back" {
+  expect after_last([:add_blocker(123, 110)]) == "#123 now waits for #110."
+  expect after_last([:add_blocker(102, 108)]) == "Mateo put #102 back to wait for #108."
+  expect after_last([:remove_blocker(123, 105)]) == "#105 is no longer a blocker of #123."
+}
