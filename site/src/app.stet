@@ -20,7 +20,7 @@ import ./views/top_bar { TopBar }
 
 // Starting over can't be undone, so it happens only after a yes.
 claim before standup.start_over() { dialog.confirm returned true }
-claim never uses Storage.set except [standup.play, standup.undo, standup.start_over]
+claim never uses Storage.set except [standup.try_to_play, standup.undo, standup.start_over]
 
 view Page() {
   var listener = shortcuts.Listener()

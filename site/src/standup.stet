@@ -3,6 +3,7 @@ import json { Json }
 import storage
 import widgets/toasts
 import ./backlog { TicketId }
+import ./board { Board }
 import ./moves { Move, Replay }
 import ./news
 import ./shortlist { Familiarity, shortlist }
@@ -70,14 +71,17 @@ pub fn select(chosen: Person) { @person = chosen }
 
 pub fn set_familiarity(chosen: Familiarity) { @familiarity = chosen }
 
-pub fn play(move: Move) {
-  shown = copy @board
+pub fn play(move: Move) { _ = try_to_play(move, copy @board) }
+
+// Returns false if the board is no longer as it was `shown`, in a way that matters to the move.
+pub fn try_to_play(move: Move, take shown: Board) -> Bool {
   @saved.change(newest => moves.record(edit newest.moves, move, shown)) catch _ {
     warn_of_change()
-    return
+    return false
   }
 
   toasts.show(news.headline(move, @previous, @board))
+  true
 }
 
 pub fn undo() {

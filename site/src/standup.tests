@@ -1,6 +1,7 @@
 // A tab that's frozen, or in the back/forward cache, misses what other tabs save. These tests
 // play the other tab by writing to the storage unheard.
 import test_tabs { BrowserTab, css, open_blank_tab, open_tab }
+import ./views/reading { add_blocker }
 
 with test_tabs
 
@@ -168,6 +169,26 @@ test "a stale tab can't take away a day that has since been worked" {
   save_unheard(tab, [:end_day])
   tab.click("A day less")
   expect warnings(tab) == [warning] and tab.stored(:local, "standup") == saved_text([:end_day])
+}
+
+test "a stale tab can't change the blockers of a ticket that has changed" {
+  newest: List<Move> =
+    each([:resize(123, :day_more)], [:add_blocker(123, 107)], [:remove_blocker(123, 105)])
+  tab = open_tab("/")
+  tab.click("#123, Blocked")
+  tab.type("Add a blocker", "110")
+  save_unheard(tab, newest)
+  tab.click(each("Add", "Remove #105"))
+  expect warnings(tab) == [warning] and tab.stored(:local, "standup") == saved_text(newest)
+}
+
+test "a stale tab's blocker doesn't put back a claim that it never asked about" {
+  newest: List<Move> = [:pick_up(:kenji, 105)]
+  tab = open_tab("/")
+  tab.click("#105, Ready")
+  save_unheard(tab, newest)
+  add_blocker(tab, "110")
+  expect warnings(tab) == [warning] and tab.stored(:local, "standup") == saved_text(newest)
 }
 
 fn alerts(tab: BrowserTab) -> List<Text> { tab.texts(css("[role='alert']")) }

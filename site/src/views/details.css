@@ -1,6 +1,6 @@
 .details { width: min(30rem, 100vw); max-width: none; background: var(--surface) }
 
-article { display: grid; gap: 1.25rem; align-content: start }
+article { display: grid; gap: 1.25rem; align-content: start; outline: 0 }
 header { display: grid; grid-template-columns: minmax(0, 1fr) auto; gap: 0.125rem; align-items: center }
 header h2, header p:last-child { grid-column: 1 / -1 }
 
@@ -13,7 +13,10 @@ li { border-top: 1px solid var(--border) }
 .facts { color: var(--muted-foreground); font-size: 0.8125rem }
 .outlook { padding: 0.75rem; border-radius: 10px; background: var(--paper) }
 
-.candidate, .related button {
+.changes { display: grid; gap: 0.625rem }
+.related li { display: flex; gap: 0.625rem; align-items: center }
+
+.candidate, .related .plain {
   display: grid;
   grid-template-columns: auto minmax(0, 1fr) auto;
   gap: 0.625rem;
@@ -25,4 +28,4 @@ li { border-top: 1px solid var(--border) }
 
 .candidate { --face-size: 1.75rem; line-height: 1.3 }
 .candidate small { display: block; color: var(--muted-foreground) }
-.related button:hover span:nth-child(2) { text-decoration: underline }
+.related .plain:hover span:nth-child(2) { text-decoration: underline }

@@ -7,6 +7,7 @@ import ../standing { judged }
 import ../standup
 import ../team { Person }
 import ../words { days_text }
+import ./blockers { AddBlocker, BlockerNote }
 import ./estimate { EstimateRow }
 import ./parts { Face, StandingBadge }
 
@@ -19,7 +20,7 @@ pub view Details(ticket: Ticket) {
     class="details"
     on.close={standup.open(none)}
   >
-    <article key={ticket.id}>
+    <article key={ticket.id} tabindex="-1">
       <header>
         <p class="facts">
           "#{ticket.id} · {days_text(ticket.days)} · {ticket.area.label}"
@@ -33,9 +34,13 @@ pub view Details(ticket: Ticket) {
           "Changes " <code>{ticket.touches.map(module => module.path()).join(", ")}</code>
         </p>
       </header>
-      if not standup.board.finished.has(ticket.id) { <EstimateRow ticket={ticket}/> }
+      if not standup.board.finished.has(ticket.id) {
+        <div class="changes"><EstimateRow ticket={ticket}/><AddBlocker ticket={ticket}/></div>
+      }
       <Outlook ticket={ticket}/>
-      <Related title="Its blockers" tickets={@blockers}/>
+      <Related title="Its blockers" tickets={@blockers}>
+        view beside(blocker) { <BlockerNote ticket={ticket} blocker={blocker.id}/> }
+      </Related>
       <Related title="It's the last blocker of" tickets={released_by(standup.board, ticket.id)}/>
       <Related
         title="It's one of several blockers of"
@@ -85,7 +90,7 @@ view Candidate(person: Person, ticket: Ticket) {
   </li>
 }
 
-view Related(title: Str, tickets: [Ticket]) {
+view Related(title: Str, tickets: [Ticket], beside: view(Ticket)) {
   if not tickets.is_empty() {
     <section class="related">
       <h3>{title}</h3>
@@ -101,6 +106,8 @@ view Related(title: Str, tickets: [Ticket]) {
               <span>"{ticket.title} "</span>
               <StandingBadge standing={judged(standup.board, standup.person, ticket).standing}/>
             </button>
+            " "
+            beside(ticket)
           </li>
         }
       </ul>

@@ -10,8 +10,10 @@ test "a blocked ticket lists its own blockers and its parent's, which lead on to
     "#122 · 3 days · Payments · Part of “Weekly boxes”",
     "Changes payments/gateway, platform/jobs",
   ]
-  expect tab.texts(css(".related li"))
-    == ["#102 Upgrade the card gateway Claimed", "#105 Retry background jobs that fail Ready"]
+  expect tab.texts(css(".related li")) == [
+    "#102 Upgrade the card gateway Claimed Remove",
+    "#105 Retry background jobs that fail Ready The epic's",
+  ]
   expect tab.count(css(".candidate")) == 0
 
   tab.click("Go to #105")

@@ -21,3 +21,8 @@ pub fn open_drawer(tab: BrowserTab, title: Str) {
   tab.click("Backlog")
   tab.click(title)
 }
+
+pub fn add_blocker(tab: BrowserTab, typed: Str) {
+  tab.type("Add a blocker", typed)
+  tab.click("Add")
+}

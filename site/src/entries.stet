@@ -1,0 +1,30 @@
+// Reads what people type, and words their mistakes.
+import unicode
+import ./backlog { Ticket, TicketId }
+import ./board { Board }
+import ./loops { shortest_loop }
+
+pub data Mistake { text: Text }
+
+// Reads a new blocker for the ticket, as in "105" or "#105".
+pub fn read_blocker(typed: Str, ticket: Ticket, board: Board) -> TicketId {
+  trimmed = unicode.trim(typed)
+  digits = trimmed.strip_prefix("#") else trimmed
+  if digits.is_empty() or not digits.bytes.all(byte => byte.is_digit()) {
+    fail Mistake { text: "Type a ticket's number." }
+  }
+
+  blocker = digits.to_int() else fail Mistake { text: "There's no #{digits}." }
+  objection = board.objection(ticket, blocker) else return blocker
+  fail Mistake {
+    text: match objection {
+      :no_such_ticket => "There's no #{blocker}."
+      :already_done => "#{blocker} is already done."
+      :already_waits => "#{ticket.id} already waits for #{blocker}."
+      :makes_loop => {
+        ids = shortest_loop(board.tickets, ticket.id, blocker) else panic("a loop has been found")
+        "That would make a loop: {ids.map(id => "#{id}").join(" → ")}."
+      }
+    },
+  }
+}
