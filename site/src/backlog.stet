@@ -1,8 +1,12 @@
 // Tickets, what blocks them, and what finishing one would release.
+import unicode
 import ./team { Area, Module }
 
 pub type TicketId = Int
 
+pub const most_tickets = 100
+pub const longest_title = 80
+pub const most_modules = 3
 pub const most_days = 20
 
 // A length of time, in working days.
@@ -24,6 +28,16 @@ pub data Ticket {
   touches: List<Module>,
   blockers: List<TicketId> = [],
   parent: Epic? = none,
+}
+
+pub fn is_title(title: Str) -> Bool {
+  title == unicode.trim(title) and 1 <= title.char_count() <= longest_title
+}
+
+pub fn are_modules(touches: [Module]) -> Bool {
+  1 <= touches.size <= most_modules and every later in 0..touches.size {
+    every earlier in 0..later { touches[earlier] != touches[later] }
+  }
 }
 
 // Whether these are one piece of work, of which only the estimate and blockers can change. The

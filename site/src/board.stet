@@ -1,10 +1,11 @@
 // Where the team stands on one day: what's finished, who is on what, and who will review it.
-import ./backlog { Estimate, Resize, Ticket, TicketId, are_apart, is_ready, waits_for }
+import unicode
+import ./backlog { Epic, Estimate, Resize, Ticket, TicketId, are_apart, is_ready, waits_for }
 import ./calendar { Calendar, Day, days_in_view, days_present, is_present }
 import ./loops { makes_loop, would_loop }
 import ./plans { Job, Jobs, is_first_choice, is_planned, is_shared_out }
 import ./reviewers { can_review, knows_all_of }
-import ./team { Person, knows }
+import ./team { Module, Person, knows }
 import ./verdict { is_pickable }
 
 pub type Board {
@@ -41,7 +42,7 @@ pub type Board {
     @finished.starts_with(old @finished) and @today >= old @today
   }
   // Only the moves that are meant to change the backlog do so.
-  claim every method except [resize, add_blocker, remove_blocker] { @tickets == old @tickets }
+  claim every method except [add_ticket, resize, add_blocker, remove_blocker] { @tickets == old @tickets }
   // No ticket is lost, only its estimate and blockers can change, and a finished one never does.
   claim every method {
     @tickets.size >= (old @tickets).size and every at, was in old @tickets {
@@ -90,6 +91,7 @@ pub type Refusal =
   | day_out_of_view
   | out_of_date
   | cannot_change
+  | cannot_add
 
 pub fn Board.new(take tickets: List<Ticket>, take days: Calendar) -> Board {
   proved require tickets.all_distinct(ticket => ticket.id)
@@ -223,6 +225,49 @@ pub fn Board.toggle_day_off(edit self, person: Person, day: Day) {
   var days = @calendar
   days.toggle(person, day)
   @replan(days, @today)
+}
+
+// The highest number that a ticket has, or 0 if there are none.
+pub fn Board.newest_id(self) -> TicketId { @tickets.map(ticket => ticket.id).max() else 0 }
+
+// Finished tickets count too.
+pub fn Board.is_full(self) -> Bool { @tickets.size >= backlog.most_tickets }
+
+pub spec fn is_addable(board: Board, title: Str, days: Int, touches: [Module]) -> Bool {
+  board.tickets.size < 100
+    and title == unicode.trim(title)
+    and 1 <= title.char_count() <= 80
+    and 1 <= days <= 20
+    and 1 <= touches.size <= 3
+    and touches.all_distinct(module => module)
+}
+
+pub fn Board.add_ticket(edit self, title: Str, days: Int, touches: [Module], parent: Epic?) {
+  claim succeeds == is_addable(old self, title, days, touches)
+  claim if fails { identical(self, old self) }
+  claim @today == old @today and @calendar == old @calendar and @finished == old @finished
+  claim identical(@jobs, old @jobs)
+
+  // It's added as it was given, with the number after the highest, and no other ticket changes.
+  claim if succeeds {
+    @tickets.last() is some(added)
+      and @tickets == old @tickets + [added]
+      and added.id == ((old @tickets).map(ticket => ticket.id).max() else 0) + 1
+      and added.title == title
+      and added.days == days
+      and added.touches == touches
+      and added.area == touches[0].area
+      and added.blockers.is_empty()
+      and added.parent == parent
+  }
+
+  estimate = Estimate.of(days) else fail Refusal.cannot_add
+  if @is_full() or not backlog.is_title(title) or not backlog.are_modules(touches) {
+    fail Refusal.cannot_add
+  }
+
+  id = @newest_id() + 1
+  @tickets.push(Ticket { id, title, days: estimate, area: touches[0].area, touches, parent })
 }
 
 // The backlogs are the same, but for the ticket that has this number.

@@ -7,14 +7,15 @@ import ./backlog { Resize, Ticket }
 import ./board { Board }
 import ./calendar { date_text }
 import ./moves
-import ./sample
+import ./sample { EpicName }
 import ./shortlist { shortlist }
-import ./team { Person, knows }
+import ./team { Module, Person, knows }
 
 type Small = Int where 0 <= it <= 5
 
-// These go one past each end of the backlog and of the calendar, so that some moves are refused.
-type AnyId = Int where 100 <= it <= 141
+// These go past each end of what's allowed, so that some moves are refused.
+type AnyDays = Int where 0 <= it <= 21
+type AnyId = Int where 100 <= it <= 145
 type DaysAhead = Int where -1 <= it <= 10
 
 type Step =
@@ -24,6 +25,7 @@ type Step =
   | put_back(person: Person)
   | toggle_day_off(person: Person, days_ahead: DaysAhead)
   | end_day
+  | add_ticket(days: AnyDays, touches: List<Module>, epic: EpicName?)
   | resize(id: AnyId, change: Resize)
   | resize_work(person: Person, change: Resize)
   | add_blocker(id: AnyId, blocker: AnyId)
@@ -145,6 +147,7 @@ fn Model.move_for(self, step: Step) -> moves.Move? {
     :put_back(owner) => :put_back(owner)
     :toggle_day_off(person, days_ahead) => :toggle_day_off(person, @today + days_ahead)
     :end_day => :end_day
+    :add_ticket(days, touches, epic) => :add_ticket("New {@tickets.size}", days, touches, epic)
     :resize(id, change) => :resize(id, change)
     :resize_work(owner, change) =>
       :resize((try @work.first_where(work => work.owner == owner)).ticket.id, change)
@@ -200,6 +203,12 @@ fn Model.play(edit self, move: moves.Move) -> Bool {
       if not @days_off.swap_remove((person, day)) { @days_off.add((person, day)) }
     }
     :end_day => @end_day()
+    :add_ticket(title, days, touches, name) => {
+      if @tickets.size == 100 or days is 0 | 21 or touches.size is not 1..=3 { return false }
+      if Set.of(touches).size < touches.size { return false }
+      (id, parent) = (101 + @tickets.size, name?.epic)
+      @tickets.push(Ticket { id, title, days, area: touches[0].area, touches, parent })
+    }
     :resize(id, change) => {
       more = if change == :day_more { 1 } else { -1 }
       at = @find_unfinished(id) else return false
@@ -296,15 +305,19 @@ test "a long, busy run agrees with the model" (seed: Int) {
 fn changing_steps(seed: Int, count: Int) -> List<Step> {
   var rng = random.new(seed), steps = List<Step>()
   for step in busy_steps(seed, count) {
-    (person, id) = (Person.all[rng.below(Person.all.size)], 100 + rng.below(42))
+    (person, id) = (Person.all[rng.below(Person.all.size)], 100 + rng.below(46))
     change = Resize.all[rng.below(2)]
     steps.push(step)
-    steps.push(match rng.below(12) {
+    steps.push(match rng.below(14) {
       0 => :resize(id, change)
-      1..=3 => :add_blocker(id, 100 + rng.below(42))
+      1..=3 => :add_blocker(id, 100 + rng.below(46))
       4 => :block_work(person, id)
       5 => :reverse_link(id, rng.below(2))
       6..=7 => :remove_blocker(id, rng.below(2))
+      8..=9 => {
+        touches = List.filled_by(1 + rng.below(3), _ => Module.all[rng.below(Module.all.size)])
+        :add_ticket(rng.below(4), touches, EpicName.all.get(rng.below(6)))
+      }
       else => :resize_work(person, change)
     })
   }

@@ -1,11 +1,14 @@
 // The things that people do at a standup. The board is always the sample with a list of these
 // played on it, so that list is all that has to be saved, and Undo only has to shorten it.
 import json { Json }
-import ./backlog { Resize, TicketId }
-import ./board { Board, Refusal, can_finish_today, is_blockable, is_done_on, is_removable, is_resizable }
+import ./backlog { Resize, Ticket, TicketId }
+import ./board {
+  Board, Refusal, can_finish_today, is_addable, is_blockable, is_done_on, is_removable,
+  is_resizable,
+}
 import ./calendar { Day, days_in_view }
-import ./sample
-import ./team { Person }
+import ./sample { EpicName }
+import ./team { Module, Person }
 import ./verdict { is_pickable, judge }
 
 pub type Move =
@@ -14,6 +17,7 @@ pub type Move =
   | put_back(person: Person)
   | toggle_day_off(person: Person, day: Day)
   | end_day
+  | add_ticket(title: Text, days: Int, touches: List<Module>, epic: EpicName?)
   | resize(id: TicketId, change: Resize)
   | add_blocker(id: TicketId, blocker: TicketId)
   | remove_blocker(id: TicketId, blocker: TicketId)
@@ -45,6 +49,7 @@ pub fn play(edit board: Board, move: Move) {
     :put_back(person) => board.put_back(person)
     :toggle_day_off(person, day) => board.toggle_day_off(person, day)
     :end_day => board.end_day()
+    :add_ticket(title, days, touches, name) => board.add_ticket(title, days, touches, name?.epic)
     :resize(id, change) => board.resize(id, change)
     :add_blocker(id, blocker) => board.add_blocker(id, blocker)
     :remove_blocker(id, blocker) => board.remove_blocker(id, blocker)
@@ -60,6 +65,7 @@ spec fn is_allowed(move: Move, board: Board) -> Bool {
     :put_back(person) => board.jobs.has(person)
     :toggle_day_off(_, day) => board.today <= day < board.today + days_in_view
     :end_day => true
+    :add_ticket(title, days, touches, _) => is_addable(board, title, days, touches)
     :resize(id, change) => is_resizable(board, id, change)
     :add_blocker(id, blocker) => is_blockable(board, id, blocker)
     :remove_blocker(id, blocker) => is_removable(board, id, blocker)
@@ -71,7 +77,7 @@ spec fn finishes(move: Move, board: Board, id: TicketId) -> Bool {
     :finish(person) => board.jobs.get(person)?.ticket.id == id
     :end_day => any _, job in board.jobs { job.ticket.id == id and is_done_on(job, board.today) }
     :pick_up(_, _) | :put_back(_) | :toggle_day_off(_, _) => false
-    :resize(_, _) | :add_blocker(_, _) | :remove_blocker(_, _) => false
+    :add_ticket(_, _, _, _) | :resize(_, _) | :add_blocker(_, _) | :remove_blocker(_, _) => false
   }
 }
 
@@ -112,6 +118,7 @@ pub fn record(edit played: List<Move>, move: Move, shown: Board) {
   // Nobody finishes or puts back a ticket other than the one that they saw.
   claim if succeeds and move is :finish(person) | :put_back(person) {
     newest.jobs.get(person)?.ticket.id == shown.jobs.get(person)?.ticket.id
+      and newest.jobs.get(person)?.ticket.title == shown.jobs.get(person)?.ticket.title
   }
 
   // A claim gets the last day and the reviewer that its card showed.
@@ -153,14 +160,28 @@ fn means_the_same(move: Move, shown: Board, newest: Board) -> Bool {
     :pick_up(person, id) => newest.ticket(id) is some(ticket)
       and shown.ticket(id) == ticket
       and judge(shown, person, ticket) == judge(newest, person, ticket)
-    :finish(person) | :put_back(person) =>
-      shown.jobs.get(person)?.ticket.id == newest.jobs.get(person)?.ticket.id
+    :finish(person) | :put_back(person) => holds_the_same(person, shown, newest)
     :toggle_day_off(person, day) =>
       shown.calendar.is_in(person, day) == newest.calendar.is_in(person, day)
     :end_day => shown.today == newest.today
       and Person.all.all(owner => shown.due_ticket(owner) == newest.due_ticket(owner))
-    :resize(id, _) | :add_blocker(id, _) | :remove_blocker(id, _) => is_unchanged(id, shown, newest)
+      and Person.all.all(owner => {
+        shown.due_ticket(owner) is none or holds_the_same(owner, shown, newest)
+      })
+    :add_ticket(_, _, _, _) => true
+    :resize(id, _) => is_unchanged(id, shown, newest)
+    :add_blocker(id, blocker) | :remove_blocker(id, blocker) => is_unchanged(id, shown, newest)
+      and is_same_work(shown.ticket(blocker), newest.ticket(blocker))
   }
+}
+
+fn holds_the_same(person: Person, shown: Board, newest: Board) -> Bool {
+  is_same_work(shown.jobs.get(person)?.ticket, newest.jobs.get(person)?.ticket)
+}
+
+fn is_same_work(seen: read Ticket?, current: read Ticket?) -> Bool {
+  was = seen else return current is none
+  current is some(ticket) and ticket.is_version_of(was)
 }
 
 fn is_unchanged(id: TicketId, shown: Board, newest: Board) -> Bool {

@@ -30,6 +30,7 @@ pub fn headline(move: Move, before: Board, after: Board) -> Text {
       "{person.first_name} is {state} on {date_text(day)}.{moved_reviews(before, after)}"
     }
     :end_day => "It's {date_text(after.today, pattern: "%A")}.{progress(before, after)}"
+    :add_ticket(_, _, _, _) => "#{after.newest_id()} has been added to the backlog."
     :resize(id, _) => "{new_estimate(id, after)}{moved_reviews(before, after)}"
     :add_blocker(id, blocker) => match before.owner_of(id) {
       some(owner) => "{owner.first_name} put #{id} back to wait for #{blocker}."

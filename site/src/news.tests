@@ -53,3 +53,8 @@ test "a blocker's headline says if someone has put the ticket back" {
   expect after_last([:add_blocker(102, 108)]) == "Mateo put #102 back to wait for #108."
   expect after_last([:remove_blocker(123, 105)]) == "#105 is no longer a blocker of #123."
 }
+
+test "a new ticket's headline gives its number" {
+  new = Move.add_ticket("Pause a box", 4, [:mailer], none)
+  expect after_last([new, new]) == "#142 has been added to the backlog."
+}

@@ -7,6 +7,13 @@ const boxes = Epic { title: "Weekly boxes", blockers: [105] }
 const vans = Epic { title: "Where's my van?", blockers: [107] }
 const gifts = Epic { title: "Gift cards", blockers: [102, 108] }
 
+// A saved move names its epic, so that it can't make one up.
+pub table EpicName | epic: Epic {
+  weekly_boxes | boxes
+  van_tracking | vans
+  gift_cards | gifts
+}
+
 pub const tickets: List<Ticket> = [
   ticket(101, "Keep all prices in one table", 3, [:cart]),
   ticket(102, "Upgrade the card gateway", 4, [:gateway]),
