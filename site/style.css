@@ -17,6 +17,9 @@
 
 html, body { background: var(--paper) }
 
+/* A title that someone has typed may be one long word. */
+.title, .releases li, .desk strong, .details h2, .related .plain, .floating-panel { overflow-wrap: anywhere }
+
 code { padding: 0; border: 0; background: none; font: 0.92em var(--mono) }
 
 .panel {

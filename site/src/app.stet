@@ -12,6 +12,7 @@ import ./views/desk { Desk }
 import ./views/details { Details }
 import ./views/help { Help }
 import ./views/keys
+import ./views/new_ticket { NewTicketForm }
 import ./views/picks { Picks }
 import ./views/roster { Roster }
 import ./views/schedule { Schedule }
@@ -47,6 +48,7 @@ view Page() {
       </tabs.Panel>
     </main>
     if standup.opened is some(ticket) { <Details ticket={ticket}/> }
+    if standup.is_form_open { <NewTicketForm/> }
     if standup.is_help_open { <Help/> }
     <dialog.ConfirmDialog/>
     <toasts.ToastList/>

@@ -1,5 +1,5 @@
 import test_tabs { BrowserTab, css, open_tab }
-import ./views/reading { desk, shortlisted }
+import ./views/reading { add_blocker, desk, fill_in_ticket, shortlisted }
 
 with test_tabs
 
@@ -165,6 +165,24 @@ test "every screen fits a phone, a tablet and a laptop" {
       tab.click(screen)
       expect not tab.overflows_horizontally(css("html"))
     }
+  }
+}
+
+test "the longest titles fit a phone, and so does the drawer" {
+  set_time_limit(120s)
+  tab = open_tab("/")
+  tab.resize(360, 740)
+  for letter in ["W", "M"] {
+    fill_in_ticket(tab, letter.repeat(80), "1", ["cart"])
+    tab.click("Add ticket")
+    if letter == "M" { add_blocker(tab, "141") }
+    expect not tab.overflows_horizontally(css(".details"))
+    tab.click("Close")
+  }
+
+  for button in ["Chains", "Backlog", "Shortlist", "Claim #141"] {
+    tab.click(button)
+    expect not tab.overflows_horizontally(css("html"))
   }
 }
 

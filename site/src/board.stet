@@ -42,7 +42,9 @@ pub type Board {
     @finished.starts_with(old @finished) and @today >= old @today
   }
   // Only the moves that are meant to change the backlog do so.
-  claim every method except [add_ticket, resize, add_blocker, remove_blocker] { @tickets == old @tickets }
+  claim every method except [add_ticket, resize, add_blocker, remove_blocker] {
+    @tickets == old @tickets
+  }
   // No ticket is lost, only its estimate and blockers can change, and a finished one never does.
   claim every method {
     @tickets.size >= (old @tickets).size and every at, was in old @tickets {
@@ -333,17 +335,18 @@ pub fn Board.resize(edit self, id: TicketId, change: Resize) {
 pub type Objection = no_such_ticket | already_done | already_waits | makes_loop
 
 pub fn Board.objection(self, ticket: Ticket, blocker: TicketId) -> Objection? {
-  claim result == if not @tickets.any(other => other.id == blocker) {
-    some(Objection.no_such_ticket)
-  } else if @finished.has(blocker) {
-    some(Objection.already_done)
-  } else if waits_for(ticket, blocker, @finished) {
-    some(Objection.already_waits)
-  } else if would_loop(@tickets, ticket.id, blocker) {
-    some(Objection.makes_loop)
-  } else {
-    none
-  }
+  claim result
+    == if not @tickets.any(other => other.id == blocker) {
+      some(Objection.no_such_ticket)
+    } else if @finished.has(blocker) {
+      some(Objection.already_done)
+    } else if waits_for(ticket, blocker, @finished) {
+      some(Objection.already_waits)
+    } else if would_loop(@tickets, ticket.id, blocker) {
+      some(Objection.makes_loop)
+    } else {
+      none
+    }
 
   if @ticket(blocker) is none { return :no_such_ticket }
   if @finished.has(blocker) { return :already_done }

@@ -1,8 +1,27 @@
 // Reads what people type, and words their mistakes.
 import unicode
-import ./backlog { Ticket, TicketId }
+import ./backlog { Estimate, Ticket, TicketId, longest_title, most_days, most_modules }
 import ./board { Board }
 import ./loops { shortest_loop }
+import ./team { Module }
+
+pub fn title_mistake(typed: Str) -> Text? {
+  title = unicode.trim(typed)
+  if title.is_empty() { return "Type a title." }
+  if backlog.is_title(title) { return none }
+  "Keep the title to {longest_title} characters. It has {title.char_count()}."
+}
+
+pub fn read_estimate(typed: Str) -> Estimate? { Estimate.of(try unicode.trim(typed).to_int()) }
+
+pub fn estimate_mistake(typed: Str) -> Text? {
+  if read_estimate(typed) is not none { return none }
+  "Type a whole number of days, from 1 to {most_days}."
+}
+
+pub fn modules_mistake(touches: [Module]) -> Text? {
+  if backlog.are_modules(touches) { none } else { "Choose 1 to {most_modules} different modules." }
+}
 
 pub data Mistake { text: Text }
 

@@ -9,9 +9,9 @@ const gifts = Epic { title: "Gift cards", blockers: [102, 108] }
 
 // A saved move names its epic, so that it can't make one up.
 pub table EpicName | epic: Epic {
-  weekly_boxes | boxes
-  van_tracking | vans
-  gift_cards | gifts
+  weekly_boxes     | boxes
+  van_tracking     | vans
+  gift_cards       | gifts
 }
 
 pub const tickets: List<Ticket> = [

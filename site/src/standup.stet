@@ -30,6 +30,7 @@ pub var screen = Screen.shortlist
 pub var person = Person.priya
 pub var familiarity = Familiarity.either
 pub var is_help_open = false
+pub var is_form_open = false
 var pointed_at: TicketId? = none
 var opened_id: TicketId? = none
 
@@ -55,6 +56,13 @@ pub live preview = if @board.jobs.has(@person) {
 
 pub live opened = if @opened_id is some(id) { @board.ticket(id) } else { none }
 
+// Another tab may undo the ticket that's open, and give its number to a new one.
+task forget_undone_ticket {
+  run while @opened_id is not none and @opened is none
+
+  @opened_id = none
+}
+
 pub fn open(id: TicketId?) { @opened_id = id }
 
 pub fn point_at(id: TicketId) { @pointed_at = id }
@@ -66,6 +74,8 @@ pub fn stop_pointing_at(id: TicketId) {
 pub fn show(chosen: Screen) { @screen = chosen }
 
 pub fn show_help(is_open: Bool) { @is_help_open = is_open }
+
+pub fn show_form(is_open: Bool) { @is_form_open = is_open }
 
 pub fn select(chosen: Person) { @person = chosen }
 

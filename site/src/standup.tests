@@ -1,7 +1,7 @@
 // A tab that's frozen, or in the back/forward cache, misses what other tabs save. These tests
 // play the other tab by writing to the storage unheard.
 import test_tabs { BrowserTab, css, open_blank_tab, open_tab }
-import ./views/reading { add_blocker }
+import ./views/reading { add_blocker, fill_in_ticket }
 
 with test_tabs
 
@@ -189,6 +189,42 @@ test "a stale tab's blocker doesn't put back a claim that it never asked about" 
   save_unheard(tab, newest)
   add_blocker(tab, "110")
   expect warnings(tab) == [warning] and tab.stored(:local, "standup") == saved_text(newest)
+}
+
+const three_changes: List<Move> = [
+  :add_ticket("Pause a box", 4, [:mailer], none),
+  :add_blocker(109, 124),
+  :resize(119, :day_more),
+]
+
+test "a tab that has missed three changes can't repeat one, or close a loop with one" {
+  is_estimate = each(true, false)
+  tab = open_tab("/")
+  tab.click(if is_estimate { "#119, Ready" } else { "#106, Ready" })
+  save_unheard(tab, three_changes)
+  if is_estimate { tab.click("A day more") } else { add_blocker(tab, "131") }
+  expect warnings(tab) == [warning] and tab.stored(:local, "standup") == saved_text(three_changes)
+}
+
+test "a stale tab's new ticket takes the next free number" {
+  tab = open_tab("/")
+  fill_in_ticket(tab, "Wrap a gift", "2", ["orders"])
+  save_unheard(tab, three_changes)
+  tab.click("Add ticket")
+  expect tab.texts(css(".details .facts, .details h2"))[..2]
+    == ["#142 · 2 days · Checkout", "Wrap a gift"]
+  expect tab.stored(:local, "standup")
+    == saved_text(three_changes + [Move.add_ticket("Wrap a gift", 2, [:orders], none)])
+}
+
+test "a stale tab can't add a ticket to a backlog that has filled up, and keeps its form" {
+  newest = List.filled(60, three_changes[0])
+  tab = open_tab("/")
+  fill_in_ticket(tab, "Wrap a gift", "2", ["orders"])
+  save_unheard(tab, newest)
+  tab.click("Add ticket")
+  expect warnings(tab) == [warning] and tab.stored(:local, "standup") == saved_text(newest)
+  expect tab.value("Title") == "Wrap a gift"
 }
 
 fn alerts(tab: BrowserTab) -> List<Text> { tab.texts(css("[role='alert']")) }

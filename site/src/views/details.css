@@ -15,6 +15,7 @@ li { border-top: 1px solid var(--border) }
 
 .changes { display: grid; gap: 0.625rem }
 .related li { display: flex; gap: 0.625rem; align-items: center }
+.related .plain { flex: 1; min-width: 0 }
 
 .candidate, .related .plain {
   display: grid;

@@ -26,3 +26,15 @@ pub fn add_blocker(tab: BrowserTab, typed: Str) {
   tab.type("Add a blocker", typed)
   tab.click("Add")
 }
+
+// Opens the form, and leaves it unsent.
+pub fn fill_in_ticket(tab: BrowserTab, title: Str, estimate: Str, modules: List<Text>) {
+  tab.click("New ticket")
+  for module in modules {
+    tab.type("Modules", module)
+    tab.press("enter")
+  }
+
+  tab.type("Title", title)
+  tab.type("Estimate in days", estimate)
+}

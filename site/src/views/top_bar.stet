@@ -3,6 +3,7 @@ import widgets/dialog
 import widgets/tabs
 import ../calendar { date_text }
 import ../standup
+import ./new_ticket { NewTicketButton }
 
 pub view TopBar() {
   <header>
@@ -23,6 +24,7 @@ pub view TopBar() {
     >
       view label(screen) { {screen.label} }
     </tabs.Tabs>
+    <NewTicketButton/>
     <div class="buttons">
       <button
         class="ghost icon"

@@ -1,0 +1,115 @@
+import json
+import test_tabs { BrowserTab, css, open_tab }
+import ../moves { Move }
+import ./reading { add_blocker, fill_in_ticket, ranking, shortlisted }
+
+with test_tabs
+
+fn mistakes(tab: BrowserTab) -> List<Text> {
+  tab.texts(css("#title-note.field-error, #estimate-note.field-error, #modules-note.field-error"))
+}
+
+test "each mistake is explained beside its field, which keeps what was typed" {
+  estimate = each("0", "21", "1.5", "")
+  tab = open_tab("/")
+  fill_in_ticket(tab, "   ", estimate, [])
+  expect mistakes(tab).is_empty()
+  tab.click("Add ticket")
+  expect mistakes(tab) == [
+    "Type a title.",
+    "Type a whole number of days, from 1 to 20.",
+    "Choose 1 to 3 different modules.",
+  ]
+  expect tab.value("Title") == "   " and tab.value("Estimate in days") == estimate
+  expect tab.is_focused("Title") and tab.stored(:local, "standup") is none
+}
+
+test "a title can have 80 characters and a ticket three modules, and no more" {
+  tab = open_tab("/")
+  fill_in_ticket(tab, "é".repeat(81), "20", ["cart", "jobs", "index", "login"])
+  tab.click("Add ticket")
+  expect mistakes(tab)
+    == ["Keep the title to 80 characters. It has 81.", "Choose 1 to 3 different modules."]
+
+  tab.type("Title", " {"é".repeat(80)}\u{a0}")
+  tab.press_in("Modules", "backspace")
+  expect mistakes(tab).is_empty()
+  tab.click("Add ticket")
+  expect tab.texts(css(".details h2")) == ["é".repeat(80)]
+  expect tab.texts(css(".details .facts"))
+    == ["#141 · 20 days · Checkout", "Changes checkout/cart, platform/jobs, search/index"]
+}
+
+test "a new ticket opens in its drawer, joins the lists, outlasts a reload and can be undone" {
+  tab = open_tab("/")
+  fill_in_ticket(tab, "Fix the double refund on 2 cards", "1", ["refunds", "cart"])
+  tab.click("Add ticket")
+  expect tab.texts(css(".details .facts"))
+    == ["#141 · 1 day · Payments", "Changes payments/refunds, checkout/cart"]
+  tab.click("Close")
+  expect tab.texts(css("#today, #picks-title")) == ["Tuesday 2 March", "Priya's shortlist"]
+  expect shortlisted(tab) == "#105 #106 #107 #110 #108 #116 #117 #141 #119"
+  expect tab.texts(css("[data-ticket='141'] :is(.badge, .reviewer)"))
+    == ["Unfamiliar", "Mateo reviews on Tue 2 Mar"]
+  tab.click("Chains")
+  expect tab.texts(css(".alone .stop span")).last() == "Fix the double refund on 2 cards"
+
+  tab.reload()
+  expect tab.is_visible("#141, Ready")
+  tab.click("Undo")
+  expect not tab.is_visible("#141, Ready") and tab.is_disabled("Undo")
+}
+
+test "a new ticket waits for its epic's blockers, which can't be removed" {
+  tab = open_tab("/")
+  fill_in_ticket(tab, "Pause a box", "4", ["mailer"])
+  tab.type("Epic", "Weekly boxes")
+  tab.click("Add ticket")
+  expect tab.texts(css(".outlook .badge")) == ["Blocked"] and ranking(tab)[0] == "#105 (11)"
+  add_blocker(tab, "110")
+  expect ranking(tab)[0] == "#105 (7)" and ranking(tab).has("#110 (2)")
+  expect tab.is_visible("Remove #110") and not tab.is_visible("Remove #105")
+}
+
+test "the form opens on every screen, and typing in it triggers no shortcut" {
+  tab = open_tab("/")
+  for button in ["Next standup", each("Shortlist", "Chains", "Backlog"), "New ticket"] {
+    tab.click(button)
+  }
+
+  for field in ["Title", "Estimate in days", "Modules", "Epic"] {
+    for key in ["n", "3", "?", "ctrl+z"] { tab.press_in(field, key) }
+  }
+
+  expect tab.texts(css("#today, .member[aria-pressed='true'] strong"))
+    == ["Wednesday 3 March", "Priya"]
+  expect tab.count(css(".help")) == 0
+}
+
+test "at 100 tickets the buttons are disabled and say why, until Start over" {
+  why = "The backlog is full, at 100 tickets."
+  (tab, other) = (open_tab("/"), open_tab("/"))
+  played = List.filled(59, Move.add_ticket("New", 1, [:cart], none))
+  tab.store(:local, "standup", `{"moves":` + json.encode(played) + "}")
+  other.click("New ticket")
+  fill_in_ticket(tab, "The last", "1", ["cart"])
+  tab.click("Add ticket")
+  expect tab.texts(css(".details .facts"))[0] == "#200 · 1 day · Checkout"
+  tab.click("Close")
+  expect tab.is_disabled("New ticket") and tab.is_visible(why)
+  expect other.is_disabled("Add ticket") and other.texts(css("footer small")) == [why]
+
+  for button in ["Start over", "Go back"] { tab.click(button) }
+  expect tab.is_enabled("New ticket") and not tab.is_visible(why)
+  expect tab.count(css(".tile")) == 36
+}
+
+test "a drawer whose ticket was undone elsewhere doesn't reopen for the next to take its number" {
+  (tab, other) = (open_tab("/"), open_tab("/"))
+  fill_in_ticket(tab, "One", "1", ["cart"])
+  tab.click("Add ticket")
+  other.click("Undo")
+  fill_in_ticket(other, "Another", "1", ["cart"])
+  other.click("Add ticket")
+  expect tab.count(css(".details")) == 0 and other.count(css(".details")) == 1
+}
