@@ -1,4 +1,5 @@
 // Lays out the unfinished tickets as diagrams, with each blocker to the left of what it blocks.
+import graph
 import ./backlog { Ticket, TicketId }
 import ./board { Board }
 
@@ -16,16 +17,17 @@ pub fn Chain.node(self, id: TicketId) -> Node {
   @nodes.first_where(node => node.ticket.id == id) else panic("a link's ends are in its chain")
 }
 
-// The largest comes first. No ticket on the board may wait for itself, even by way of others.
+// The largest comes first.
 pub fn chains(board: Board) -> List<Chain> {
   unfinished = board.tickets.filter(ticket => not board.finished.has(ticket.id))
   links = unfinished.flat_map(ticket => links_to(ticket, board))
+  depths = depths_of(unfinished, links)
 
   // Fewer lines cross if each chain is laid out from its busiest ticket.
   var found = List<Chain>()
   for ticket in unfinished.sorted_by(ticket => -neighbors(ticket.id, links).size) {
     if found.any(chain => chain.nodes.any(node => node.ticket.id == ticket.id)) { continue }
-    nodes = spread_from(ticket, unfinished, links)
+    nodes = spread_from(ticket, unfinished, links, depths)
     found.push(Chain {
       nodes,
       links: links.filter(link => nodes.any(node => node.ticket.id == link.to)),
@@ -38,7 +40,7 @@ pub fn chains(board: Board) -> List<Chain> {
 // A blocker gets no line of its own if it also blocks another of the ticket's blockers.
 fn links_to(ticket: Ticket, board: Board) -> List<Link> {
   blockers = ticket.unfinished_blockers(board.finished)
-  implied = blockers.filter_map(id => board.ticket(id)).flat_map(blocker => blocker.all_blockers())
+  implied = Set.of(blockers.filter_map(id => board.ticket(id)).flat_map(it => it.all_blockers()))
   blockers.filter(id => not implied.has(id)).map(from => Link {
     from,
     to: ticket.id,
@@ -52,14 +54,16 @@ fn neighbors(id: TicketId, links: [Link]) -> List<TicketId> {
 }
 
 // Goes outward from `first`, putting each ticket as near as it can to the row that led to it.
-fn spread_from(first: Ticket, tickets: [Ticket], links: [Link]) -> List<Node> {
-  var nodes: List<Node> = [Node { ticket: first, column: column_of(first.id, links), row: 0 }]
+fn spread_from(first: Ticket, tickets: [Ticket], links: [Link], depths: Depths) -> List<Node> {
+  var nodes: List<Node> = [
+    Node { ticket: first, column: column_of(first.id, links, depths), row: 0 },
+  ]
   var next = 0
   while next < nodes.size {
     (nearby, from_row) = (neighbors(nodes[next].ticket.id, links), nodes[next].row)
     for ticket in tickets {
       if not nearby.has(ticket.id) or nodes.any(node => node.ticket.id == ticket.id) { continue }
-      column = column_of(ticket.id, links)
+      column = column_of(ticket.id, links, depths)
       free_row = nodes.filter(node => node.column == column).map(node => node.row + 1).max() else 0
       nodes.push(Node { ticket, column, row: max(from_row, free_row) })
     }
@@ -71,11 +75,23 @@ fn spread_from(first: Ticket, tickets: [Ticket], links: [Link]) -> List<Node> {
 }
 
 // A ticket goes just before the nearest one that it blocks, which keeps the lines short.
-fn column_of(id: TicketId, links: [Link]) -> Int {
-  links.filter(link => link.from == id).map(link => depth(link.to, links) - 1).min()
-    else depth(id, links)
+fn column_of(id: TicketId, links: [Link], depths: Depths) -> Int {
+  links.filter(link => link.from == id).map(link => depths[link.to] - 1).min() else depths[id]
 }
 
-fn depth(id: TicketId, links: [Link]) -> Int {
-  links.filter(link => link.to == id).map(link => depth(link.from, links) + 1).max() else 0
+// How many links there are on the longest path to each ticket.
+type Depths = Map<TicketId, Int>
+
+// Blockers go first, so each depth is found once. There can be far too many paths to follow.
+fn depths_of(tickets: [Ticket], links: [Link]) -> Depths {
+  waits = links.map(link => (link.to, link.from))
+  :sorted(order) = graph.dependency_order(tickets.map(ticket => ticket.id), waits)
+    else panic("no ticket waits for itself")
+
+  var depths = Depths()
+  for id in order {
+    depths[id] = links.filter(link => link.to == id).map(link => depths[link.from] + 1).max() else 0
+  }
+
+  depths
 }

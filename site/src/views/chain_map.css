@@ -20,7 +20,7 @@
 .alone h3 { margin: 0 0 0.5rem; font-size: 0.875rem }
 .alone > div { display: flex; flex-wrap: wrap; gap: 0.5rem }
 
-svg { position: absolute; inset: 0; width: 100%; height: 100% }
+svg { position: absolute; inset: 0; width: 100%; height: 100%; overflow: visible }
 
 path {
   fill: none;

@@ -7,6 +7,7 @@ import ../words { days_text }
 
 // The share of its column that a ticket fills, in percent. The lines cross the rest.
 const ticket_width = 84
+const gap_width = 100 - ticket_width
 
 pub view ChainMap() {
   live found = chains(standup.board)
@@ -64,15 +65,27 @@ view Diagram(chain: Chain) {
 
 // The picture's units are hundredths of a column and of a row.
 view Line(link: Link, from: Node, to: Node) {
+  <path class.last={link.is_last_blocker} data-link="{link.from}-{link.to}" d={route(from, to)}/>
+}
+
+// A line that skips columns runs between two rows, or it would seem to stop at each ticket on its
+// way.
+fn route(from: Node, to: Node) -> Text {
   (start_x, start_y) = (from.column * 100 + ticket_width, from.row * 100 + 50)
   (end_x, end_y) = (to.column * 100, to.row * 100 + 50)
-  middle = (start_x + end_x) / 2
+  if to.column == from.column + 1 {
+    return "M {start_x} {start_y} {bend(start_x, start_y, end_y)}"
+  }
 
-  <path
-    class.last={link.is_last_blocker}
-    data-link="{link.from}-{link.to}"
-    d="M {start_x} {start_y} C {middle} {start_y} {middle} {end_y} {end_x} {end_y}"
-  />
+  lane = if to.row < from.row { start_y - 50 } else { start_y + 50 }
+  turn_x = end_x - gap_width
+  "M {start_x} {start_y} {bend(start_x, start_y, lane)} H {turn_x} {bend(turn_x, lane, end_y)}"
+}
+
+// A curve across the gap between two columns.
+fn bend(x: Int, start_y: Int, end_y: Int) -> Text {
+  middle = x + gap_width / 2
+  "C {middle} {start_y} {middle} {end_y} {x + gap_width} {end_y}"
 }
 
 view Stop(ticket: Ticket, ...button) {

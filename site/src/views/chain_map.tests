@@ -1,4 +1,6 @@
-import test_tabs { BrowserTab, css, open_tab }
+import json
+import test_tabs { BrowserTab, css, open_blank_tab, open_tab }
+import ../moves { Move }
 
 with test_tabs
 
@@ -50,4 +52,36 @@ test "tickets with no links are set apart from the chains" {
   heading = tab.bounding_box(css(".alone h3"))
   expect tab.bounding_boxes(css(".chain .stop")).all(box => box.y + box.height < heading.y)
   expect tab.bounding_boxes(css(".alone .stop")).all(box => box.y > heading.y)
+}
+
+fn open_chains_after(played: List<Move>) -> BrowserTab {
+  tab = open_blank_tab()
+  tab.store(:local, "standup", `{"moves":` + json.encode(played) + "}")
+  tab.visit("/")
+  tab.click("Chains")
+  tab
+}
+
+// #119 waits for #114 by way of #115 and #116, which are in the same row, and directly too.
+test "a line that skips columns passes between the rows, and not behind their tickets" {
+  tab = open_chains_after([
+    :add_blocker(115, 114), :add_blocker(116, 115), :add_blocker(119, 116), :add_blocker(119, 114),
+  ])
+  passed = tab.bounding_box(css(".stop", showing: "#115"))
+  to = tab.bounding_box(css(".stop", showing: "#119"))
+  line = tab.bounding_box(css("[data-link='114-119']"))
+  expect line.x < passed.x and (line.x + line.width - to.x).abs() < 2.0
+  expect passed.y == to.y and line.y + line.height > passed.y + passed.height
+}
+
+test "Chains opens with 100 tickets, whose links make a billion paths" {
+  set_time_limit(120s)
+  var played = List.filled(60, Move.add_ticket("New", 1, [:cart], none))
+  for id in 143..=200 {
+    first = id - 2 - (id - 141) % 2
+    played.extend([:add_blocker(id, first), :add_blocker(id, first + 1)])
+  }
+
+  tab = open_chains_after(played)
+  expect tab.count(css(".stop")) == 99 and tab.count(css("[data-link$='-200']")) == 2
 }
