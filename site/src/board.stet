@@ -2,7 +2,7 @@
 import unicode
 import ./backlog { Epic, Estimate, Resize, Ticket, TicketId, are_apart, is_ready, waits_for }
 import ./calendar { Calendar, Day, days_in_view, days_present, is_present }
-import ./loops { makes_loop, would_loop }
+import ./loops { has_known_blockers, has_no_loops, makes_loop, would_loop }
 import ./plans { Job, Jobs, is_first_choice, is_planned, is_shared_out }
 import ./reviewers { can_review, knows_all_of }
 import ./team { Module, Person, knows }
@@ -17,6 +17,10 @@ pub type Board {
 }
   // No two tickets have the same number.
   claim @tickets.all_distinct(ticket => ticket.id)
+  // No ticket waits for itself, whether directly, through others or through an epic.
+  claim has_no_loops(@tickets)
+  // Every blocker is one of the tickets, so nothing is already waiting for a new one.
+  claim has_known_blockers(@tickets)
   // Only the backlog's own tickets are claimed, and so no copy can leave out a blocker.
   claim every _, job in @jobs { @tickets.has(job.ticket) }
   // Each finished ticket is counted once, and none is finished while it has an unfinished blocker.
@@ -97,6 +101,7 @@ pub type Refusal =
 
 pub fn Board.new(take tickets: List<Ticket>, take days: Calendar) -> Board {
   proved require tickets.all_distinct(ticket => ticket.id)
+  proved require has_no_loops(tickets) and has_known_blockers(tickets)
   claim result.tickets == tickets and result.calendar == days
   claim result.today == 0 and result.finished.is_empty() and result.jobs.is_empty()
 
@@ -245,6 +250,7 @@ pub spec fn is_addable(board: Board, title: Str, days: Int, touches: [Module]) -
 }
 
 pub fn Board.add_ticket(edit self, title: Str, days: Int, touches: [Module], parent: Epic?) {
+  require (parent?.blockers else []).all(id => @tickets.any(ticket => ticket.id == id))
   claim succeeds == is_addable(old self, title, days, touches)
   claim if fails { identical(self, old self) }
   claim @today == old @today and @calendar == old @calendar and @finished == old @finished
@@ -326,6 +332,9 @@ pub fn Board.resize(edit self, id: TicketId, change: Resize) {
   if not @can_resize(id, change) { fail Refusal.cannot_change }
   (at, holder) = (@position_of(id), @owner_of(id))
   @tickets[at].days += change.days
+  prove every was in old @tickets { was.id == id or @tickets.has(was) }
+  prove every owner, job in @jobs { holder == owner or job.ticket.id != id }
+  prove @tickets.has(@tickets[at])
   if holder is some(owner) {
     @jobs = plans.resized(@jobs, owner, @tickets[at], change, @today, @calendar)
   }

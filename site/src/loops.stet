@@ -17,22 +17,91 @@ pub spec fn has_no_loops(tickets: [Ticket]) -> Bool {
   every group: List<TicketId> { not is_knot(group, tickets) }
 }
 
-// There would be a knot, if `id` waited for `blocker` too.
-pub spec fn would_loop(tickets: [Ticket], id: TicketId, blocker: TicketId) -> Bool {
-  any group: List<TicketId> {
-    not group.is_empty() and every member in group {
-      is_awaited(member, group, tickets) or (member == blocker and group.has(id))
+// That means what it says: no path, in which each ticket waits for the next, ends where it began.
+pub proof fn no_path_comes_back(tickets: [Ticket], path: List<TicketId>) {
+  require has_no_loops(tickets) and path.size >= 2
+  require every i in 1..path.size {
+    any waiter in tickets { waiter.id == path[i - 1] and waits_for(waiter, path[i], []) }
+  }
+
+  claim path[0] != path[path.size - 1]
+
+  prove not is_knot(path, tickets)
+}
+
+pub spec fn has_known_blockers(tickets: [Ticket]) -> Bool {
+  every waiter in tickets {
+    every id: TicketId {
+      if waits_for(waiter, id, []) { tickets.any(ticket => ticket.id == id) }
     }
   }
 }
 
-pub fn makes_loop(tickets: [Ticket], id: TicketId, blocker: TicketId) -> Bool {
-  graph.reachable([blocker], next => blockers_of(next, tickets)).has(id)
+// There would be a knot, if `id` waited for `blocker` too.
+pub spec fn would_loop(tickets: [Ticket], id: TicketId, blocker: TicketId) -> Bool {
+  any group: List<TicketId> { is_knot_with(group, tickets, id, blocker) }
 }
 
-fn blockers_of(id: TicketId, tickets: [Ticket]) -> List<TicketId> {
-  at = tickets.find_where(ticket => ticket.id == id) else return []
-  tickets[at].all_blockers()
+spec fn is_knot_with(
+  group: [TicketId],
+  tickets: [Ticket],
+  id: TicketId,
+  blocker: TicketId,
+) -> Bool {
+  not group.is_empty() and every member in group {
+    is_awaited(member, group, tickets) or (member == blocker and group.has(id))
+  }
+}
+
+pub fn makes_loop(tickets: [Ticket], id: TicketId, blocker: TicketId) -> Bool {
+  proved require tickets.all_distinct(ticket => ticket.id) and has_no_loops(tickets)
+  claim result == would_loop(tickets, id, blocker)
+
+  blockers = Map.of(tickets, ticket => (ticket.id, ticket.all_blockers()))
+  reached = graph.reachable([blocker], next => blockers.get(next) else [])
+  spec found = reached.keys()
+  prove every waiter in tickets {
+    blockers.get(waiter.id) is some(ids)
+      and every next: TicketId { ids.has(next) == waits_for(waiter, next, []) }
+  }
+
+  prove every next, _ in blockers { tickets.any(ticket => ticket.id == next) }
+  prove is_closed(found, tickets)
+  prove every member in found { member == blocker or is_awaited(member, found, tickets) }
+  prove if reached.has(id) { is_knot_with(found, tickets, id, blocker) }
+  prove every group: List<TicketId> {
+    reached.has(id) or not is_knot_with(group, tickets, id, blocker)
+  } by {
+    no_knot_with(group, found, tickets, id, blocker)
+  }
+
+  reached.has(id)
+}
+
+// The group has all that its tickets wait for.
+spec fn is_closed(group: [TicketId], tickets: [Ticket]) -> Bool {
+  every waiter in tickets {
+    every id: TicketId {
+      if group.has(waiter.id) and waits_for(waiter, id, []) { group.has(id) }
+    }
+  }
+}
+
+// A knot that used the new blocker would have `id` in it, and its part that the blocker doesn't
+// reach would have been a knot already.
+proof fn no_knot_with(
+  group: List<TicketId>,
+  reached: [TicketId],
+  tickets: [Ticket],
+  id: TicketId,
+  blocker: TicketId,
+) {
+  require has_no_loops(tickets) and is_closed(reached, tickets) and reached.has(blocker)
+  claim reached.has(id) or not is_knot_with(group, tickets, id, blocker)
+
+  rest = group.filter(member => not reached.has(member))
+  prove not is_knot(group, tickets)
+  prove not is_knot(rest, tickets)
 }
 
 // A shortest loop that the new blocker would make, from `id` round to `id` again.

@@ -176,17 +176,38 @@ pub fn replanned(jobs: Jobs, today: Day, from: Calendar, to: Calendar) -> Jobs {
 
 // Gives the owner a day more or less to do on `ticket`, which has its new estimate.
 pub fn resized(
-  take jobs: Jobs,
+  jobs: Jobs,
   owner: Person,
   ticket: Ticket,
   change: Resize,
   today: Day,
   days: Calendar,
 ) -> Jobs {
+  proved require jobs.has(owner)
+  proved require every person, job in jobs { is_planned(job, person, today, days) }
+  claim every person: Person { person == owner or result.get(person) == jobs.get(person) }
+  claim every person, job in result { is_planned(job, person, today, days) }
+  claim is_shared_out(jobs, result, days)
+  claim result.get(owner) is some(job)
+    and job.ticket == ticket
+    and days_present(days, owner, today, job.last_day)
+      == max(1, days_present(days, owner, today, jobs[owner].last_day) + change.days)
+
   was = jobs[owner]
   days_left = days.days_in(owner, today, was.last_day) + change.days
-  jobs[owner] = Job { ..was, ticket, last_day: days.last_day_of(owner, today, days_left) }
-  replanned(jobs, today, days, days)
+  var changed = copy jobs
+  changed[owner] = Job { ..was, ticket, last_day: days.last_day_of(owner, today, days_left) }
+  planned = replanned(changed, today, days, days)
+
+  // The same reviews had been promised before the change as after it.
+  prove every person: Person { changed.get(person)?.reviewer == jobs.get(person)?.reviewer }
+  prove every reviewer: Person {
+    every next: Person {
+      owed_by_then(reviewer, next, changed, planned) == owed_by_then(reviewer, next, jobs, planned)
+    }
+  }
+
+  planned
 }
 
 // The job has as many days of work in the new calendar as it had in the old. One that's only

@@ -37,6 +37,7 @@ test "there's no credit for a shared blocker, or for what's further down a chain
   expect released_by(board, 2).is_empty()
 }
 
+// No move can make such a backlog. The shortlist doesn't rely on that.
 test "tickets that block each other or themselves are never ready" {
   expect ids([
     ticket(1, :cart, after: [2]),
