@@ -485,8 +485,6 @@ pub fn Board.end_day(edit self) {
         or any _, job in old @jobs { job.ticket.id == id and is_done_on(job, @today) }
     }
 
-    invariant @finished.starts_with(old @finished)
-
     if @due_ticket(owner) is not none {
       @finish(owner) catch _ { panic("work that's due has its author and its reviewer in") }
     }

@@ -26,6 +26,7 @@ pub proof fn no_path_comes_back(tickets: [Ticket], path: List<TicketId>) {
 
   claim path[0] != path[path.size - 1]
 
+  // If it did, its tickets would be a knot.
   prove not is_knot(path, tickets)
 }
 
@@ -59,6 +60,8 @@ pub fn makes_loop(tickets: [Ticket], id: TicketId, blocker: TicketId) -> Bool {
 
   blockers = Map.of(tickets, ticket => (ticket.id, ticket.all_blockers()))
   reached = graph.reachable([blocker], next => blockers.get(next) else [])
+
+  // What's reached is a knot if it has `id`, and otherwise nothing is.
   spec found = reached.keys()
   prove every waiter in tickets {
     blockers.get(waiter.id) is some(ids)
