@@ -1,5 +1,5 @@
 .new-ticket { position: relative; display: grid }
-.new-ticket small { position: absolute; top: 100%; right: 0; font-size: 0.6875rem; line-height: 1.1; white-space: nowrap }
+.new-ticket small { position: absolute; top: calc(100% + 0.3rem); right: 0; font-size: 0.6875rem; line-height: 1.1; white-space: nowrap }
 
 .ticket-form { width: min(30rem, 100vw - 1.5rem) }
 form { display: grid; gap: 0.375rem }

@@ -13,6 +13,7 @@ hgroup p { margin: 0; color: var(--muted-foreground) }
 strong { color: var(--foreground) }
 
 header :global(.new-ticket) { margin-inline-start: auto }
+header:has(:global(#why-full)) { row-gap: 1.25rem; padding-bottom: 1.375rem }
 .buttons { display: flex; gap: 0.25rem; align-items: center }
 .next { margin-inline-start: 0.25rem; background: var(--foreground); color: var(--surface) }
 .next:hover { background: color-mix(in srgb, var(--foreground) 82%, var(--surface)) }
