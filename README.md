@@ -1,14 +1,16 @@
 # What to Pick Up Next
 
-A page for the moment at a standup when someone needs a new ticket. It narrows a made-up backlog of
-40 tickets to those that one person could start today, and ranks them by the waiting work that they
-would release. It runs in the browser, with no server.
+A page for the moment at a standup when someone needs a new ticket. It narrows a made-up backlog,
+which starts with 40 tickets, to those that one person could start today, and ranks them by the waiting
+work that they would release. It runs in the browser, with no server.
 
 - **Choose a name.** Every unclaimed ticket slides into a bin: blocked, code in use, days off or
   ready. Click any ticket to see why, and who else could take it.
 - **Claim a ticket,** and everyone's shortlist changes. Each name shows what it gained or lost.
 - **Switch** between familiar and unfamiliar areas, or **click a day** to book someone off.
 - **Finish early,** put a ticket back, or go on to the **next standup.**
+- **Record what the standup turns up:** a new ticket, work that needs another day, or, in a ticket's
+  drawer, a blocker or a changed estimate.
 - **Chains** draws what's waiting for what, with any tickets that have no links set apart under "On
   their own". **Backlog** is a table of everything.
 
@@ -29,7 +31,7 @@ The owner has settled these, where the brief is silent.
 - **"Before anyone leaves" includes the author.** A ticket isn't offered to someone who has a day
   off before it would end. Today counts as its first day, and weekends don't count.
 - **A ticket has one area, which is that of the first module that it lists.** That alone decides who
-  can review it and which side of the switch it's on. Seven tickets have modules in two areas. #104
+  can review it and which side of the switch it's on. Seven of the sample's span two areas. #104
   (delivery/slots, checkout/orders) is Delivery, and #132 (checkout/cart, accounts/profile) is
   Checkout, so a reviewer may not know all of the code. Overlap looks at every module.
 - **A ticket has one reviewer, who has to know its area.** Of those who can review it, someone who
@@ -68,6 +70,10 @@ The owner has settled these, where the brief is silent.
 Whatever is changed, no ticket waits for itself, nobody is on a blocked ticket, and a finished ticket
 stays as it is. Each change is one move. Start over restores the sample.
 
+The owner hasn't ruled on these details below, which are the programmer's reading: what counts as a
+character, which button is disabled at 100, typing "#105", the day left on work that waits for a review,
+and a stale tab's claim, finish or reused number.
+
 - **A new ticket** has a title of 1 to 80 characters once trimmed, an estimate of 1 to 20 whole days,
   one to three different modules and perhaps an epic. It takes the next number, and its title, modules
   and epic are then fixed. A character is a Unicode code point, so a flag counts as two.
@@ -95,14 +101,16 @@ stays as it is. Each change is one move. Start over restores the sample.
   browser has no lock on its storage. In Chromium, two scripted clicks at the same instant lost one 10
   times in 10. At 2 ms apart that was 3 in 10, and at 5 ms none, though a busy tab widens the gap. The
   board's rules still hold. No test has this race.
+- **A tab that's still running the page from before the backlog could change can't read a save that
+  changes it.** It says so, and its next move sets that save aside. Reload such a tab first.
 - **A finish that's left out of an old save changes the moves after it.** Its author is still on that
   ticket, so their next claim may be left out too. A saved finish or "put back" names only the person,
   so their next one then applies to the ticket that they're still on, if the rules allow that.
 
 ## What's proved
 
-These hold with this team, for any days off and for any backlog whose tickets have different numbers,
-as the sample's are proved to.
+These hold with this team, for any days off and for any backlog whose tickets have different numbers
+and wait only for each other, with no loop. The sample is proved to be one, and every move to keep it so.
 
 **Shortlists**
 
@@ -131,8 +139,8 @@ as the sample's are proved to.
   keeps their ticket, with as many days of work left on it as before.
 - A new standup finishes just the work that was due and had a reviewer. Other work keeps its last day,
   or if it was waiting for a review, moves to its author's next day in.
-- Through days off and new standups, a reviewer keeps a promise for as long as they can. A review
-  that's passed on is given in the same order as on a shortlist, counting the promises made by then.
+- Through days off, estimates and new standups, a reviewer keeps a promise for as long as they can. A
+  review that's passed on is given in the same order as on a shortlist, counting the promises made by then.
 - No move gives a review to someone who knows only part of a ticket's code, if someone who knows all
   of it could take it then.
 - A move that's refused changes nothing.
@@ -141,6 +149,21 @@ as the sample's are proved to.
   unless there's nobody like that. No ticket is finished twice or while it's blocked, and only Undo
   and Start over make one unfinished.
 
+**Changing the backlog**
+
+- No ticket ever waits for itself, whether directly, through others or through an epic.
+- No move loses a ticket, changes its title, modules or epic, or changes a finished one at all. The
+  moves above leave the backlog as it is.
+- A ticket is added just when there are fewer than 100, and its title, estimate and modules are within
+  the limits. It gets those, the first module's area and the next number, and nothing else changes.
+- A blocker is added just when both tickets are unfinished, the one isn't already a blocker of the other
+  or of its epic, and it makes no loop. The reason that's found against a blocker's number is the first
+  that applies. Whoever was on the ticket is then free, and no other ticket or job changes.
+- A blocker is removed just when it's unfinished and the ticket's own. Nothing else changes.
+- An estimate changes just when the ticket is unfinished, it stays within 1 to 20 days and claimed work
+  keeps a day. Its holder keeps the ticket, with that day more or less to do, not counting days off. No
+  other ticket or job changes.
+
 **Saving**
 
 - A move is added to a list of moves only if the board that the list gives allows it. If that's the
@@ -148,28 +171,35 @@ as the sample's are proved to.
 - A move from a stale tab finishes or puts back just the tickets that it would have on the board that
   was shown. A claim gets the last day and reviewer that were shown, no standup is skipped, and a day
   off isn't canceled when it was meant to be booked.
+- A stale tab changes a ticket only if its estimate, blockers and holder are as they were shown.
 - Undo takes just the latest move off a list, and does so just when that's the list that was shown.
 - Start over happens only after a yes in a dialog. Only it, a move and Undo write to the storage.
 
 ### Where the proofs stop
 
-- They cover calls that return. They don't rule out a panic, such as from an absurd estimate.
+- They cover calls that return. They don't rule out a panic.
 - They end at the values that the views are given. No claim says what's drawn, or which person, ticket
   or board a view passes in.
-- They take the data as given: each ticket's area, modules and blockers, and who knows which area.
+- They take the data as given: each sample ticket's area, modules and blockers, and who knows which area.
 - The two claims about Start over and the storage rely on Stet's model of a page, which is experimental.
-- `Board.pick_up` requires a ticket from its own backlog. That's checked at run time wherever it isn't
-  proved.
+- `Board.pick_up` requires a ticket from its own backlog, and `Board.add_ticket` an epic whose blockers
+  are in it. Those are checked at run time wherever they aren't proved.
 
 ## What's only tested
 
 - That each button and each saved move calls the right rule, and that replaying skips a refused move
-  and the page counts it. Random standups, some long and busy, are compared with a slow model in
-  site/src/model.tests, down to each job's last day and reviewer.
+  and the page counts it. Random standups, some long and busy and some that keep changing the backlog,
+  are compared with a slow model in site/src/model.tests, down to each job's last day and reviewer.
+- Reading what's typed, that the loop which is shown is a shortest one, and that the page asks before it
+  puts back claimed work.
+- That a stale tab tells a ticket from another that has taken its number.
+- That Chains is laid out with 100 tickets, however many paths run through them. Its speed was measured
+  by hand in Chromium: it opened in under 0.1 s with 1,677 lines, and with every ticket linked to every
+  other. That last takes about 4,900 moves, after which a move took 0.25 s.
 - That the row of names settles a tie between reviewers, and which reason is given when several keep a
   ticket from being ready.
 - The wording of the reasons, the dates, and the news of what a move changed.
-- Each sample ticket's area, and that the sample has no cycles and can be finished.
+- Each sample ticket's area, and that the sample can be finished.
 - That the page tries each move and each Undo on the newest saved list, saves the result, and warns if
   it's refused. A stale tab's move goes through if it still means the same.
 - Storage that's full or damaged, keys that are held, and that the keyboard reaches the tooltips.
@@ -179,12 +209,12 @@ as the sample's are proved to.
 
 ## The code
 
-In site/src, the rules build up from `backlog`, `calendar`, `reviewers` and `plans` to `verdict`,
-`board` and `shortlist`. `sample` is the backlog, and `moves` plays a list of moves on it. `standup`
-has the page's state, and views/ draws it.
+In site/src, the rules build up from `backlog`, `loops`, `calendar`, `reviewers` and `plans` to
+`verdict`, `board` and `shortlist`. `sample` is the first backlog, and `moves` plays a list of moves on
+it. `entries` reads what's typed, `standup` has the page's state, and views/ draws it.
 
-The page uses Stet's look, icons, avatar, data table, tabs, dialogs, toasts, tooltips and shortcuts.
-It leaves these parts:
+The page uses Stet's look, icons, avatar, data table, tabs, dialogs, toasts, tooltips, shortcuts and
+the combobox's MultiSelect. It leaves these parts:
 
 - **extra/undo** keeps versions in memory. The saved list of moves gives an Undo that outlasts a reload.
 - **extra/tree_view** can't draw Chains, where a ticket may have several blockers.
