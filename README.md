@@ -9,6 +9,7 @@ work that they would release. It runs in the browser, with no server.
 - **Claim a ticket,** and everyone's shortlist changes. Each name shows what it gained or lost.
 - **Switch** between familiar and unfamiliar areas, or **click a day** to book someone off.
 - **Finish early,** put a ticket back, or go on to the **next standup.**
+- **Hand a ticket to a colleague,** from its drawer. They take over the days that are left.
 - **Record what the standup turns up:** a new ticket, work that needs another day, or, in a ticket's
   drawer, a blocker or a changed estimate.
 - **Chains** draws what's waiting for what, with any tickets that have no links set apart under "On
@@ -70,10 +71,6 @@ The owner has settled these, where the brief is silent.
 Whatever is changed, no ticket waits for itself, nobody is on a blocked ticket, and a finished ticket
 stays as it is. Each change is one move. Start over restores the sample.
 
-The owner hasn't ruled on these details below, which are the programmer's reading: what counts as a
-character, which button is disabled at 100, typing "#105", the day left on work that waits for a review,
-and a stale tab's claim, finish or reused number.
-
 - **A new ticket** has a title of 1 to 80 characters once trimmed, an estimate of 1 to 20 whole days,
   one to three different modules and perhaps an epic. It takes the next number, and its title, modules
   and epic are then fixed. A character is a Unicode code point, so a flag counts as two.
@@ -94,6 +91,26 @@ and a stale tab's claim, finish or reused number.
 - **A stale tab can't claim a ticket that has been changed,** but can finish it or put it back.
 - **Undo frees a new ticket's number.** If another ticket takes it, a stale tab's move that meant the
   first one gets the warning.
+
+### Handing a ticket over
+
+A handover neither loses nor adds a day of work, finishes nothing, and changes nobody else's ticket or
+last day. Everyone still has one ticket at most, and no two people are in the same code. It's one move.
+
+- **Any colleague who's free and in today can take over,** whether or not they know the area. The holder
+  needn't be in. The drawer lists the others too, as "Off today", or else by the ticket that they're on.
+- **The colleague does the days that are left, starting today,** and skips their own days off. The
+  estimate doesn't change, and the old holder is free at once.
+- **No question is asked.** The drawer stays open, and the chosen person doesn't change.
+- **The promised review goes with the ticket,** even if the old holder would now be a better reviewer.
+- **A stale tab's handover gets the warning** if the ticket's holder or estimate has changed, if the
+  colleague can no longer take it, or if it would end on another day than the drawer showed.
+
+The owner hasn't ruled on these two, which are the programmer's reading.
+
+- **A review can't go with the ticket if its reviewer is the new holder, or is off on the new last day.**
+  It's then passed on or left waiting as for a day off, and the news says so. It may go to the old holder.
+- **A stale tab's "Next standup" gets the warning** if work that it showed as due has been handed over.
 
 ## Known limits
 
