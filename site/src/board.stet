@@ -98,6 +98,7 @@ pub type Refusal =
   | out_of_date
   | cannot_change
   | cannot_add
+  | cannot_hand_over
 
 pub fn Board.new(take tickets: List<Ticket>, take days: Calendar) -> Board {
   proved require tickets.all_distinct(ticket => ticket.id)
@@ -201,6 +202,33 @@ pub fn Board.put_back(edit self, person: Person) {
   claim if fails { identical(self, old self) }
 
   _ = @jobs.swap_remove(person) else fail Refusal.not_busy
+}
+
+// Someone who's both off and busy is called off.
+pub type Takeover = off_today | busy(id: TicketId) | ends_on(last_day: Day)
+
+// When the colleague would end what's left of a ticket, or why they can't take it over. This is
+// none if nobody is on the ticket.
+pub fn Board.takeover(self, id: TicketId, colleague: Person) -> Takeover? {
+  holder = try @owner_of(id)
+  if not @calendar.is_in(colleague, @today) { return :off_today }
+  if @jobs.get(colleague) is some(job) { return :busy(job.ticket.id) }
+  days_left = @calendar.days_in(holder, @today, @jobs[holder].last_day)
+  :ends_on(@calendar.last_day_of(colleague, @today, days_left))
+}
+
+// Someone is on the ticket, and the colleague is free and in today.
+pub spec fn can_take_over(board: Board, id: TicketId, colleague: Person) -> Bool {
+  not board.jobs.has(colleague)
+    and is_present(board.calendar, colleague, board.today)
+    and any _, job in board.jobs { job.ticket.id == id }
+}
+
+// The colleague takes over the days that are left, starting today.
+pub fn Board.hand_over(edit self, id: TicketId, colleague: Person) {
+  holder = @owner_of(id) else fail Refusal.cannot_hand_over
+  some(:ends_on(last_day)) = @takeover(id, colleague) else fail Refusal.cannot_hand_over
+  @jobs = plans.handed_over(@jobs, holder, colleague, last_day, @today, @calendar)
 }
 
 // Books a day off, or cancels it. Work that's under way moves its last day or finds another

@@ -131,3 +131,49 @@ test "work that's only waiting for its review has one day left" {
   board.resize(1, :day_more)
   expect plan_of(board, :priya) == (4, :noor)
 }
+
+test "only claimed work is handed over, and only to someone who's free and in today" {
+  var board = claimed(
+    [(:priya, ticket(1, :cart)), (:noor, ticket(2, :jobs))],
+    unclaimed: [ticket(3, :login)],
+    days_off: [(:kenji, 0)],
+  )
+  (id, colleague): (TicketId, Person) =
+    each((1, :priya), (1, :noor), (1, :kenji), (3, :amara), (4, :amara))
+  expect board.hand_over(id, colleague) fails :cannot_hand_over
+}
+
+test "a handover skips the colleague's days off, and not the old holder's" {
+  var board = claimed([(:priya, ticket(1, :cart, days: 3))], days_off: [(:amara, 2), (:amara, 3)])
+  board.end_day()
+  board.toggle_day_off(:priya, 1)
+  board.hand_over(1, :amara)
+  expect plan_of(board, :amara) == (4, :kenji) and plan_of(board, :priya) is none
+  board.toggle_day_off(:priya, 1)
+  board.hand_over(1, :priya)
+  expect plan_of(board, :priya) == (2, :kenji) and board.tickets[0].days == 3
+}
+
+// Kenji alone knows both Checkout and Delivery.
+test "a review goes with its ticket, even if the old holder knows more of the code" {
+  var board = claimed([(:kenji, Ticket { ..ticket(1, :orders), touches: [:orders, :routes] })])
+  board.hand_over(1, :noor)
+  expect plan_of(board, :noor) == (0, :priya)
+}
+
+// Kenji already owes Jonas a review.
+test "nobody reviews a ticket that they've been handed" {
+  var board = claimed([(:noor, ticket(1, :cart)), (:jonas, ticket(2, :slots))])
+  expect reviewers_of(board, [:noor, :jonas]) == [:priya, :kenji]
+  board.hand_over(1, :priya)
+  expect reviewers_of(board, [:priya, :jonas]) == [:mateo, :kenji]
+}
+
+test "work that's waiting for its review is handed over with one day left" {
+  var board = claimed([(:priya, ticket(1, :index, days: 2))], days_off: [(:noor, 2)])
+  board.toggle_day_off(:noor, 1)
+  for _ in 0..2 { board.end_day() }
+  expect plan_of(board, :priya) == (2, none)
+  board.hand_over(1, :jonas)
+  expect plan_of(board, :jonas) == (2, :priya) and board.finished.is_empty()
+}

@@ -32,6 +32,8 @@ type Step =
   | block_work(person: Person, blocker: AnyId)
   | reverse_link(id: AnyId, rank: Small)
   | remove_blocker(id: AnyId, rank: Small)
+  | hand_over(id: AnyId, colleague: Person)
+  | hand_over_work(person: Person, colleague: Person)
 
 data Work { owner: Person, ticket: Ticket, days_left: Int, reviewer: Person? }
 
@@ -159,6 +161,9 @@ fn Model.move_for(self, step: Step) -> moves.Move? {
       ticket = try @tickets.first_where(ticket => ticket.id == id)
       :remove_blocker(id, try (ticket.blockers + (ticket.parent?.blockers else [])).get(rank))
     }
+    :hand_over(id, colleague) => :hand_over(id, colleague)
+    :hand_over_work(owner, colleague) =>
+      :hand_over((try @work.first_where(work => work.owner == owner)).ticket.id, colleague)
   }
 }
 
@@ -232,6 +237,12 @@ fn Model.play(edit self, move: moves.Move) -> Bool {
       at = @find_unfinished(id) else return false
       if @done.has(blocker) { return false }
       _ = @tickets[at].blockers.remove(@tickets[at].blockers.find(blocker) else return false)
+    }
+    :hand_over(id, colleague) => {
+      at = @work.find_where(work => work.ticket.id == id) else return false
+      if @work.any(work => work.owner == colleague) { return false }
+      if @days_off.has((colleague, @today)) { return false }
+      @work[at].owner = colleague
     }
   }
 
@@ -328,6 +339,25 @@ fn changing_steps(seed: Int, count: Int) -> List<Step> {
 test "a long run that keeps changing the backlog agrees with the model" (seed: Int) {
   set_time_limit(120s)
   play_on_both(changing_steps(seed, 40))
+}
+
+// A busy run in which tickets keep changing hands.
+fn handing_steps(seed: Int, count: Int) -> List<Step> {
+  var rng = random.new(seed), steps = List<Step>()
+  for step in busy_steps(seed, count) {
+    steps.push(step)
+    for _ in 0..2 {
+      (holder, colleague) = (rng.below(Person.all.size), rng.below(Person.all.size))
+      steps.push(:hand_over_work(Person.all[holder], Person.all[colleague]))
+    }
+  }
+
+  steps
+}
+
+test "a long run that keeps handing tickets over agrees with the model" (seed: Int) {
+  set_time_limit(120s)
+  play_on_both(handing_steps(seed, 30))
 }
 
 fn compare_shortlist(tab: BrowserTab, model: Model, person: Person) {

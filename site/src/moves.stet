@@ -3,8 +3,8 @@
 import json { Json }
 import ./backlog { Resize, Ticket, TicketId }
 import ./board {
-  Board, Refusal, can_finish_today, is_addable, is_blockable, is_done_on, is_removable,
-  is_resizable,
+  Board, Refusal, can_finish_today, can_take_over, is_addable, is_blockable, is_done_on,
+  is_removable, is_resizable,
 }
 import ./calendar { Day, days_in_view }
 import ./sample { EpicName }
@@ -21,6 +21,7 @@ pub type Move =
   | resize(id: TicketId, change: Resize)
   | add_blocker(id: TicketId, blocker: TicketId)
   | remove_blocker(id: TicketId, blocker: TicketId)
+  | hand_over(id: TicketId, colleague: Person)
 
 pub Move is Json
 
@@ -53,6 +54,7 @@ pub fn play(edit board: Board, move: Move) {
     :resize(id, change) => board.resize(id, change)
     :add_blocker(id, blocker) => board.add_blocker(id, blocker)
     :remove_blocker(id, blocker) => board.remove_blocker(id, blocker)
+    :hand_over(id, colleague) => board.hand_over(id, colleague)
   }
 }
 
@@ -69,6 +71,7 @@ spec fn is_allowed(move: Move, board: Board) -> Bool {
     :resize(id, change) => is_resizable(board, id, change)
     :add_blocker(id, blocker) => is_blockable(board, id, blocker)
     :remove_blocker(id, blocker) => is_removable(board, id, blocker)
+    :hand_over(id, colleague) => can_take_over(board, id, colleague)
   }
 }
 
@@ -76,7 +79,7 @@ spec fn finishes(move: Move, board: Board, id: TicketId) -> Bool {
   match move {
     :finish(person) => board.jobs.get(person)?.ticket.id == id
     :end_day => any _, job in board.jobs { job.ticket.id == id and is_done_on(job, board.today) }
-    :pick_up(_, _) | :put_back(_) | :toggle_day_off(_, _) => false
+    :pick_up(_, _) | :put_back(_) | :toggle_day_off(_, _) | :hand_over(_, _) => false
     :add_ticket(_, _, _, _) | :resize(_, _) | :add_blocker(_, _) | :remove_blocker(_, _) => false
   }
 }
@@ -172,6 +175,10 @@ fn means_the_same(move: Move, shown: Board, newest: Board) -> Bool {
     :resize(id, _) => is_unchanged(id, shown, newest)
     :add_blocker(id, blocker) | :remove_blocker(id, blocker) => is_unchanged(id, shown, newest)
       and is_same_work(shown.ticket(blocker), newest.ticket(blocker))
+    :hand_over(id, colleague) => is_same_work(shown.ticket(id), newest.ticket(id))
+      and shown.ticket(id)?.days == newest.ticket(id)?.days
+      and shown.owner_of(id) == newest.owner_of(id)
+      and shown.takeover(id, colleague) == newest.takeover(id, colleague)
   }
 }
 

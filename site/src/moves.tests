@@ -72,6 +72,7 @@ test "a move that meant one ticket isn't made on another that has taken its numb
     ([:pick_up(:priya, 141)], :finish(:priya)),
     ([:pick_up(:priya, 141)], :put_back(:priya)),
     ([:pick_up(:priya, 141)], :end_day),
+    ([:pick_up(:priya, 141)], :hand_over(141, :kenji)),
   )
   var seen: List<Move> = [new_ticket(title: "One")] + setup
   var replaced: List<Move> = [new_ticket(title: "Another")] + setup

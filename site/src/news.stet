@@ -37,6 +37,12 @@ pub fn headline(move: Move, before: Board, after: Board) -> Text {
       none => "#{id} now waits for #{blocker}."
     }
     :remove_blocker(id, blocker) => "#{blocker} is no longer a blocker of #{id}."
+    :hand_over(id, colleague) => {
+      holder = before.owner_of(id) else panic("only claimed work is handed over")
+      ending =
+        "it ends on {date_text(after.jobs[colleague].last_day)}.{moved_reviews(before, after)}"
+      "{holder.first_name} handed #{id} to {colleague.first_name}, and {ending}"
+    }
   }
 }
 
@@ -58,11 +64,10 @@ fn held_back(claimed: TicketId, claimant: Person, before: Board, after: Board) -
   if others.is_empty() { "" } else { " That takes {numbers(others)} off the others' lists too." }
 }
 
-// A sentence for each claimed ticket whose reviewer has changed.
+// A sentence for each claimed ticket whose reviewer has changed, whoever was on it before.
 fn moved_reviews(before: Board, after: Board) -> Text {
-  moved = Person.all.filter_map(owner => {
-    job = try after.jobs.get(owner)
-    if job.reviewer == before.jobs.get(owner)?.reviewer { none } else { job }
+  moved = after.jobs.values().filter(job => {
+    before.jobs.any((_, was) => was.ticket.id == job.ticket.id and was.reviewer != job.reviewer)
   })
 
   sentences = moved.sorted_by(job => job.ticket.id).map(job => match job.reviewer {

@@ -58,3 +58,16 @@ test "a new ticket's headline gives its number" {
   new = Move.add_ticket("Pause a box", 4, [:mailer], none)
   expect after_last([new, new]) == "#142 has been added to the backlog."
 }
+
+test "a handover's headline names its review only if that has moved" {
+  expect after_last([:hand_over(102, :priya)])
+    == "Mateo handed #102 to Priya, and it ends on Thu 4 Mar."
+
+  // Amara was to review it.
+  expect after_last([:hand_over(102, :amara)])
+    == "Mateo handed #102 to Amara, and it ends on Fri 5 Mar. Mateo now reviews #102."
+
+  // Kenji, who was to review it, is off on Friday, and so is Jonas.
+  expect after_last([:hand_over(104, :amara)])
+    == "Jonas handed #104 to Amara, and it ends on Fri 5 Mar. Nobody can review #104, so it will wait."
+}

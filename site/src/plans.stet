@@ -1,5 +1,5 @@
-// When each claimed ticket will end and who will review it, as the days off, the estimates and the
-// date change.
+// When each claimed ticket will end and who will review it, as the days off, the estimates, the
+// holders and the date change.
 import ./backlog { Resize, Ticket }
 import ./calendar { Calendar, Day, days_present, each_day_in_counts, is_present }
 import ./reviewers { can_review, ranks_as_high }
@@ -208,6 +208,22 @@ pub fn resized(
   }
 
   planned
+}
+
+// Moves the holder's job to a colleague, who will end it on `last_day`. Its review is kept, passed
+// on or left waiting, as for a day off.
+pub fn handed_over(
+  jobs: Jobs,
+  holder: Person,
+  colleague: Person,
+  last_day: Day,
+  today: Day,
+  days: Calendar,
+) -> Jobs {
+  var changed = copy jobs
+  _ = changed.swap_remove(holder)
+  changed[colleague] = Job { ..jobs[holder], last_day }
+  replanned(changed, today, days, days)
 }
 
 // The job has as many days of work in the new calendar as it had in the old. One that's only
