@@ -14,10 +14,11 @@ li { border-top: 1px solid var(--border) }
 .outlook { padding: 0.75rem; border-radius: 10px; background: var(--paper) }
 
 .changes { display: grid; gap: 0.625rem }
+.hand-over { outline: 0 }
 .related li { display: flex; gap: 0.625rem; align-items: center }
 .related .plain { flex: 1; min-width: 0 }
 
-.candidate, .related .plain {
+.candidate, .colleague, .related .plain {
   display: grid;
   grid-template-columns: auto minmax(0, 1fr) auto;
   gap: 0.625rem;
@@ -27,6 +28,6 @@ li { border-top: 1px solid var(--border) }
   text-align: start;
 }
 
-.candidate { --face-size: 1.75rem; line-height: 1.3 }
-.candidate small { display: block; color: var(--muted-foreground) }
+.candidate, .colleague { --face-size: 1.75rem; line-height: 1.3 }
+.candidate small, .colleague small { display: block; color: var(--muted-foreground) }
 .related .plain:hover span:nth-child(2) { text-decoration: underline }

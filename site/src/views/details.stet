@@ -1,7 +1,9 @@
-// One ticket in a drawer: why it stands where it does, what it waits for, and what waits for it.
+// One ticket in a drawer: why it stands where it does, who could take it, what it waits for, and
+// what waits for it.
 import icons { Icon }
 import widgets/dialog
-import ../backlog { Ticket }
+import ../backlog { Ticket, TicketId }
+import ../calendar { date_text }
 import ../shortlist { jointly_blocked_by, released_by }
 import ../standing { judged }
 import ../standup
@@ -38,6 +40,9 @@ pub view Details(ticket: Ticket) {
         <div class="changes"><EstimateRow ticket={ticket}/><AddBlocker ticket={ticket}/></div>
       }
       <Outlook ticket={ticket}/>
+      if standup.board.owner_of(ticket.id) is some(holder) {
+        <HandOver id={ticket.id} holder={holder}/>
+      }
       <Related title="Its blockers" tickets={@blockers}>
         view beside(blocker) { <BlockerNote ticket={ticket} blocker={blocker.id}/> }
       </Related>
@@ -85,6 +90,40 @@ view Candidate(person: Person, ticket: Ticket) {
     } else {
       <button class="small" aria-label="Claim for {person.first_name}" on.click={take_it()}>
         "Claim"
+      </button>
+    }
+  </li>
+}
+
+view HandOver(id: TicketId, holder: Person) {
+  <section class="hand-over" tabindex="-1">
+    <h3>"Hand it over"</h3>
+    <ul>
+      for person in Person.all if person != holder { <Colleague id={id} person={person}/> }
+    </ul>
+  </section>
+}
+
+view Colleague(id: TicketId, person: Person) {
+  takeover = standup.board.takeover(id, person) else return
+
+  <li class="colleague">
+    <Face person={person}/>
+    <p>
+      <strong>{person.first_name}</strong>
+      if takeover is :ends_on(day) {
+        " " <small id="would-end-{person.name}">"Would end on {date_text(day)}."</small>
+      }
+    </p>
+    match takeover {
+      :off_today => <span class="badge">"Off today"</span>
+      :busy(theirs) => <span class="badge">"On #{theirs}"</span>
+      :ends_on(_) => <button
+        class="small"
+        aria-describedby="would-end-{person.name}"
+        on.click={standup.play(:hand_over(id, person))}
+      >
+        "Hand to {person.first_name}"
       </button>
     }
   </li>

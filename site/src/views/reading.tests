@@ -11,6 +11,13 @@ pub fn ranking(tab: BrowserTab) -> List<Text> {
   List.filled_by(ids.size, i => "{ids[i]} ({scores[i]})")
 }
 
+// A person's ten days, with a dot for a day that has nothing written on it.
+pub fn row(tab: BrowserTab, name: Str) -> Text {
+  tab.texts(css(".cell.person-{name}"))
+    .map(text => if text.is_empty() { "." } else { text })
+    .join(" ")
+}
+
 // The latest toast.
 pub fn news(tab: BrowserTab) -> Text {
   (tab.texts(css(".toast")).first() else "").replace(" ×", "")

@@ -1,15 +1,8 @@
 import random
 import test_tabs { BoundingBox, BrowserTab, css, open_tab }
-import ./reading { desk, shortlisted }
+import ./reading { desk, row, shortlisted }
 
 with test_tabs
-
-// A person's ten days, with a dot for a day that has nothing written on it.
-fn row(tab: BrowserTab, name: Str) -> Text {
-  tab.texts(css(".cell.person-{name}"))
-    .map(text => if text.is_empty() { "." } else { text })
-    .join(" ")
-}
 
 fn cell_with(tab: BrowserTab, mark: Str) -> Text? {
   tab.attribute(css(".cell{mark}"), "aria-label")
