@@ -429,8 +429,13 @@ fn compare_refusals(tab: BrowserTab, refused: Int) {
 // No claim covers what's drawn. The saved moves include those that the model refuses.
 test "the page shows what the model does, part of the way through a busy run" with test_tabs {
   set_time_limit(120s)
-  seed = each(1..=9)
-  steps = if seed <= 6 { busy_steps(seed, 15 * seed) } else { changing_steps(seed, 5 * seed) }
+  seed = each(1..=11)
+  steps = match seed {
+    1..=6 => busy_steps(seed, 15 * seed)
+    7..=9 => changing_steps(seed, 5 * seed)
+    else => handing_steps(seed, 2 * seed)
+  }
+
   var model = opening_model(), played = List<moves.Move>(), refused = 0
   for step in steps {
     move = model.move_for(step) else continue

@@ -1,7 +1,7 @@
 // A tab that's frozen, or in the back/forward cache, misses what other tabs save. These tests
 // play the other tab by writing to the storage unheard.
 import test_tabs { BrowserTab, css, open_blank_tab, open_tab }
-import ./views/reading { add_blocker, fill_in_ticket }
+import ./views/reading { add_blocker, fill_in_ticket, open_drawer }
 
 with test_tabs
 
@@ -225,6 +225,68 @@ test "a stale tab can't add a ticket to a backlog that has filled up, and keeps 
   tab.click("Add ticket")
   expect warnings(tab) == [warning] and tab.stored(:local, "standup") == saved_text(newest)
   expect tab.value("Title") == "Wrap a gift"
+}
+
+// A tab that has #102's drawer open, and has missed these moves.
+fn stale_drawer(newest: List<Move>) -> BrowserTab {
+  tab = open_tab("/")
+  open_drawer(tab, "Upgrade the card gateway")
+  save_unheard(tab, newest)
+  tab
+}
+
+test "a stale tab's handover gets the warning if it isn't the one that the drawer showed" {
+  newest: List<Move> = each(
+    // Priya can't take it.
+    [:pick_up(:priya, 105)],
+    [:toggle_day_off(:priya, 1)],
+    // Its holder has changed.
+    [:hand_over(102, :kenji)],
+    [:put_back(:mateo)],
+    [:finish(:mateo)],
+    // Its estimate has changed, though it would still end on Thursday.
+    [:resize(102, :day_less), :toggle_day_off(:priya, 2)],
+    // It would end on Friday.
+    [:toggle_day_off(:priya, 2)],
+    [:toggle_day_off(:mateo, 1), :end_day],
+  )
+  tab = stale_drawer(newest)
+  tab.click("Hand to Priya")
+  expect warnings(tab) == [warning] and tab.stored(:local, "standup") == saved_text(newest)
+}
+
+test "a stale tab's handover is saved after the moves that it missed, if it's still the same" {
+  newest: List<Move> = each(
+    [:pick_up(:priya, 105)],
+    [:end_day],
+    [:toggle_day_off(:mateo, 2)],
+    [:toggle_day_off(:amara, 3)],
+  )
+  tab = stale_drawer(newest)
+  tab.click("Hand to Kenji")
+  expect warnings(tab).is_empty()
+  expect tab.stored(:local, "standup") == saved_text(newest + [Move.hand_over(102, :kenji)])
+}
+
+test "a tab that has missed another day on a ticket can hand it over once it has caught up" {
+  tab = stale_drawer([:resize(102, :day_more)])
+  tab.click("Hand to Priya")
+  expect warnings(tab) == [warning]
+  expect tab.texts(css(".colleague p"))[0] == "Priya Would end on Fri 5 Mar."
+  tab.click("Hand to Priya")
+  expect tab.stored(:local, "standup")
+    == saved_text([:resize(102, :day_more), :hand_over(102, :priya)])
+  for button in ["Close", "Shortlist"] { tab.click(button) }
+  expect tab.is_visible("Amara reviews on Fri 5 Mar.")
+}
+
+test "a tab that has missed a handover can't finish, put back or change the old holder's work" {
+  newest: List<Move> = [:end_day, :hand_over(103, :kenji)]
+  tab = open_tab("/")
+  for button in ["Next standup", "Noor"] { tab.click(button) }
+  save_unheard(tab, newest)
+  tab.click(each("Finished early", "Put it back", "Needs another day", "Next standup"))
+  expect warnings(tab) == [warning] and tab.stored(:local, "standup") == saved_text(newest)
 }
 
 fn alerts(tab: BrowserTab) -> List<Text> { tab.texts(css("[role='alert']")) }
