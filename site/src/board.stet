@@ -3,7 +3,7 @@ import unicode
 import ./backlog { Epic, Estimate, Resize, Ticket, TicketId, are_apart, is_ready, waits_for }
 import ./calendar { Calendar, Day, days_in_view, days_present, is_present }
 import ./loops { has_known_blockers, has_no_loops, makes_loop, would_loop }
-import ./plans { Job, Jobs, is_first_choice, is_planned, is_shared_out }
+import ./plans { Job, Jobs, is_first_choice, is_planned, is_review_carried, is_shared_out }
 import ./reviewers { can_review, knows_all_of }
 import ./team { Module, Person, knows }
 import ./verdict { is_pickable }
@@ -66,9 +66,10 @@ pub type Board {
   // A review never goes to someone who knows part of the code, if one who knows it all can take it.
   claim every method {
     every author, job in @jobs {
-      is_kept = (old @jobs).get(author) is some(was)
-        and was.ticket.id == job.ticket.id
-        and was.reviewer == job.reviewer
+      is_kept = any _, was in old @jobs {
+        was.ticket.id == job.ticket.id and was.reviewer == job.reviewer
+      }
+
       is_kept or not passes_over_expert(job, author, @calendar)
     }
   }
@@ -210,6 +211,14 @@ pub type Takeover = off_today | busy(id: TicketId) | ends_on(last_day: Day)
 // When the colleague would end what's left of a ticket, or why they can't take it over. This is
 // none if nobody is on the ticket.
 pub fn Board.takeover(self, id: TicketId, colleague: Person) -> Takeover? {
+  claim (result is none) == every _, job in @jobs { job.ticket.id != id }
+  claim (result is some(:ends_on(_))) == can_take_over(self, id, colleague)
+  claim if result is some(found) {
+    (found is :off_today) == not is_present(@calendar, colleague, @today)
+  }
+
+  claim if result is some(:busy(theirs)) { @jobs.get(colleague)?.ticket.id == theirs }
+
   holder = try @owner_of(id)
   if not @calendar.is_in(colleague, @today) { return :off_today }
   if @jobs.get(colleague) is some(job) { return :busy(job.ticket.id) }
@@ -226,6 +235,39 @@ pub spec fn can_take_over(board: Board, id: TicketId, colleague: Person) -> Bool
 
 // The colleague takes over the days that are left, starting today.
 pub fn Board.hand_over(edit self, id: TicketId, colleague: Person) {
+  claim succeeds == can_take_over(old self, id, colleague)
+  claim if fails { identical(self, old self) }
+  claim @today == old @today and @calendar == old @calendar and @finished == old @finished
+
+  // It ends on the day that was offered.
+  claim if succeeds {
+    @jobs.get(colleague) is some(job)
+      and (old self).takeover(id, colleague) == :ends_on(job.last_day)
+  }
+
+  // The colleague gets the ticket, its review and just the days that were left. The holder is free.
+  claim every holder, was in old @jobs {
+    if succeeds and was.ticket.id == id {
+      not @jobs.has(holder)
+        and @jobs.get(colleague) is some(job)
+        and job.ticket == was.ticket
+        and work_left(self, colleague, @today) == work_left(old self, holder, @today)
+        and is_review_carried(was, job, colleague, old @jobs, @calendar)
+    }
+  }
+
+  // Nobody else's ticket, last day or reviewer changes.
+  claim every other: Person {
+    other == colleague
+      or (old @jobs).get(other)?.ticket.id == id
+      or @jobs.get(other) == (old @jobs).get(other)
+  }
+
+  // Nobody's work is dropped, whether it's the holder's or the colleague's own.
+  claim every _, was in old @jobs {
+    any _, job in @jobs { job.ticket == was.ticket }
+  }
+
   holder = @owner_of(id) else fail Refusal.cannot_hand_over
   some(:ends_on(last_day)) = @takeover(id, colleague) else fail Refusal.cannot_hand_over
   @jobs = plans.handed_over(@jobs, holder, colleague, last_day, @today, @calendar)

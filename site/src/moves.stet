@@ -134,6 +134,13 @@ pub fn record(edit played: List<Move>, move: Move, shown: Board) {
     newest.ticket(id) == shown.ticket(id) and newest.owner_of(id) == shown.owner_of(id)
   }
 
+  // A handover has the holder, the estimate and the last day that its drawer showed.
+  claim if succeeds and move is :hand_over(id, colleague) {
+    newest.owner_of(id) == shown.owner_of(id)
+      and newest.ticket(id)?.days == shown.ticket(id)?.days
+      and newest.takeover(id, colleague) == shown.takeover(id, colleague)
+  }
+
   // No standup is skipped, and a click that was meant to book a day off never cancels one.
   claim if succeeds and move is :end_day { newest.today == shown.today }
   claim if succeeds and move is :toggle_day_off(person, day) {

@@ -210,6 +210,24 @@ pub fn resized(
   planned
 }
 
+// A job that has changed hands keeps its reviewer, if they can still do it. Otherwise it gets the
+// first choice, as a claim would.
+pub spec fn is_review_carried(
+  was: Job,
+  job: Job,
+  owner: Person,
+  jobs: Jobs,
+  days: Calendar,
+) -> Bool {
+  if was.reviewer is some(promised) and is_able(promised, job, owner, days) {
+    job.reviewer == promised
+  } else if job.reviewer is some(reviewer) {
+    is_first_choice(reviewer, owner, job.ticket, job.last_day, jobs, days)
+  } else {
+    every other: Person { not is_able(other, job, owner, days) }
+  }
+}
+
 // Moves the holder's job to a colleague, who will end it on `last_day`. Its review is kept, passed
 // on or left waiting, as for a day off.
 pub fn handed_over(
@@ -220,10 +238,36 @@ pub fn handed_over(
   today: Day,
   days: Calendar,
 ) -> Jobs {
+  proved require jobs.has(holder) and not jobs.has(colleague)
+  proved require last_day >= today and days.is_in(colleague, last_day)
+  proved require every person, job in jobs { is_planned(job, person, today, days) }
+  claim not result.has(holder)
+  claim every person: Person {
+    person == holder or person == colleague or result.get(person) == jobs.get(person)
+  }
+
+  claim every person, job in result { is_planned(job, person, today, days) }
+  claim result.get(colleague) is some(job)
+    and job.ticket == jobs[holder].ticket
+    and job.last_day == last_day
+    and is_review_carried(jobs[holder], job, colleague, jobs, days)
+
   var changed = copy jobs
   _ = changed.swap_remove(holder)
   changed[colleague] = Job { ..jobs[holder], last_day }
-  replanned(changed, today, days, days)
+  planned = replanned(changed, today, days, days)
+
+  // No other review moves, so anyone who's asked to take this one on owes what they did before.
+  prove every person: Person {
+    person == holder or person == colleague or planned.get(person) == jobs.get(person)
+  }
+
+  prove every reviewer: Person {
+    jobs[holder].reviewer == reviewer
+      or owed_by_then(reviewer, colleague, changed, planned) == reviews_owed(jobs, reviewer)
+  }
+
+  planned
 }
 
 // The job has as many days of work in the new calendar as it had in the old. One that's only
