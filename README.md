@@ -118,8 +118,8 @@ The owner hasn't ruled on these two, which are the programmer's reading.
   browser has no lock on its storage. In Chromium, two scripted clicks at the same instant lost one 10
   times in 10. At 2 ms apart that was 3 in 10, and at 5 ms none, though a busy tab widens the gap. The
   board's rules still hold. No test has this race.
-- **A tab that's still running the page from before the backlog could change can't read a save that
-  changes it.** It says so, and its next move sets that save aside. Reload such a tab first.
+- **A tab that's still running an older page can't read a save with a newer kind of move,** such as a
+  handover. It says so, and its next move sets that save aside. Reload such a tab first.
 - **A finish that's left out of an old save changes the moves after it.** Its author is still on that
   ticket, so their next claim may be left out too. A saved finish or "put back" names only the person,
   so their next one then applies to the ticket that they're still on, if the rules allow that.
@@ -159,12 +159,23 @@ and wait only for each other, with no loop. The sample is proved to be one, and 
 - Through days off, estimates and new standups, a reviewer keeps a promise for as long as they can. A
   review that's passed on is given in the same order as on a shortlist, counting the promises made by then.
 - No move gives a review to someone who knows only part of a ticket's code, if someone who knows all
-  of it could take it then.
+  of it could take it then. A promise that goes with its ticket is kept, and not given.
 - A move that's refused changes nothing.
 - Whatever moves are made, no two people hold the same ticket or module, and nobody holds a blocked
   ticket. Claimed work has a reviewer who is someone else, knows the area and is in on its last day,
   unless there's nobody like that. No ticket is finished twice or while it's blocked, and only Undo
   and Start over make one unfinished.
+
+**Handing over**
+
+- A handover is offered, and succeeds, just when someone is on the ticket and the colleague is free and
+  in today. Otherwise the reason that's found is true, and a day off comes before being busy.
+- The colleague gets the same ticket, with just as many days of work as its holder had left, not counting
+  either's days off. It ends on the day that was offered, and the old holder is free.
+- Nothing is finished. The backlog, the date, the days off and every other job stay as they were, down
+  to its last day and reviewer. The rule above still keeps people out of each other's tickets and code.
+- The promised reviewer keeps the review, unless they're the new holder or are off on the new last day.
+  It's then given in the same order as on a shortlist, and waits only if nobody can do it.
 
 **Changing the backlog**
 
@@ -189,6 +200,8 @@ and wait only for each other, with no loop. The sample is proved to be one, and 
   was shown. A claim gets the last day and reviewer that were shown, no standup is skipped, and a day
   off isn't canceled when it was meant to be booked.
 - A stale tab changes a ticket only if its estimate, blockers and holder are as they were shown.
+- A stale tab hands a ticket over only if its holder, its estimate and the day that it would end are
+  those of the board that was shown.
 - Undo takes just the latest move off a list, and does so just when that's the list that was shown.
 - Start over happens only after a yes in a dialog. Only it, a move and Undo write to the storage.
 
@@ -205,8 +218,9 @@ and wait only for each other, with no loop. The sample is proved to be one, and 
 ## What's only tested
 
 - That each button and each saved move calls the right rule, and that replaying skips a refused move
-  and the page counts it. Random standups, some long and busy and some that keep changing the backlog,
-  are compared with a slow model in site/src/model.tests, down to each job's last day and reviewer.
+  and the page counts it. Random standups, some long and busy, some that keep changing the backlog and
+  some that keep handing tickets over, are compared with a slow model in site/src/model.tests, down to
+  each job's last day and reviewer.
 - Reading what's typed, that the loop which is shown is a shortest one, and that the page asks before it
   puts back claimed work.
 - That a stale tab tells a ticket from another that has taken its number.
@@ -219,7 +233,8 @@ and wait only for each other, with no loop. The sample is proved to be one, and 
 - Each sample ticket's area, and that the sample can be finished.
 - That the page tries each move and each Undo on the newest saved list, saves the result, and warns if
   it's refused. A stale tab's move goes through if it still means the same.
-- Storage that's full or damaged, keys that are held, and that the keyboard reaches the tooltips.
+- Storage that's full or damaged, keys that are held, double clicks, and that the keyboard reaches the
+  tooltips.
 - All that's drawn. Page tests compare the lists, figures, calendar and chains with answers that were
   worked out by hand. They compare the shortlists, ready and blocked tiles, solid lines, tickets on
   their own and "Finished early" with the model, and measure the calendar's numbers and marks.
