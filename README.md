@@ -119,15 +119,20 @@ The owner hasn't ruled on these two, which are the programmer's reading.
   times in 10. At 2 ms apart that was 3 in 10, and at 5 ms none, though a busy tab widens the gap. The
   board's rules still hold. No test has this race.
 - **A tab that's still running an older page can't read a save with a newer kind of move,** such as a
-  handover. It says so, and its next move sets that save aside. Reload such a tab first.
+  handover. It says so, and says that its own moves can't be saved. Reload such a tab first.
 - **A finish that's left out of an old save changes the moves after it.** Its author is still on that
   ticket, so their next claim may be left out too. A saved finish or "put back" names only the person,
   so their next one then applies to the ticket that they're still on, if the rules allow that.
 
 ## What's proved
 
-These hold with this team, for any days off and for any backlog whose tickets have different numbers
-and wait only for each other, with no loop. The sample is proved to be one, and every move to keep it so.
+These hold for this team, with any days off and any sound backlog. In a sound one, tickets have different
+numbers and wait only for each other, with no loop. The sample is proved to be sound, and every move to
+keep it so.
+
+They're proved of the rules that the page calls. Reading what's typed, calling the right rule, rebuilding
+the board from a save and drawing it are only tested. Below, a job is someone's claimed ticket, with its
+last day and reviewer. Work that's only waiting for its review counts as having one day left.
 
 **Shortlists**
 
@@ -135,8 +140,8 @@ and wait only for each other, with no loop. The sample is proved to be one, and 
 - A ticket is credited with releasing another just when that one is blocked now, and wouldn't be if
   this one were finished. No two tickets get credit for the same one.
 - A suggested reviewer is someone else, who knows the area and is in on the day the work should end.
-  If anyone like that knows every area that the ticket changes, so does the reviewer. Nobody who's level
-  with them on that has promised fewer reviews.
+  Of those people, one who knows every area that the ticket changes comes first, and then one who has
+  promised the fewest reviews.
 - A shortlist has every ticket that's unfinished, unclaimed, unblocked, clear of colleagues' code,
   done before the person's next day off, reviewable and allowed by the switch. It has each just once,
   and no others. Those that release the most days come first, then the shorter, then the lower number.
@@ -145,37 +150,40 @@ and wait only for each other, with no loop. The sample is proved to be one, and 
 
 **Moves**
 
-- A claim succeeds just when the person is free and the ticket passes those tests, apart from the
-  switch. It gets the shortlist's last day and reviewer. No colleague is then offered that ticket, or
-  any that shares its code.
+- A claim succeeds just when the person is free and the ticket is on their shortlist under "Any area".
+  It gets the shortlist's last day and reviewer. No colleague is then offered that ticket, or any that
+  shares its code.
 - However a ticket is finished, its author is then in for the day, and so is someone else who knows
   its area. Finishing early succeeds whenever that's so, and otherwise the reason that's found is true.
-- Finishing finishes just that person's ticket, and putting back finishes none. Neither they nor a
-  claim change a colleague's job, the date or the days off.
+- Finishing early finishes just that person's ticket, and putting back finishes none.
+- Claiming, finishing early and putting back change no colleague's job, nor the date or the days off.
 - Booking or canceling a day off changes just that day for that person, and finishes nothing. Everyone
   keeps their ticket, with as many days of work left on it as before.
 - A new standup finishes just the work that was due and had a reviewer. Other work keeps its last day,
   or if it was waiting for a review, moves to its author's next day in.
 - Through days off, estimates and new standups, a reviewer keeps a promise for as long as they can. A
   review that's passed on is given in the same order as on a shortlist, counting the promises made by then.
-- No move gives a review to someone who knows only part of a ticket's code, if someone who knows all
-  of it could take it then. A promise that goes with its ticket is kept, and not given.
+- A new reviewer never knows only part of a ticket's code, if someone who knows all of it could take
+  the review then.
 - A move that's refused changes nothing.
-- Whatever moves are made, no two people hold the same ticket or module, and nobody holds a blocked
-  ticket. Claimed work has a reviewer who is someone else, knows the area and is in on its last day,
-  unless there's nobody like that. No ticket is finished twice or while it's blocked, and only Undo
-  and Start over make one unfinished.
+
+**Whatever moves are made**
+
+- No two people hold the same ticket or module, and nobody holds a blocked ticket.
+- Claimed work has a reviewer who isn't its holder, knows the area and is in on its last day, unless
+  there's nobody like that. After a handover, the reviewer may be someone who did the earlier work.
+- No ticket is finished twice or while it's blocked. No move makes one unfinished, though Undo and
+  Start over can.
 
 **Handing over**
 
 - A handover is offered, and succeeds, just when someone is on the ticket and the colleague is free and
-  in today. Otherwise the reason that's found is true, and a day off comes before being busy.
+  in today. Otherwise the reason that's found is true. For someone who's both off and busy, it's the day off.
 - The colleague gets the same ticket, with just as many days of work as its holder had left, not counting
   either's days off. It ends on the day that was offered, and the old holder is free.
-- Nothing is finished. The backlog, the date, the days off and every other job stay as they were, down
-  to its last day and reviewer. The rule above still keeps people out of each other's tickets and code.
+- Nothing is finished. The backlog, the date, the days off and every other job stay as they were.
 - The promised reviewer keeps the review, unless they're the new holder or are off on the new last day.
-  It's then given in the same order as on a shortlist, and waits only if nobody can do it.
+  In those cases it's given in the same order as on a shortlist, and waits only if nobody can do it.
 
 **Changing the backlog**
 
@@ -184,9 +192,10 @@ and wait only for each other, with no loop. The sample is proved to be one, and 
   moves above leave the backlog as it is.
 - A ticket is added just when there are fewer than 100, and its title, estimate and modules are within
   the limits. It gets those, the first module's area and the next number, and nothing else changes.
-- A blocker is added just when both tickets are unfinished, the one isn't already a blocker of the other
-  or of its epic, and it makes no loop. The reason that's found against a blocker's number is the first
-  that applies. Whoever was on the ticket is then free, and no other ticket or job changes.
+  That the form passes on all that was typed isn't proved, and REVIEWS.md has a case where it doesn't.
+- A blocker is added just when it and the ticket are unfinished, it isn't already the ticket's or its
+  epic's, and it makes no loop. Whoever was on the ticket is then free, and no other ticket or job
+  changes. If a blocker's number is refused, the reason that's found is the first that applies.
 - A blocker is removed just when it's unfinished and the ticket's own. Nothing else changes.
 - An estimate changes just when the ticket is unfinished, it stays within 1 to 20 days and claimed work
   keeps a day. Its holder keeps the ticket, with that day more or less to do, not counting days off. No
@@ -194,24 +203,27 @@ and wait only for each other, with no loop. The sample is proved to be one, and 
 
 **Saving**
 
-- A move is added to a list of moves only if the board that the list gives allows it. If that's the
-  board that the tab was showing, every allowed move is added.
+A save is a list of moves, and a stale tab is one that has missed some of them. These rules are about one
+tab saving at a time. For two at once, see "Known limits".
+
+- A move is added to the list only if the newest board allows it. A tab that's up to date can add any
+  move that's allowed.
 - A move from a stale tab finishes or puts back just the tickets that it would have on the board that
   was shown. A claim gets the last day and reviewer that were shown, no standup is skipped, and a day
   off isn't canceled when it was meant to be booked.
-- A stale tab changes a ticket only if its estimate, blockers and holder are as they were shown.
+- A stale tab changes a ticket's estimate or blockers only if those and its holder are as they were shown.
 - A stale tab hands a ticket over only if its holder, its estimate and the day that it would end are
   those of the board that was shown.
-- Undo takes just the latest move off a list, and does so just when that's the list that was shown.
+- Undo takes just the latest move off the list. It works just when there is one, and the tab isn't stale.
 - Start over happens only after a yes in a dialog. Only it, a move and Undo write to the storage.
 
 ### Where the proofs stop
 
 - They cover calls that return. They don't rule out a panic.
-- They end at the values that the views are given. No claim says what's drawn, or which person, ticket
+- They end at the values that the views are given. No proof says what's drawn, or which person, ticket
   or board a view passes in.
 - They take the data as given: each sample ticket's area, modules and blockers, and who knows which area.
-- The two claims about Start over and the storage rely on Stet's model of a page, which is experimental.
+- The two proofs about Start over and the storage rely on Stet's model of a page, which is experimental.
 - `Board.pick_up` requires a ticket from its own backlog, and `Board.add_ticket` an epic whose blockers
   are in it. Those are checked at run time wherever they aren't proved.
 
