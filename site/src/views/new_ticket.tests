@@ -1,9 +1,11 @@
 import json
-import test_tabs { BrowserTab, css, open_tab }
+import test_tabs { BrowserTab, css, open_tab, role }
 import ../moves { Move }
 import ./reading { add_blocker, fill_in_ticket, ranking, shortlisted }
 
 with test_tabs
+
+const unchosen = "Choose a module from the list, or clear what's typed."
 
 fn mistakes(tab: BrowserTab) -> List<Text> {
   tab.texts(css("#title-note.field-error, #estimate-note.field-error, #modules-note.field-error"))
@@ -38,6 +40,57 @@ test "a title can have 80 characters and a ticket three modules, and no more" {
   expect tab.texts(css(".details h2")) == ["é".repeat(80)]
   expect tab.texts(css(".details .facts"))
     == ["#141 · 20 days · Checkout", "Changes checkout/cart, platform/jobs, search/index"]
+}
+
+// Priya's row in the open drawer.
+fn outlook(tab: BrowserTab) -> List<Text> {
+  tab.texts(css(".candidate:first-child :is(small, .badge, button)"))
+}
+
+test "a module that's typed but not chosen holds the ticket back, until it's chosen" {
+  tab = open_tab("/")
+  fill_in_ticket(tab, "Retry a declined card", "1", ["cart"])
+  tab.type("Modules", "gateway")
+  expect mistakes(tab).is_empty()
+  tab.click("Add ticket")
+  expect tab.stored(:local, "standup") is none and mistakes(tab) == [unchosen]
+  expect ["Title", "Estimate in days", "Modules"].map(field => tab.value(field))
+    == ["Retry a declined card", "1", "gateway"]
+  expect tab.count(css(".chip")) == 1 and tab.has_text(css(".chip"), "checkout/cart")
+  expect tab.is_focused("Modules")
+
+  tab.click("Modules")
+  tab.click(role(:option, "payments/gateway"))
+  expect mistakes(tab).is_empty()
+  tab.click("Add ticket")
+  expect tab.texts(css(".details .facts"))
+    == ["#141 · 1 day · Checkout", "Changes checkout/cart, payments/gateway"]
+  expect outlook(tab) == ["Mateo is changing payments/gateway.", "Code in use"]
+}
+
+test "Enter doesn't send the form past unchosen text, but spaces don't count" {
+  (typed, field) = each(("gatway", "Modules"), ("gateway, ledger", "Modules"), ("gateway", "Title"))
+  tab = open_tab("/")
+  fill_in_ticket(tab, "Retry a declined card", "1", ["cart"])
+  tab.type("Modules", typed)
+  tab.press_in(field, "enter")
+  expect tab.stored(:local, "standup") is none and mistakes(tab) == [unchosen]
+  expect tab.value("Modules") == typed
+
+  tab.type("Modules", "  ")
+  tab.click("Add ticket")
+  expect tab.texts(css(".details .facts")) == ["#141 · 1 day · Checkout", "Changes checkout/cart"]
+  expect outlook(tab) == ["Mateo can review it on Tue 2 Mar.", "Claim"]
+}
+
+test "unchosen text is mentioned before the lack of a module" {
+  tab = open_tab("/")
+  fill_in_ticket(tab, "Retry a declined card", "1", [])
+  tab.type("Modules", "cart")
+  tab.click("Add ticket")
+  expect mistakes(tab) == [unchosen]
+  tab.type("Modules", "")
+  expect mistakes(tab) == ["Choose 1 to 3 different modules."]
 }
 
 test "a new ticket opens in its drawer, joins the lists, outlasts a reload and can be undone" {
