@@ -1,4 +1,5 @@
 import json
+import random
 import test_tabs { BrowserTab, css, open_tab, role }
 import ../moves { Move }
 import ./reading { add_blocker, fill_in_ticket, ranking, shortlisted }
@@ -91,6 +92,44 @@ test "unchosen text is mentioned before the lack of a module" {
   expect mistakes(tab) == [unchosen]
   tab.type("Modules", "")
   expect mistakes(tab) == ["Choose 1 to 3 different modules."]
+}
+
+// All that Modules shows: its chips, and then any text but spaces.
+fn modules_shown(tab: BrowserTab) -> List<Text> {
+  chips = tab.texts(css(".chip")).map(chip => chip.replace("×", "").replace(" ", ""))
+  if tab.value("Modules").is_blank() { chips } else { chips + [tab.value("Modules")] }
+}
+
+test "however Modules is filled in, a ticket gets just what it showed, or isn't added" {
+  set_time_limit(120s)
+  var rng = random.new(each(1..=3)), added = 0, held_back = 0
+  words = ["", " ", "cart", "Gateway", " jobs ", "pay", "e", "gatway", "index, login", ","]
+  tab = open_tab("/")
+  for _ in 0..20 {
+    if not tab.is_visible("Add ticket") { fill_in_ticket(tab, "New", "1", []) }
+    for _ in 0..=rng.below(4) {
+      word = words[rng.below(words.size)]
+      if rng.below(4) == 0 { tab.paste("Modules", word) } else { tab.type("Modules", word) }
+      key = ["enter", "enter", "down", "backspace", "tab"][rng.below(5)]
+      if key != "enter" or tab.attribute("Modules", "aria-activedescendant") is not none {
+        tab.press(key)
+      }
+    }
+
+    shown = modules_shown(tab)
+    is_complete = tab.value("Modules").is_blank() and 1 <= shown.size <= 3
+    tab.press_in(["Title", "Estimate in days", "Add ticket"][rng.below(3)], "enter")
+    if tab.count(css(".details")) == 1 {
+      expect tab.texts(css(".details .facts code")) == [shown.join(", ")]
+      added += 1
+      tab.click("Close")
+    } else {
+      expect not is_complete and modules_shown(tab) == shown and mistakes(tab).size == 1
+      held_back += 1
+    }
+  }
+
+  expect added > 0 and held_back > 0 and tab.count(css(".tile")) == 36 + added
 }
 
 test "a new ticket opens in its drawer, joins the lists, outlasts a reload and can be undone" {
