@@ -74,6 +74,8 @@ stays as it is. Each change is one move. Start over restores the sample.
 - **A new ticket** has a title of 1 to 80 characters once trimmed, an estimate of 1 to 20 whole days,
   one to three different modules and perhaps an epic. It takes the next number, and its title, modules
   and epic are then fixed. A character is a Unicode code point, so a flag counts as two.
+- **A new ticket has every module that its form showed, or it isn't added.** While Modules holds text
+  that hasn't been chosen, other than spaces, the form stays open with all that was typed, and says so.
 - **The backlog holds 100 tickets,** counting finished ones. "New ticket" is then disabled and says
   why, and so does "Add ticket" in a form that was already open.
 - **A blocker is typed as 105 or #105.** It's refused if it isn't a number, isn't a ticket, is done, is
@@ -192,7 +194,7 @@ last day and reviewer. Work that's only waiting for its review counts as having 
   moves above leave the backlog as it is.
 - A ticket is added just when there are fewer than 100, and its title, estimate and modules are within
   the limits. It gets those, the first module's area and the next number, and nothing else changes.
-  That the form passes on all that was typed isn't proved, and REVIEWS.md has a case where it doesn't.
+  That the form passes on all that it showed is only tested.
 - A blocker is added just when it and the ticket are unfinished, it isn't already the ticket's or its
   epic's, and it makes no loop. Whoever was on the ticket is then free, and no other ticket or job
   changes. If a blocker's number is refused, the reason that's found is the first that applies.

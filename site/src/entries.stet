@@ -19,7 +19,12 @@ pub fn estimate_mistake(typed: Str) -> Text? {
   "Type a whole number of days, from 1 to {most_days}."
 }
 
-pub fn modules_mistake(touches: [Module]) -> Text? {
+// `typed` is whatever is in the field after the modules that have been chosen.
+pub fn modules_mistake(touches: [Module], typed: Str) -> Text? {
+  if not unicode.trim(typed).is_empty() {
+    return "Choose a module from the list, or clear what's typed."
+  }
+
   if backlog.are_modules(touches) { none } else { "Choose 1 to {most_modules} different modules." }
 }
 

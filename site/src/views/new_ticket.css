@@ -7,3 +7,8 @@ form { display: grid; gap: 0.375rem }
 .field small { min-height: 1lh; margin: 0 }
 .field small:not(.field-error) { color: var(--muted-foreground) }
 footer { align-items: center; margin: 0 }
+
+/* Here the longest mistake takes two lines. */
+@media (max-width: 30rem) {
+  #modules-note { min-height: 2lh }
+}

@@ -30,13 +30,14 @@ pub view NewTicketForm() {
   var title = ""
   var estimate = ""
   var touches = List<Module>()
+  var search = ""
   var epic: EpicName? = none
   var has_tried = false
 
   // Nothing is called a mistake until the form has been sent.
   live title_mistake = if @has_tried { entries.title_mistake(@title) } else { none }
   live estimate_mistake = if @has_tried { entries.estimate_mistake(@estimate) } else { none }
-  live modules_mistake = if @has_tried { entries.modules_mistake(@touches) } else { none }
+  live modules_mistake = if @has_tried { entries.modules_mistake(@touches, @search) } else { none }
 
   fn add() {
     @has_tried = true
@@ -83,7 +84,11 @@ pub view NewTicketForm() {
         />
       </Field>
       <Field id="modules" label="Modules" hint={area_hint(@touches)} mistake={@modules_mistake}>
-        <ModulePicker touches={edit @touches} is_invalid={@modules_mistake is not none}/>
+        <ModulePicker
+          touches={edit @touches}
+          search={edit @search}
+          is_invalid={@modules_mistake is not none}
+        />
       </Field>
       <Field id="epic" label="Epic">
         <select id="epic" aria-labelledby="epic-label" value={edit @epic}>
@@ -116,8 +121,7 @@ fn area_hint(touches: [Module]) -> Text {
   "The first puts the ticket in {first.area.label}."
 }
 
-view ModulePicker(edit touches: List<Module>, is_invalid: Bool) {
-  var search = ""
+view ModulePicker(edit touches: List<Module>, edit search: Text, is_invalid: Bool) {
   live found = Module.all.filter(module => module.path().contains(@search.trim().lower_ascii()))
 
   <MultiSelect

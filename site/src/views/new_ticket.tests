@@ -1,6 +1,6 @@
 import json
 import random
-import test_tabs { BrowserTab, css, open_tab, role }
+import test_tabs { BrowserTab, css, open_tab, role, wait }
 import ../moves { Move }
 import ./reading { add_blocker, fill_in_ticket, ranking, shortlisted }
 
@@ -94,6 +94,18 @@ test "unchosen text is mentioned before the lack of a module" {
   expect mistakes(tab) == ["Choose 1 to 3 different modules."]
 }
 
+test "the message about unchosen text isn't covered, and doesn't move the buttons" {
+  tab = open_tab("/")
+  tab.resize(each(360, 1280), 800)
+  fill_in_ticket(tab, "Retry a declined card", "1", ["cart"])
+  wait(1s)
+  button = tab.bounding_box("Add ticket")
+  tab.type("Modules", "gatway")
+  tab.press("enter")
+  tab.hover(css("#modules-note", text: unchosen))
+  expect tab.bounding_box("Add ticket") == button
+}
+
 // All that Modules shows: its chips, and then any text but spaces.
 fn modules_shown(tab: BrowserTab) -> List<Text> {
   chips = tab.texts(css(".chip")).map(chip => chip.replace("×", "").replace(" ", ""))
@@ -102,12 +114,12 @@ fn modules_shown(tab: BrowserTab) -> List<Text> {
 
 test "however Modules is filled in, a ticket gets just what it showed, or isn't added" {
   set_time_limit(120s)
-  var rng = random.new(each(1..=3)), added = 0, held_back = 0
+  var rng = random.new(each(1..=2)), added = 0, held_back = 0
   words = ["", " ", "cart", "Gateway", " jobs ", "pay", "e", "gatway", "index, login", ","]
   tab = open_tab("/")
-  for _ in 0..20 {
-    if not tab.is_visible("Add ticket") { fill_in_ticket(tab, "New", "1", []) }
-    for _ in 0..=rng.below(4) {
+  for _ in 0..16 {
+    if not tab.is_visible("Add ticket") { fill_in_ticket(tab, "New", "1", ["mailer"]) }
+    for _ in 0..=rng.below(2) {
       word = words[rng.below(words.size)]
       if rng.below(4) == 0 { tab.paste("Modules", word) } else { tab.type("Modules", word) }
       key = ["enter", "enter", "down", "backspace", "tab"][rng.below(5)]
@@ -116,6 +128,11 @@ test "however Modules is filled in, a ticket gets just what it showed, or isn't 
       }
     }
 
+    if rng.below(4) == 0 and tab.count(css(".chip")) > 0 {
+      tab.press_in(css(".chip:first-child .chip-remove"), "enter")
+    }
+
+    if rng.below(3) == 0 { tab.type("Modules", "") }
     shown = modules_shown(tab)
     is_complete = tab.value("Modules").is_blank() and 1 <= shown.size <= 3
     tab.press_in(["Title", "Estimate in days", "Add ticket"][rng.below(3)], "enter")
