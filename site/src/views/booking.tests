@@ -1,0 +1,60 @@
+// Days are booked as a person books them: by aiming at the screen, and clicking whatever is there.
+import test_tabs { BoundingBox, BrowserTab, css, open_tab, wait }
+import ./reading { desk, row }
+
+with test_tabs
+
+fn cells(tab: BrowserTab) -> List<BoundingBox> { tab.bounding_boxes(css(".cell")) }
+
+fn click_at(tab: BrowserTab, place: BoundingBox) {
+  page = tab.bounding_box(css("html"))
+  (x, y) = (place.x + place.width / 2.0, place.y + place.height / 2.0)
+  tab.point_at(css("html"), x - page.x, y - page.y)
+  tab.pointer_down()
+  tab.pointer_up()
+}
+
+// The browser rounds what it lays out to a small part of a pixel.
+fn expect_unmoved(tab: BrowserTab, before: [BoundingBox]) {
+  for i, now in cells(tab) {
+    was = before[i]
+    drift = [now.x - was.x, now.y - was.y, now.width - was.width, now.height - was.height]
+    expect drift.all(pixels => pixels.abs() < 0.1)
+  }
+}
+
+// Scrolls as near as the page allows to having the first row this far down the window.
+fn scroll_calendar_to(tab: BrowserTab, y: F64) {
+  tab.scroll_by(css("html"), 0.0, cells(tab)[0].y - y)
+  wait(1s)
+}
+
+test "someone who's ill for two days is booked off with two clicks along their row" {
+  set_time_limit(120s)
+  (width, height) = each((1400, 900), (1920, 950), (1366, 768), (390, 800))
+  tab = open_tab("/")
+  tab.resize(width, height)
+  for id in 105..=108 {
+    tab.press_in("Claim #{id}", "enter")
+    tab.press_in("Finished early", "enter")
+  }
+
+  tab.click("Mateo")
+  wait(6s)
+  if width == 390 { scroll_calendar_to(tab, 300.0) }
+  before = cells(tab)
+  days = ["Tue 2", "Wed 3"].map(day => tab.bounding_box("Mateo off on {day} Mar"))
+  for (mateo, review) in [
+    ("off off 102 102 102 . off off . .", "Amara reviews on Mon 8 Mar."),
+    ("102 102 102 . . . off off . .", "Amara reviews on Thu 4 Mar."),
+  ] {
+    for day in days {
+      click_at(tab, day)
+      wait(1s)
+      expect_unmoved(tab, before)
+    }
+
+    expect row(tab, "mateo") == mateo and desk(tab)[1] == review
+    expect row(tab, "amara") == ". off . . . . . . off off"
+  }
+}
