@@ -1,5 +1,10 @@
 // Days are booked as a person books them: by aiming at the screen, and clicking whatever is there.
+import json
+import random
 import test_tabs { BoundingBox, BrowserTab, css, open_tab, wait }
+import ../calendar { days_in_view }
+import ../moves { Move }
+import ../team { Person }
 import ./reading { desk, row }
 
 with test_tabs
@@ -56,5 +61,57 @@ test "someone who's ill for two days is booked off with two clicks along their r
 
     expect row(tab, "mateo") == mateo and desk(tab)[1] == review
     expect row(tab, "amara") == ". off . . . . . . off off"
+  }
+}
+
+fn save_of(played: List<Move>) -> Text { `{"moves":` + json.encode(played) + "}" }
+
+// The last can't be read, so its warning goes with the first booking.
+fn saves() -> List<Text> {
+  finished = [105, 106, 107, 108].flat_map(id => [Move.pick_up(:priya, id), :finish(:priya)])
+  [
+    save_of([]),
+    save_of(finished),
+    save_of(finished + [:end_day, :pick_up(:kenji, 110), :end_day, :end_day]),
+    save_of(Person.all.map(person => Move.toggle_day_off(person, 1))),
+    save_of(List.filled(60, Move.add_ticket("New", 1, [:cart], none))),
+    "damaged",
+  ]
+}
+
+// Which days are booked off, in the order of `cells`.
+fn booked(tab: BrowserTab) -> List<Bool> { tab.texts(css(".cell")).map(text => text == "off") }
+
+test "a click changes just its own day and moves none, whatever the window, board and scroll" {
+  set_time_limit(120s)
+  (width, height) =
+    each((360, 640), (820, 1180), (1000, 2200), (1100, 560), (1366, 768), (1920, 1200))
+  var rng = random.new(width)
+  tab = open_tab("/")
+  tab.resize(width, height)
+  tab.set_frame_rate(10)
+  for save in saves() {
+    for y in [rng.float() * F64(height - 240), 40.0, -80.0] {
+      chosen = rng.below(Person.all.size)
+      tab.store(:local, "standup", save)
+      tab.press("{chosen + 1}")
+      wait(1s)
+      scroll_calendar_to(tab, y)
+      before = cells(tab)
+
+      // The chosen person's first day changes the most, since it empties or fills their shortlist.
+      first = chosen * days_in_view
+      for aim in [first, first + 1, rng.below(before.size), first] {
+        if not (0.0 <= before[aim].y <= F64(height) - before[aim].height) { continue }
+        var expected = booked(tab)
+        expected[aim] = not expected[aim]
+        click_at(tab, before[aim])
+        expect_unmoved(tab, before)
+        wait(1s)
+        expect_unmoved(tab, before)
+        expect booked(tab) == expected
+        tab.fire_event(css(".toast button"), "click")
+      }
+    }
   }
 }
