@@ -65,6 +65,9 @@ The owner has settled these, where the brief is silent.
 - **A saved move that the rules refuse is left out,** and a save that can't be read is set aside. The
   page says so in either case.
 - **The calendar is made up too.** It starts on Tuesday 2 March, and moves only at "Next standup".
+- **Booking or canceling a day leaves every cell of the calendar where it was on the screen.** The page
+  scrolls to make up for whatever grows or shrinks. Where it can't, it leaves some room, until the next
+  move, person or screen.
 
 ### Changing the backlog
 

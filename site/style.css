@@ -17,6 +17,9 @@
 
 html, body { background: var(--paper) }
 
+/* A scroll bar that came or went with a booking would move the calendar sideways. */
+html { scrollbar-gutter: stable }
+
 /* A title that someone has typed may be one long word. */
 .title, .releases li, .desk strong, .details h2, .related .plain, .floating-panel { overflow-wrap: anywhere }
 

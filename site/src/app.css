@@ -8,7 +8,6 @@ main { display: grid; grid-template-columns: minmax(0, 1fr); gap: 1rem; padding:
 
 @media (min-width: 68.01rem) {
   .workspace { grid-template-columns: minmax(0, 1fr) 28rem }
-  aside { position: sticky; top: 1rem }
 }
 
 /* On a phone the shortlist comes first, and the reasons for it follow. */

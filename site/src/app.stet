@@ -17,6 +17,7 @@ import ./views/picks { Picks }
 import ./views/roster { Roster }
 import ./views/schedule { Schedule }
 import ./views/sieve { Sieve }
+import ./views/steady { SteadyColumn }
 import ./views/top_bar { TopBar }
 
 // Starting over can't be undone, so it happens only after a yes.
@@ -28,6 +29,7 @@ view Page() {
 
   <div
     class="page"
+    style.min-height="calc(100lvh + {steady.least_scroll}px)"
     on.keydown={
       // A key that's held would otherwise run through the standups, or undo every move.
       if @listener.press(event, keys.commands) is some(shortcut) and not event.repeat {
@@ -73,6 +75,6 @@ view ShortlistScreen() {
   <Sieve/>
   <div class="workspace">
     <div class="column"><Desk/><Picks/></div>
-    <aside class="column"><Schedule/><CodeMap/></aside>
+    <SteadyColumn><Schedule/><CodeMap/></SteadyColumn>
   </div>
 }

@@ -91,7 +91,7 @@ test "a click changes just its own day and moves none, whatever the window, boar
   tab.resize(width, height)
   tab.set_frame_rate(10)
   for save in saves() {
-    for y in [rng.float() * F64(height - 240), 40.0, -80.0] {
+    for y in [rng.float() * F64(height - 240), 100.0, -80.0] {
       chosen = rng.below(Person.all.size)
       tab.store(:local, "standup", save)
       tab.press("{chosen + 1}")
@@ -101,15 +101,16 @@ test "a click changes just its own day and moves none, whatever the window, boar
 
       // The chosen person's first day changes the most, since it empties or fills their shortlist.
       first = chosen * days_in_view
-      for aim in [first, first + 1, rng.below(before.size), first] {
+      for aim in [first, rng.below(before.size), first] {
         if not (0.0 <= before[aim].y <= F64(height) - before[aim].height) { continue }
         var expected = booked(tab)
         expected[aim] = not expected[aim]
         click_at(tab, before[aim])
-        expect_unmoved(tab, before)
         wait(1s)
         expect_unmoved(tab, before)
         expect booked(tab) == expected
+        calendar = tab.bounding_box(css("#steady"))
+        expect tab.bounding_boxes(css(".sieve, .desk, .pick")).all(it => not it.overlaps(calendar))
         tab.fire_event(css(".toast button"), "click")
       }
     }

@@ -5,6 +5,7 @@ import ../standup
 import ../team { Person }
 import ../words { numbers }
 import ./parts { Face }
+import ./steady
 
 pub view Schedule() {
   live today = standup.board.today
@@ -58,7 +59,7 @@ view Cell(person: Person, day: Day) {
     data-tip={
       if @reviews.is_empty() { none } else { "Reviews {numbers(@reviews.map(it => it.ticket.id))}" }
     }
-    on.click={standup.play(:toggle_day_off(person, day))}
+    on.click={steady.toggle_day_off(person, day)}
   >
     if @is_off { "off" }
     if @is_working and @job is some(job) { <span class="id">"{job.ticket.id}"</span> }

@@ -9,6 +9,10 @@ pub view Sieve() {
   live unclaimed = standup.judged.filter(it => bins.has(it.standing))
   live counts = bins.map(bin => @unclaimed.count(it => it.standing == bin))
 
+  // A day off moves tiles between the last two bins. Each has room for both, so that the height
+  // stays.
+  live movable = @unclaimed.count(it => it.standing is :away | :ready)
+
   <section class="panel sieve" aria-labelledby="sieve-title">
     <h2 id="sieve-title">
       "{@unclaimed.size.with_noun("unclaimed ticket", "unclaimed tickets")}, sifted for {standup.person.first_name}"
@@ -22,7 +26,7 @@ pub view Sieve() {
         </li>
       }
     </ol>
-    <div class="tiles" style.--most={@counts.max() else 0}>
+    <div class="tiles" style.--most={max(@movable, @counts.max() else 0)}>
       for i, it in @unclaimed key it.ticket.id {
         <Tile judged={it} slot={@unclaimed[..i].count(earlier => earlier.standing == it.standing)}/>
       }
