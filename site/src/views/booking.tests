@@ -5,7 +5,7 @@ import test_tabs { BoundingBox, BrowserTab, css, open_tab, wait }
 import ../calendar { days_in_view }
 import ../moves { Move }
 import ../team { Person }
-import ./reading { desk, row }
+import ./reading { desk, news, row }
 
 with test_tabs
 
@@ -62,6 +62,25 @@ test "someone who's ill for two days is booked off with two clicks along their r
     expect row(tab, "mateo") == mateo and desk(tab)[1] == review
     expect row(tab, "amara") == ". off . . . . . . off off"
   }
+}
+
+fn is_clear_of_news(tab: BrowserTab, target: Str) -> Bool {
+  toasts = tab.bounding_boxes(css(".toast"))
+  tab.bounding_boxes(target).all(box => not toasts.any(toast => toast.overlaps(box)))
+}
+
+test "a week off is booked along the bottom row of a laptop's screen" {
+  (width, height) = each((1366, 768), (1280, 800))
+  tab = open_tab("/")
+  tab.resize(width, height)
+  for day in tab.bounding_boxes(css(".cell.person-jonas"))[4..9] {
+    click_at(tab, day)
+    wait(1s)
+  }
+
+  expect row(tab, "jonas") == "104 104 104 off off off off off off ."
+  expect news(tab) == "Jonas is off on Fri 12 Mar."
+  expect is_clear_of_news(tab, css("#steady, .plan button"))
 }
 
 fn save_of(played: List<Move>) -> Text { `{"moves":` + json.encode(played) + "}" }
