@@ -98,6 +98,44 @@ fn saves() -> List<Text> {
   ]
 }
 
+// Leaves as much news showing as there can be at once.
+fn fill_news(tab: BrowserTab) {
+  for _ in 0..2 {
+    for button in ["Claim #106", "Put it back"] { tab.press_in(button, "enter") }
+  }
+}
+
+test "wherever the calendar is beside the shortlist, the news is clear of it and of each Claim" {
+  set_time_limit(120s)
+  tab = open_tab("/")
+  fill_news(tab)
+  (width, height) = each((1090, 560), (1250, 650), (1366, 768), (1920, 950), (2560, 1440))
+  tab.resize(width, height)
+  for _ in 0..4 {
+    expect tab.count(css(".toast")) == 3 and is_clear_of_news(tab, css("#steady, .plan button"))
+    tab.scroll_by(css("html"), 0.0, 400.0)
+  }
+
+  tab.press_in("Retry background jobs that fail", "enter")
+  wait(500ms)
+  expect is_clear_of_news(tab, css(".candidate button"))
+}
+
+test "in any window, a row can be clicked from end to end, wherever it is on the screen" {
+  set_time_limit(120s)
+  (width, height) = each((390, 800), (800, 390), (820, 1180), (1100, 560))
+  tab = open_tab("/")
+  tab.resize(width, height)
+  tab.set_frame_rate(10)
+  for share in [0.0, 0.45, 0.55, 1.0] {
+    tab.store(:local, "standup", save_of([]))
+    scroll_calendar_to(tab, share * F64(height - 40))
+    for day in tab.bounding_boxes(css(".cell.person-priya")) { click_at(tab, day) }
+    expect row(tab, "priya") == "off off off off . . off off off off"
+    tab.reload()
+  }
+}
+
 // Which days are booked off, in the order of `cells`.
 fn booked(tab: BrowserTab) -> List<Bool> { tab.texts(css(".cell")).map(text => text == "off") }
 
@@ -130,7 +168,6 @@ test "a click changes just its own day and moves none, whatever the window, boar
         expect booked(tab) == expected
         calendar = tab.bounding_box(css("#steady"))
         expect tab.bounding_boxes(css(".sieve, .desk, .pick")).all(it => not it.overlaps(calendar))
-        tab.fire_event(css(".toast button"), "click")
       }
     }
   }
