@@ -68,6 +68,9 @@ The owner has settled these, where the brief is silent.
 - **Booking or canceling a day leaves every cell of the calendar where it was on the screen.** The page
   scrolls to make up for whatever grows or shrinks. Where it can't, it leaves some room, until the next
   move, person or screen.
+- **The news stays clear of the calendar and the Claim buttons,** at the bottom left, wherever the calendar
+  is beside the shortlist. In a narrower window it's at the bottom right, but goes to the top when a day is
+  clicked in the lower half of the screen.
 
 ### Changing the backlog
 

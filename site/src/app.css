@@ -8,6 +8,14 @@ main { display: grid; grid-template-columns: minmax(0, 1fr); gap: 1rem; padding:
 
 @media (min-width: 68.01rem) {
   .workspace { grid-template-columns: minmax(0, 1fr) 28rem }
+
+  /* The calendar and the Claim buttons are both to the right. */
+  .news { --toasts-inset: auto auto 1rem 1rem }
+}
+
+/* Here the calendar is as wide as the page, so the news keeps away from the row that's being clicked. */
+@media (width < 68.01rem) {
+  .news.above { --toasts-inset: 1rem 1rem auto auto }
 }
 
 /* On a phone the shortlist comes first, and the reasons for it follow. */

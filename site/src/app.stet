@@ -53,7 +53,7 @@ view Page() {
     if standup.is_form_open { <NewTicketForm/> }
     if standup.is_help_open { <Help/> }
     <dialog.ConfirmDialog/>
-    <toasts.ToastList/>
+    <toasts.ToastList class="news" class.above={steady.is_row_low}/>
     <tooltips.Tooltips/>
   </div>
 }

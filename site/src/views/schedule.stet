@@ -28,7 +28,7 @@ pub view Schedule() {
         </span>
       }
       for person in Person.all {
-        <span class="name" class.chosen={person == standup.person}>
+        <span id="row-{person.name}" class="name" class.chosen={person == standup.person}>
           <Face person={person}/>{person.first_name}
         </span>
         for day in @today..@today + days_in_view { <Cell person={person} day={day}/> }

@@ -10,6 +10,7 @@ import ../team { Person }
 data Hold {
   shown: (Board, Person, standup.Screen),
   top: F64,           // How far down the window the calendar is.
+  is_row_low: Bool, // The row that was clicked is in the lower half of the window.
   scroll: F64 = 0.0,  // The page has to be long enough to scroll this far.
   shift: F64 = 0.0,   // What scrolling couldn't make up, as at the top of the page.
 }
@@ -17,6 +18,7 @@ data Hold {
 var hold: Hold? = none
 live shown = (standup.board, standup.person, standup.screen)
 pub live least_scroll = @hold?.scroll else 0.0
+pub live is_row_low = @hold?.is_row_low else false
 
 // The column that starts with the calendar. Beside the shortlist, it slides down its track.
 pub view SteadyColumn(children: view()) {
@@ -33,8 +35,9 @@ pub action toggle_day_off(person: Person, day: Day) {
   // If the column hadn't slid, its track is followed, since it may be stuck to the window afterwards.
   top = top_of("steady")
   followed = if top > top_of("track") { "steady" } else { "track" }
+  is_low = top_of("row-{person.name}") > F64(Window.size().1) / 2.0
   standup.play(:toggle_day_off(person, day))
-  var held = Hold { shown: @shown, top }
+  var held = Hold { shown: @shown, top, is_row_low: is_low }
   @hold = held
   await next_draw()
 
