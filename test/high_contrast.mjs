@@ -36,46 +36,65 @@ async function measure(png, selector) {
       const found = luminances(box);
       pieces.push({ text, paper: median(found), inks: [found[0], found.at(-1)] });
     }
-    return { name: element.textContent, paper: median(luminances(element.getBoundingClientRect())), pieces };
+    const paper = median(luminances(element.getBoundingClientRect()));
+    const kind = element.parentElement.className;
+    return { name: element.ariaLabel ?? element.textContent, kind, paper, pieces };
   });
 }
 
 const contrast = (a, b) => (Math.max(a, b) + 0.05) / (Math.min(a, b) + 0.05);
 const faults = new Set();
 
-async function check(page, theme, chosen, others) {
-  await page.waitFor(chosen);
+// Checks everything that's marked as chosen, in the open dialog or else the page, against the rest of
+// its kind.
+async function check(page, theme) {
   await page.run(() => document.getAnimations().forEach((animation) => animation.finish()));
   const { data } = await page.send("Page.captureScreenshot");
-  const unchosen = await page.run(measure, data, others);
-  for (const { name, paper, pieces } of await page.run(measure, data, chosen)) {
-    if (pieces.length === 0) faults.add(`${theme}: ${chosen} shows no text`);
+  const scope = await page.run(() => (document.querySelector(":modal") ? ":modal" : "body"));
+  const marked = (state) => `${scope} :is([aria-pressed=${state}], [aria-selected=${state}])`;
+  const chosen = await page.run(measure, data, marked(true));
+  const others = await page.run(measure, data, marked(false));
+  if (chosen.length === 0) faults.add(`${theme}: nothing is chosen`);
+  for (const { name, kind, paper, pieces } of chosen) {
+    if (pieces.length === 0) faults.add(`${theme}: "${name}" shows no text`);
     for (const piece of pieces) {
       const found = Math.max(...piece.inks.map((ink) => contrast(ink, piece.paper)));
       if (found < readable) faults.add(`${theme}: "${piece.text}" has a contrast of ${found.toFixed(1)}`);
     }
-    if (unchosen.some((other) => contrast(paper, other.paper) < distinct)) {
+    if (others.some((other) => other.kind === kind && contrast(paper, other.paper) < distinct)) {
       faults.add(`${theme}: "${name}" doesn't stand out`);
     }
   }
 }
 
-await withPage(async (page) => {
-  const screen = { width: 1280, height: 900, deviceScaleFactor: 2, mobile: false };
-  await page.send("Emulation.setDeviceMetricsOverride", screen);
-  await page.open();
-  for (const theme of ["light", "dark"]) {
+// The moves give the names their gains and losses, and leave some people busy and one off.
+const people = ["priya", "kenji", "amara", "mateo", "noor", "jonas"].map((it) => `.member.person-${it}`);
+const switches = [2, 3, 1].map((it) => `.segmented > :nth-child(${it})`);
+const screens = [2, 3, 1].map((it) => `[role=tab]:nth-of-type(${it})`);
+const moves = ["[aria-label='Claim #110']", ".next"];
+const clicks = [people[0], people[1], ...switches, people[0], ...moves, ...people, ...screens];
+
+for (const theme of ["light", "dark"]) {
+  await withPage(async (page) => {
+    const screen = { width: 1280, height: 1400, deviceScaleFactor: 2, mobile: false };
+    await page.send("Emulation.setDeviceMetricsOverride", screen);
     await page.send("Emulation.setEmulatedMedia", {
       features: [{ name: "forced-colors", value: "active" }, { name: "prefers-color-scheme", value: theme }],
     });
-    for (const [person, choice] of [["priya", 1], ["kenji", 2]]) {
-      for (const [target, group] of [[`.member.person-${person}`, ".member"], [`.segmented > :nth-child(${choice})`, ".segmented > *"]]) {
-        await page.click(target);
-        await check(page, theme, `${target}[aria-pressed=true]`, `${group}[aria-pressed=false]`);
-      }
+    await page.open();
+    await check(page, theme);
+    for (const target of clicks) {
+      await page.click(target);
+      await check(page, theme);
     }
-  }
-});
+
+    await page.click(".new-ticket button");
+    await page.click("#modules");
+    await page.send("Input.insertText", { text: "pay" });
+    await page.waitFor("[role=option][aria-selected=true]");
+    await check(page, theme);
+  });
+}
 
 for (const fault of faults) console.error(fault);
 process.exitCode = faults.size === 0 ? 0 : 1;
