@@ -19,7 +19,7 @@ Moves are saved in the browser, and can be undone. Press `?` for the keys. One t
 acts once.
 
     stet run --watch    # serves it at http://127.0.0.1:8080, and needs Node 22.15 or later
-    stet test           # some of the tests need Chromium
+    stet test --scripts # some of the tests need Chromium
     stet prove
     stet release        # writes the site to site/dist
 
@@ -71,6 +71,7 @@ The owner has settled these, where the brief is silent.
 - **The news stays clear of the calendar and the Claim buttons,** at the bottom left, wherever the calendar
   is beside the shortlist. In a narrower window it's at the bottom right, but goes to the top when a day is
   clicked in the lower half of the screen.
+- **In high contrast, whatever is chosen takes the theme's highlight colors.** So does a day off.
 
 ### Changing the backlog
 

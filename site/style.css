@@ -70,6 +70,12 @@ code { padding: 0; border: 0; background: none; font: 0.92em var(--mono) }
   font-weight: 600;
 }
 
+/* The look keeps the browser from recoloring what's pressed, so none of our own colors may show there. */
+@media (forced-colors: active) {
+  [aria-pressed="true"] { border-color: Highlight !important; background: Highlight !important; color: HighlightText !important; box-shadow: none !important }
+  [aria-pressed="true"] * { border-color: currentColor !important; background: none !important; color: inherit !important }
+}
+
 @media (prefers-reduced-motion: reduce) {
   *, ::before, ::after { animation: none !important; transition: none !important }
 }
