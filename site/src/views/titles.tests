@@ -1,0 +1,58 @@
+// A title may be anything that's typed, and must fit wherever it's drawn.
+import test_tabs { BoundingBox, BrowserTab, css, open_tab, wait }
+import ./reading { fill_in_ticket }
+
+with test_tabs
+
+const sentence = "Make the confirmation email say which of the substitutions were accepted by all"
+
+fn is_between(box: BoundingBox, left: F64, right: F64) -> Bool {
+  left <= box.x and box.x + box.width <= right
+}
+
+fn expect_page_fits(tab: BrowserTab) { expect not tab.overflows_horizontally(css("html")) }
+
+// The drawer is fixed to the window, so it isn't counted in the page's width.
+fn expect_drawer_fits(tab: BrowserTab, width: Int) {
+  wait(1s)
+  expect_page_fits(tab)
+  expect not tab.overflows_horizontally(css(".details"))
+  parts = tab.bounding_boxes(css(".details :is(h2, button)"))
+  expect parts.all(box => is_between(box, 0.0, F64(width)))
+}
+
+fn phone_with(title: Str) -> BrowserTab {
+  tab = open_tab("/")
+  tab.resize(390, 800)
+  fill_in_ticket(tab, title, "2", ["mailer"])
+  tab.click("Add ticket")
+  expect_drawer_fits(tab, 390)
+  tab.click("Close")
+  tab
+}
+
+test "a title of one long word fits a phone, before and after it's claimed" {
+  set_time_limit(120s)
+  tab = phone_with("W".repeat(80))
+  screens: List<Text> = ["Chains", "Backlog", "Shortlist"]
+  for button in screens + ["Claim #141"] + screens {
+    tab.press_in(button, "enter")
+    expect_page_fits(tab)
+  }
+
+  tab.click("Chains")
+  tab.click(css(".stop", showing: "#141"))
+  expect_drawer_fits(tab, 390)
+}
+
+test "a long title stays inside \"On their own\", and is whole in its drawer" {
+  tab = phone_with(sentence)
+  tab.click("Chains")
+  (panel, stop) = (tab.bounding_box(css(".alone")), css(".alone .stop", showing: "#141"))
+  expect is_between(tab.bounding_box(stop), panel.x, panel.x + panel.width)
+  expect_page_fits(tab)
+
+  tab.click(stop)
+  expect tab.texts(css(".details h2")) == [sentence] and tab.is_visible("Claim for Priya")
+  expect_drawer_fits(tab, 390)
+}
