@@ -1,5 +1,7 @@
 // A title may be anything that's typed, and must fit wherever it's drawn.
+import json
 import test_tabs { BoundingBox, BrowserTab, css, open_tab, wait }
+import ../moves { Move }
 import ./reading { fill_in_ticket }
 
 with test_tabs
@@ -55,4 +57,37 @@ test "a long title stays inside \"On their own\", and is whole in its drawer" {
   tab.click(stop)
   expect tab.texts(css(".details h2")) == [sentence] and tab.is_visible("Claim for Priya")
   expect_drawer_fits(tab, 390)
+}
+
+// #141 is claimed, and #142 is on its own. #143 is the last blocker of #144, and one of two of #145.
+fn in_every_role(title: Str) -> List<Move> {
+  List.filled(5, Move.add_ticket(title, 1, [:mailer], none)) + [
+    Move.pick_up(:priya, 141),
+    :add_blocker(144, 143),
+    :add_blocker(145, 143),
+    :add_blocker(145, 105),
+  ]
+}
+
+test "no title widens a screen or a drawer, whatever its ticket's place on the board" {
+  set_time_limit(120s)
+  width = each(320, 620, 1100)
+  tab = open_tab("/")
+  tab.resize(width, 800)
+  tab.set_frame_rate(10)
+  longest = ["W", "界", "🚚", "ش", "\u{fdfd}", "—"].map(letter => letter.repeat(80))
+  for title in longest + [sentence, sentence.replace(" ", "\u{a0}")] {
+    tab.store(:local, "standup", `{"moves":` + json.encode(in_every_role(title)) + "}")
+    for screen in ["Shortlist", "Backlog", "Chains"] {
+      tab.press_in(screen, "enter")
+      expect tab.has_text(css("main"), title.first_bytes(4))
+      expect_page_fits(tab)
+    }
+
+    for id in [141, 143, 145] {
+      tab.press_in(css(".stop", showing: "#{id} ·"), "enter")
+      expect_drawer_fits(tab, width)
+      tab.press("escape")
+    }
+  }
 }
