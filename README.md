@@ -72,6 +72,7 @@ The owner has settled these, where the brief is silent.
   is beside the shortlist. In a narrower window it's at the bottom right, but goes to the top when a day is
   clicked in the lower half of the screen.
 - **In high contrast, whatever is chosen takes the theme's highlight colors.** So does a day off.
+- **No title makes the page wider than the screen.** Chains cuts it short, and elsewhere it wraps.
 
 ### Changing the backlog
 

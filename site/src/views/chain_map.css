@@ -19,6 +19,7 @@
 .alone { margin-top: 0.75rem; padding-top: 0.75rem; border-top: 1px solid var(--border) }
 .alone h3 { margin: 0 0 0.5rem; font-size: 0.875rem }
 .alone > div { display: flex; flex-wrap: wrap; gap: 0.5rem }
+.alone .stop { max-width: 100% }
 
 svg { position: absolute; inset: 0; width: 100%; height: 100%; overflow: visible }
 
