@@ -18,7 +18,7 @@
 html, body { background: var(--paper) }
 
 /* A scroll bar that came or went with a booking would move the calendar sideways. */
-html { scrollbar-gutter: stable }
+html:has(.workspace) { overflow-y: scroll }
 
 /* A title that someone has typed may be one long word. */
 .title, .releases li, .desk strong, .details h2, .related .plain, .floating-panel { overflow-wrap: anywhere }

@@ -172,3 +172,23 @@ test "a click changes just its own day and moves none, whatever the window, boar
     }
   }
 }
+
+// In so tall a window the page can't scroll, so the emptied shortlist leaves a gap.
+test "the room that a booking leaves is given up at the next move, person or width" {
+  tab = open_tab("/")
+  tab.resize(1000, 3000)
+  tab.click("Priya off on Tue 2 Mar")
+  expect gap_above_calendar(tab) > 500.0
+  match each("n", "2", "resize") {
+    "resize" => tab.resize(900, 3000)
+    key => tab.press(key)
+  }
+
+  wait(1s)
+  expect gap_above_calendar(tab) < 20.0
+}
+
+fn gap_above_calendar(tab: BrowserTab) -> F64 {
+  list = tab.bounding_box(css("[aria-labelledby='picks-title']"))
+  tab.bounding_box(css("#steady")).y - (list.y + list.height)
+}

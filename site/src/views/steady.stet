@@ -10,7 +10,7 @@ import ../team { Person }
 data Hold {
   shown: (Board, Person, standup.Screen),
   top: F64,           // How far down the window the calendar is.
-  is_row_low: Bool, // The row that was clicked is in the lower half of the window.
+  is_row_low: Bool,   // The row that was clicked is in the lower half of the window.
   scroll: F64 = 0.0,  // The page has to be long enough to scroll this far.
   shift: F64 = 0.0,   // What scrolling couldn't make up, as at the top of the page.
 }
@@ -32,10 +32,14 @@ pub view SteadyColumn(children: view()) {
 pub action toggle_day_off(person: Person, day: Day) {
   queue if running
 
-  // If the column hadn't slid, its track is followed, since it may be stuck to the window afterwards.
   top = top_of("steady")
+
+  // A column that's stuck to the window doesn't show how far the page has moved, but its track does.
+  // So follow that, unless the column has already slid away from its start.
   followed = if top > top_of("track") { "steady" } else { "track" }
   is_low = top_of("row-{person.name}") > F64(Window.size().1) / 2.0
+
+  // Nothing is painted between these steps.
   standup.play(:toggle_day_off(person, day))
   var held = Hold { shown: @shown, top, is_row_low: is_low }
   @hold = held
