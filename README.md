@@ -18,10 +18,10 @@ work that they would release. It runs in the browser, with no server.
 Moves are saved in the browser, and can be undone. Press `?` for the keys. One that's held down
 acts once.
 
-    stet run --watch    # serves it at http://127.0.0.1:8080, and needs Node 22.15 or later
-    stet test --scripts # some of the tests need Chromium
+    stet run --watch     # serves it at http://127.0.0.1:8080, and needs Node 22.15 or later
+    stet test --scripts  # some of the tests need Chromium
     stet prove
-    stet release        # writes the site to site/dist
+    stet release         # writes the site to site/dist
 
 It's written in Stet, whose pages are experimental. This one has only been tried in Chromium.
 
@@ -67,7 +67,7 @@ The owner has settled these, where the brief is silent.
 - **The calendar is made up too.** It starts on Tuesday 2 March, and moves only at "Next standup".
 - **Booking or canceling a day leaves every cell of the calendar where it was on the screen.** The page
   scrolls to make up for whatever grows or shrinks. Where it can't, it leaves some room, until the next
-  move, person or screen.
+  move, person, screen or width.
 - **The news stays clear of the calendar and the Claim buttons,** at the bottom left, wherever the calendar
   is beside the shortlist. In a narrower window it's at the bottom right, but goes to the top when a day is
   clicked in the lower half of the screen.
@@ -115,15 +115,20 @@ last day. Everyone still has one ticket at most, and no two people are in the sa
 - **The promised review goes with the ticket,** even if the old holder would now be a better reviewer.
 - **A stale tab's handover gets the warning** if the ticket's holder or estimate has changed, if the
   colleague can no longer take it, or if it would end on another day than the drawer showed.
-
-The owner hasn't ruled on these two, which are the programmer's reading.
-
 - **A review can't go with the ticket if its reviewer is the new holder, or is off on the new last day.**
-  It's then passed on or left waiting as for a day off, and the news says so. It may go to the old holder.
+  It's then passed on or left waiting as for a day off, and the news says so. It may go to the old holder,
+  however much of the work they did, since nobody else may know the area.
 - **A stale tab's "Next standup" gets the warning** if work that it showed as due has been handed over.
 
 ## Known limits
 
+- The drawer doesn't say who would review a ticket until it has been handed over.
+- Days off can be booked only within the ten days shown, though work may end later.
+- A browser that's killed may lose its last minute of moves.
+- A click outside "New ticket" cancels it.
+- Each click on "Next standup" or Undo counts, even in a double click.
+- The page can't restore a save that it has set aside.
+- Where the calendar is below the shortlist, the news may cover a row other than the one just clicked.
 - **Two tabs that save within milliseconds of each other may lose a move,** with no warning, since the
   browser has no lock on its storage. In Chromium, two scripted clicks at the same instant lost one 10
   times in 10. At 2 ms apart that was 3 in 10, and at 5 ms none, though a busy tab widens the gap. The
@@ -245,6 +250,12 @@ tab saving at a time. For two at once, see "Known limits".
   each job's last day and reviewer.
 - Reading what's typed, that the loop which is shown is a shortest one, and that the page asks before it
   puts back claimed work.
+- That a new ticket has every module that its form showed, however the field is filled in.
+- That a click in the calendar changes just its own day and moves no cell, in windows from 360 to 1,920 px
+  wide, and that the news keeps out of the way. That a scroll bar can't shift it was tried by hand.
+- That no title widens a screen or the drawer.
+- That what's chosen can be read and stands out in high contrast. test/high_contrast.mjs measures the
+  pixels, with Chromium's two emulated themes.
 - That a stale tab tells a ticket from another that has taken its number.
 - That Chains is laid out with 100 tickets, however many paths run through them. Its speed was measured
   by hand in Chromium: it opened in under 0.1 s with 1,677 lines, and with every ticket linked to every
@@ -266,6 +277,7 @@ tab saving at a time. For two at once, see "Known limits".
 In site/src, the rules build up from `backlog`, `loops`, `calendar`, `reviewers` and `plans` to
 `verdict`, `board` and `shortlist`. `sample` is the first backlog, and `moves` plays a list of moves on
 it. `entries` reads what's typed, `standup` has the page's state, and views/ draws it.
+views/steady keeps the calendar in place as days are booked.
 
 The page uses Stet's look, icons, avatar, data table, tabs, dialogs, toasts, tooltips, shortcuts and
 the combobox's MultiSelect. It leaves these parts:
