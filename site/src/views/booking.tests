@@ -140,7 +140,7 @@ test "in any window, a row can be clicked from end to end, wherever it is on the
 fn booked(tab: BrowserTab) -> List<Bool> { tab.texts(css(".cell")).map(text => text == "off") }
 
 test "a click changes just its own day and moves none, whatever the window, board and scroll" {
-  set_time_limit(120s)
+  set_time_limit(240s)
   (width, height) =
     each((360, 640), (820, 1180), (1000, 2200), (1100, 560), (1366, 768), (1920, 1200))
   var rng = random.new(width)

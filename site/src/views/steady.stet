@@ -1,5 +1,5 @@
-// Keeps the calendar under the pointer as days are booked. A day off can change the height of nearly
-// everything else, so the page is scrolled by as much as the calendar would have moved.
+// Keeps the calendar under the pointer as days are booked. A day off can change the height of
+// nearly everything else, so the page is scrolled by as much as the calendar would have moved.
 import browser
 import ../board { Board }
 import ../calendar { Day }
@@ -34,8 +34,8 @@ pub action toggle_day_off(person: Person, day: Day) {
 
   top = top_of("steady")
 
-  // A column that's stuck to the window doesn't show how far the page has moved, but its track does.
-  // So follow that, unless the column has already slid away from its start.
+  // A column that's stuck to the window doesn't show how far the page has moved, but its track
+  // does. So follow that, unless the column has already slid away from its start.
   followed = if top > top_of("track") { "steady" } else { "track" }
   is_low = top_of("row-{person.name}") > F64(Window.size().1) / 2.0
 
