@@ -27,117 +27,127 @@ It's written in Stet, whose pages are experimental. This one has only been tried
 
 ## The rules
 
-The owner has settled these, where the brief is silent.
+These add to the brief in SPEC.md. They use a few words in a fixed way.
 
-- **"Before anyone leaves" includes the author.** A ticket isn't offered to someone who has a day
-  off before it would end. Today counts as its first day, and weekends don't count.
-- **A ticket has one area, which is that of the first module that it lists.** That alone decides who
-  can review it and which side of the switch it's on. Seven of the sample's span two areas. #104
-  (delivery/slots, checkout/orders) is Delivery, and #132 (checkout/cart, accounts/profile) is
-  Checkout, so a reviewer may not know all of the code. Overlap looks at every module.
-- **A ticket has one reviewer, who has to know its area.** Of those who can review it, someone who
-  knows every area that it changes comes first, however many reviews they've promised. After that it's
-  whoever has promised the fewest, and then whoever comes first in the row of names. That order holds
-  on a card, in a claim and when a review is passed on.
-- **Waiting work is measured in estimated days,** and only of tickets that are released directly.
-  A tie goes to the shorter ticket, and then to the lower number.
-- **A parent is an epic.** It has blockers, but no parent or work of its own.
-- **Two tickets overlap if they change the same module.** One's own current ticket doesn't count.
-- **The switch filters,** and doesn't change the order. What people know never changes.
-- **Everyone has one ticket at a time.** Someone who's busy still has a shortlist, worked out as if
-  they started today, and the line under its heading says so. They have to finish or put back their
-  ticket to claim from it.
-- **A day off that's booked later moves the end of claimed work,** or passes its review to someone
-  else. If nobody can review it, it waits.
-- **A review needs its author to be in,** to answer the comments. So work that has waited for a
-  reviewer also waits out its author's days off, and its code stays in use.
-- **"Finished early" needs the author to be in today, and someone else who knows the ticket's area.**
-  That needn't be whoever promised the review, and the planned last day doesn't matter. Otherwise the
-  button is disabled and says why, naming the author's day off first. "Put it back" still works. Who's
-  in is judged when the ticket is finished, so booking that day off afterwards doesn't reopen it.
-- **A review is passed on only when its reviewer can't do it,** even if a better one comes back.
-  Only the promises that still stand count in choosing the next. If several are passed on at once,
-  they're given out in the order of their authors' names in the row.
-- **A tab that has missed another's moves gets a warning,** and nothing is saved, if its move is no
-  longer allowed or would now do something else, such as finish a different ticket, skip a standup
-  or claim a ticket with another reviewer or last day than its card showed. Start over erases every
-  tab's moves, whether it has seen them or not.
-- **A saved move that the rules refuse is left out,** and a save that can't be read is set aside. The
-  page says so in either case.
-- **The calendar is made up too.** It starts on Tuesday 2 March, and moves only at "Next standup".
-- **Booking or canceling a day leaves every cell of the calendar where it was on the screen.** The page
-  scrolls to make up for whatever grows or shrinks. Where it can't, it leaves some room, until the next
-  move, person, screen or width.
-- **The news stays clear of the calendar and the Claim buttons,** at the bottom left, wherever the calendar
-  is beside the shortlist. In a narrower window it's at the bottom right, but goes to the top when a day is
-  clicked in the lower half of the screen.
-- **In high contrast, whatever is chosen takes the theme's highlight colors.** So does a day off.
-- **No title makes the page wider than the screen.** Chains cuts it short, and elsewhere it wraps.
+- A **move** is one change to the board, such as a claim, a day off, a handover or a change to the backlog.
+- A ticket's **holder** is the person who is on it. The ticket, its last day and its reviewer are their **job**.
+- The **drawer** is the panel that opens when you click a ticket.
+- The **news** is the short message that appears in a corner after each move, to say what it did.
+- A **stale tab** is a browser tab that has missed moves that another tab saved.
 
-### Changing the backlog
+### Shortlists
 
-Whatever is changed, no ticket waits for itself, nobody is on a blocked ticket, and a finished ticket
-stays as it is. Each change is one move. Start over restores the sample.
+- A parent is an epic, which has blockers but no parent or work of its own.
+- Two tickets overlap if they change the same module. A person's own current ticket doesn't count.
+- A ticket isn't offered to someone who has a day off before it would end. Today counts as its first
+  day, and weekends don't count.
+- Waiting work is the estimated days of the tickets that are released directly. A tie goes to the shorter
+  ticket, and then to the lower number.
+- A ticket's area is that of the first module that it lists, even if its other modules lie elsewhere. That
+  alone decides who can review it and whether it's familiar. What people know never changes.
+- The switch between familiar and unfamiliar areas filters a shortlist, and keeps its order.
 
-- **A new ticket** has a title of 1 to 80 characters once trimmed, an estimate of 1 to 20 whole days,
-  one to three different modules and perhaps an epic. It takes the next number, and its title, modules
-  and epic are then fixed. A character is a Unicode code point, so a flag counts as two.
-- **A new ticket has every module that its form showed, or it isn't added.** While Modules holds text
-  that hasn't been chosen, other than spaces, the form stays open with all that was typed, and says so.
-- **The backlog holds 100 tickets,** counting finished ones. "New ticket" is then disabled and says
-  why, and so does "Add ticket" in a form that was already open.
-- **A blocker is typed as 105 or #105.** It's refused if it isn't a number, isn't a ticket, is done, is
-  already the ticket's or its epic's, or would make a loop. The first of those is the reason given, and
-  a loop is shown by a shortest way round.
-- **Blocking claimed work puts it back,** after a yes. Removing the blocker doesn't restore the claim.
-- **Only a ticket's own unfinished blockers can be removed.** An epic's never change.
-- **An estimate moves a day at a time, within 1 to 20.** Claimed work gains or loses the same day, and
-  keeps at least one. Work that's only waiting for its review counts as having one left. The review is
-  kept, passed on or left waiting as for a day off. A ticket that's put back keeps its estimate.
-- **The news names each review that an estimate or a day off has moved,** in the tickets' order.
-- **A stale tab's change to a ticket gets the warning** if that ticket's estimate, blockers or holder
-  have changed. So does a yes, if they changed while the question was open. A blocker that has only been
-  finished isn't such a change. A stale tab's new ticket takes the next free number.
-- **A stale tab can't claim a ticket that has been changed,** but can finish it or put it back.
-- **Undo frees a new ticket's number.** If another ticket takes it, a stale tab's move that meant the
-  first one gets the warning.
+### Work and days off
+
+- Everyone has one ticket at most. Someone who's busy still has a shortlist, which assumes a start today
+  and says so. They have to finish or put back their ticket to claim from it.
+- The calendar is made up. It starts on Tuesday 2 March, and moves only at "Next standup", which finishes
+  the work that was due and had a reviewer.
+- Work stops for its holder's days off, so booking or canceling one can move its last day.
+- "Finished early" needs the holder to be in today, and someone else who knows the area. That needn't be
+  the promised reviewer, and the planned last day doesn't matter. Otherwise the button is disabled and says
+  why, naming the holder's day off first, but "Put it back" still works. Booking the day off afterwards
+  doesn't reopen the ticket.
+
+### Reviews
+
+- A ticket has one reviewer, who isn't its holder, knows its area and is in on its last day.
+- Of those people, one who knows every area that the ticket changes comes first. After that it's whoever
+  has promised the fewest reviews, and then whoever comes first in the row of names.
+- A reviewer keeps a promise for as long as they can do the review, even if someone better becomes
+  available. A day off, an estimate or a handover may change that, and the review is then passed on in the
+  order above, perhaps to an earlier holder. Only the promises that still stand are counted, and several
+  reviews are given out in the order of their holders' names in the row.
+- If nobody can review a ticket, it waits with one day of work left, and its code stays in use. It also
+  waits out its holder's days off, since they have to answer the comments.
+- The news names each review that a day off, an estimate or a handover has moved, in the tickets' order.
 
 ### Handing a ticket over
 
-A handover neither loses nor adds a day of work, finishes nothing, and changes nobody else's ticket or
-last day. Everyone still has one ticket at most, and no two people are in the same code. It's one move.
-
-- **Any colleague who's free and in today can take over,** whether or not they know the area. The holder
+- Any colleague who's free and in today can take over, whether or not they know the area. The holder
   needn't be in. The drawer lists the others too, as "Off today", or else by the ticket that they're on.
-- **The colleague does the days that are left, starting today,** and skips their own days off. The
-  estimate doesn't change, and the old holder is free at once.
-- **No question is asked.** The drawer stays open, and the chosen person doesn't change.
-- **The promised review goes with the ticket,** even if the old holder would now be a better reviewer.
-- **A stale tab's handover gets the warning** if the ticket's holder or estimate has changed, if the
-  colleague can no longer take it, or if it would end on another day than the drawer showed.
-- **A review can't go with the ticket if its reviewer is the new holder, or is off on the new last day.**
-  It's then passed on or left waiting as for a day off, and the news says so. It may go to the old holder,
-  however much of the work they did, since nobody else may know the area.
-- **A stale tab's "Next standup" gets the warning** if work that it showed as due has been handed over.
+- The colleague does the days that are left, starting today, and the old holder is free at once. The
+  estimate and the promised review go with the ticket. Nothing is finished, and no other job changes.
+- No question is asked. The drawer stays open, and the chosen person doesn't change.
+
+### Changing the backlog
+
+- No ticket ever waits for itself, nobody is on a blocked ticket, and a finished ticket never changes.
+- A new ticket has a title of 1 to 80 characters once trimmed, an estimate of 1 to 20 whole days, one to
+  three different modules and perhaps an epic. It takes the next free number, and its title, modules and
+  epic are then fixed. A character is a Unicode code point, so a flag counts as two.
+- While the form's Modules field holds text that hasn't been chosen, other than spaces, the ticket isn't
+  added. The form stays open with all that was typed, and says why.
+- The backlog holds 100 tickets, counting finished ones. "New ticket" is then disabled and says why, and so
+  does "Add ticket" in a form that was already open.
+- A blocker is typed as 105 or #105. It's refused if it isn't a number, isn't a ticket, is done, is already
+  the ticket's or its epic's, or would make a loop. The first of those is the reason given, and a loop is
+  shown by a shortest way round.
+- Blocking claimed work puts it back, after a yes. Removing the blocker doesn't restore the claim.
+- Only a ticket's own unfinished blockers can be removed. An epic's never change.
+- An estimate moves a day at a time, within 1 to 20. Claimed work gains or loses the same day, and keeps at
+  least one. A ticket that's put back keeps its estimate.
+
+### Saving
+
+- The browser saves a list of the moves. Undo takes off the latest, which frees a new ticket's number.
+  Start over asks first, and then erases every tab's moves and restores the sample.
+- A saved move that the rules refuse is left out, and a save that can't be read is set aside. The page says
+  so in either case.
+- A stale tab's move is saved after those that it missed, if it's still allowed and still means the same.
+  Otherwise the tab gets a warning, and nothing is saved. A move no longer means the same in these cases:
+  - It names a ticket whose number now belongs to another.
+  - A claim's ticket has been changed, or would get another last day or reviewer than its card showed.
+  - A finish or "Put it back" would apply to a different ticket. A changed estimate doesn't matter.
+  - A day off has already been booked or canceled.
+  - "Next standup" would skip a standup or finish different work, or the due work has changed hands.
+  - An estimate or a blocker is being changed, but the ticket's estimate, blockers or holder aren't as
+    shown. That includes a change made while the page was waiting for a yes, but not a blocker that has
+    only been finished.
+  - A handover's ticket has another holder or estimate, or would end on another day than the drawer showed.
+- A stale tab's Undo always gets the warning.
+
+### The screen
+
+- Booking or canceling a day leaves every cell of the calendar where it was. The page scrolls to make up for
+  whatever grows or shrinks. Where it can't, it leaves some room, until the next move, person, screen or width.
+- Where the calendar is beside the shortlist, the news is at the bottom left, clear of the calendar and the
+  Claim buttons. In a narrower window it's at the bottom right, but goes to the top when a day is clicked in
+  the lower half of the screen.
+- In high contrast, whatever is chosen takes the theme's highlight colors, and so does a day off.
+- No title makes the page wider than the screen. Chains cuts it short, and elsewhere it wraps.
+- A shortcut's key acts once, even if it's held down.
 
 ## Known limits
 
 - The drawer doesn't say who would review a ticket until it has been handed over.
 - Days off can be booked only within the ten days shown, though work may end later.
-- A browser that's killed may lose its last minute of moves.
 - A click outside "New ticket" cancels it.
 - Each click on "Next standup" or Undo counts, even in a double click.
-- The page can't restore a save that it has set aside.
+- The news may briefly cover part of a card, or the last rows of Backlog.
 - Where the calendar is below the shortlist, the news may cover a row other than the one just clicked.
-- **Two tabs that save within milliseconds of each other may lose a move,** with no warning, since the
-  browser has no lock on its storage. In Chromium, two scripted clicks at the same instant lost one 10
-  times in 10. At 2 ms apart that was 3 in 10, and at 5 ms none, though a busy tab widens the gap. The
-  board's rules still hold. No test has this race.
-- **A tab that's still running an older page can't read a save with a newer kind of move,** such as a
-  handover. It says so, and says that its own moves can't be saved. Reload such a tab first.
-- **A finish that's left out of an old save changes the moves after it.** Its author is still on that
-  ticket, so their next claim may be left out too. A saved finish or "put back" names only the person,
-  so their next one then applies to the ticket that they're still on, if the rules allow that.
+- Stet's own notice of a failed save may cover a Claim button.
+- In high contrast, the calendar's sketch of a pick looks like claimed work.
+- A browser that's killed may lose its last minute of moves.
+- The page can't restore a save that it has set aside.
+- Two tabs that save within a few milliseconds of each other may lose a move with no warning, since the
+  browser has no lock on its storage. A busy tab widens that gap. The board's rules still hold, and no test
+  has this race.
+- A tab that's still running an older page can't read a save with a newer kind of move, such as a handover.
+  It says so, and says that its own moves can't be saved. Reload such a tab first.
+- A finish that's left out of an old save changes the moves after it. Its holder is still on that ticket, so
+  their next claim may be left out too. A saved finish or "put back" names only the person, so their next
+  one then applies to the ticket that they're still on, if the rules allow that.
 
 ## What's proved
 
