@@ -122,6 +122,21 @@ test "claims outlast a reload, and show in another tab" {
   expect tab.texts(css(".doing"))[..2] == ["#105, ends Wed 3", "#109, ends Thu 4"]
 }
 
+test "the switch outlasts a change of person, but only the moves outlast a reload" {
+  chosen = css(".member[aria-pressed='true'] > strong, .segmented [aria-pressed='true']")
+  tab = open_tab("/")
+  for button in ["Claim #105", "Kenji", "Familiar 3"] { tab.click(button) }
+  expect shortlisted(tab) == "#106 #107 #116"
+  tab.click("Jonas")
+  expect tab.texts(chosen) == ["Jonas", "Familiar 2"] and shortlisted(tab) == "#107 #114"
+
+  tab.click("Chains")
+  tab.reload()
+  expect tab.texts(css("[role='tab'][aria-selected='true']")) == ["Shortlist"]
+  expect tab.texts(chosen) == ["Priya", "Any area 7"]
+  expect desk(tab)[0] == "Priya is on #105: Retry background jobs that fail"
+}
+
 test "an empty list says why it's empty" {
   tab = open_tab("/")
   tab.click("Claim #110")

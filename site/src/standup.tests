@@ -1,7 +1,7 @@
 // A tab that's frozen, or in the back/forward cache, misses what other tabs save. These tests
 // play the other tab by writing to the storage unheard.
 import test_tabs { BrowserTab, css, open_blank_tab, open_tab }
-import ./views/reading { add_blocker, fill_in_ticket, open_drawer }
+import ./views/reading { add_blocker, desk, fill_in_ticket, open_drawer, shortlisted }
 
 with test_tabs
 
@@ -296,6 +296,20 @@ fn open_with(saved: Str) -> BrowserTab {
   tab.store(:local, "standup", saved)
   tab.visit("/")
   tab
+}
+
+test "a save that has every kind of move opens as it always has" {
+  tab = open_with(
+    `{"moves":[{"pick_up":["priya",105]},{"finish":"priya"},{"put_back":"noor"},{"toggle_day_off":["kenji",2]},{"add_ticket":["Pause a box",2,["mailer"],"weekly_boxes"]},{"resize":[141,"day_less"]},{"add_blocker":[119,141]},{"remove_blocker":[126,108]},{"hand_over":[104,"priya"]},"end_day"]}`
+  )
+  expect tab.texts(css("#today, .progress")) == ["Wednesday 3 March", "2 claimed, 2 done"]
+  expect alerts(tab).is_empty() and warnings(tab).is_empty()
+  expect desk(tab)
+    == ["Priya is on #104: Hold a slot during checkout", "Kenji reviews on Thu 4 Mar."]
+  expect tab.texts(css(".doing"))
+    == ["#104, ends Thu 4", "Off today", "Off today", "#102, ends Thu 4", "Free", "Free"]
+  tab.click("Jonas")
+  expect shortlisted(tab) == "#107 #110 #141 #108 #116 #117 #113 #121"
 }
 
 test "the page says if its saved moves can't be read" {

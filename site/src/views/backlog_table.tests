@@ -1,7 +1,9 @@
-import test_tabs { css, open_tab }
+import test_tabs { BrowserTab, css, open_tab }
 import ../sample
 
 with test_tabs
+
+fn numbers(tab: BrowserTab) -> List<Text> { tab.texts(css("tbody td:first-child")) }
 
 test "the table has each ticket's figures, and follows the chosen person" {
   tab = open_tab("/")
@@ -27,6 +29,17 @@ test "the table has each ticket's figures, and follows the chosen person" {
   expect tab.texts(css("tbody td"))[..5] == ["111", "Sign in with a passkey", "Accounts", "5", "1"]
 }
 
+test "a filter and a sort stay when someone else is chosen" {
+  tab = open_tab("/")
+  for button in ["Backlog", "Filter by Status", "Ready"] { tab.click(button) }
+  tab.press("escape")
+  expect numbers(tab).join(" ") == "105 106 107 108 110 116 117 119"
+  tab.click("Days released")
+  expect numbers(tab).join(" ") == "116 117 119 108 110 107 106 105"
+  tab.click("Amara")
+  expect numbers(tab).join(" ") == "116 117 110"
+}
+
 test "a row opens its ticket" {
   tab = open_tab("/")
   tab.click("Backlog")
@@ -38,7 +51,7 @@ test "searching for #105 finds that ticket, and those that wait for it" {
   tab = open_tab("/")
   tab.click("Backlog")
   tab.type(css("input[type=search]"), "#105")
-  expect tab.texts(css("tbody td:first-child")) == ["105", "120", "121", "122", "123", "140"]
+  expect numbers(tab) == ["105", "120", "121", "122", "123", "140"]
 }
 
 test "every ticket can be found by its number, however that's written" {
@@ -48,6 +61,6 @@ test "every ticket can be found by its number, however that's written" {
   tab.click("Backlog")
   for ticket in sample.tickets {
     tab.type(css("input[type=search]"), "{prefix}{ticket.id}")
-    expect tab.texts(css("tbody td:first-child")).has("{ticket.id}")
+    expect numbers(tab).has("{ticket.id}")
   }
 }

@@ -136,6 +136,24 @@ test "in any window, a row can be clicked from end to end, wherever it is on the
   }
 }
 
+test "on a phone, the news of a low day goes to the top, and the next move's to the bottom" {
+  day = "Kenji off on Wed 3 Mar"
+  tab = open_tab("/")
+  tab.resize(390, 800)
+  tab.scroll_by(css("html"), 0.0, tab.bounding_box(day).y - 600.0)
+  wait(1s)
+  before = cells(tab)
+  tab.press_in(day, "enter")
+  wait(1s)
+  expect row(tab, "kenji") == ". off . off off . . . . ." and tab.is_focused(day)
+  expect_unmoved(tab, before)
+  expect tab.bounding_box(css(".toast", showing: "Kenji is off on Wed 3 Mar.")).y < 100.0
+
+  tab.press("n")
+  wait(1s)
+  expect tab.bounding_box(css(".toast", showing: "It's Wednesday.")).y > 600.0
+}
+
 // Which days are booked off, in the order of `cells`.
 fn booked(tab: BrowserTab) -> List<Bool> { tab.texts(css(".cell")).map(text => text == "off") }
 

@@ -1,6 +1,7 @@
 import json
 import test_tabs { BrowserTab, css, open_blank_tab, open_tab }
 import ../moves { Move }
+import ./reading { add_blocker }
 
 with test_tabs
 
@@ -52,6 +53,19 @@ test "tickets with no links are set apart from the chains" {
   heading = tab.bounding_box(css(".alone h3"))
   expect tab.bounding_boxes(css(".chain .stop")).all(box => box.y + box.height < heading.y)
   expect tab.bounding_boxes(css(".alone .stop")).all(box => box.y > heading.y)
+}
+
+test "the lines, and which tickets are on their own, follow the blockers as they change" {
+  tab = open_tab("/")
+  tab.click("Chains")
+  tab.click(css(".stop", showing: "#119"))
+  add_blocker(tab, "116")
+  expect on_their_own(tab) == "#114 #115 #117" and is_solid(tab, "116-119")
+  add_blocker(tab, "117")
+  expect on_their_own(tab) == "#114 #115"
+  expect tab.count(css("path:not(.last)[data-link$='-119']")) == 2
+  tab.click("Remove #116")
+  expect on_their_own(tab) == "#114 #115 #116" and is_solid(tab, "117-119")
 }
 
 fn open_chains_after(played: List<Move>) -> BrowserTab {

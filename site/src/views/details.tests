@@ -1,5 +1,5 @@
 import test_tabs { BrowserTab, css, open_tab }
-import ./reading { desk, news, open_drawer, row }
+import ./reading { add_blocker, desk, news, open_drawer, row }
 
 with test_tabs
 
@@ -165,6 +165,24 @@ test "the promised review goes with the ticket, and the chosen person doesn't ch
   open_drawer(tab, "Price loose produce by weight")
   tab.click("Hand to Kenji")
   expect tab.texts(css(".member[aria-pressed='true'] > strong")) == ["Jonas"]
+}
+
+test "an estimate that grows after a handover goes back with the ticket" {
+  tab = open_tab("/")
+  open_drawer(tab, gateway)
+  for button in ["Hand to Priya", "A day more", "A day more"] { tab.click(button) }
+  expect news(tab) == "#102 now takes 6 days, and ends on Wed 10 Mar."
+  expect tab.texts(css(".colleague p"))[..3] == [
+    "Kenji Would end on Wed 10 Mar.",
+    "Amara Would end on Tue 9 Mar.",
+    "Mateo Would end on Mon 8 Mar.",
+  ]
+
+  add_blocker(tab, "108")
+  expect tab.is_visible("Priya is on #102. Put it back to wait for #108?")
+  for button in ["No", "Hand to Mateo"] { tab.click(button) }
+  expect tab.texts(css(".estimate h3")) == ["Estimate: 6 days"]
+  expect desk_of(tab, "Mateo") == ["Mateo is on #102: {gateway}", "Amara reviews on Mon 8 Mar."]
 }
 
 // Kenji's button then takes the place of Priya's.

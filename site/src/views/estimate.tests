@@ -1,5 +1,5 @@
 import test_tabs { css, open_tab }
-import ./reading { desk, news, open_drawer, ranking }
+import ./reading { desk, news, open_drawer, ranking, row }
 
 with test_tabs
 
@@ -25,6 +25,31 @@ test "late work skips its author's days off, and the news says when its review m
   tab.click("Close")
   tab.click("Amara off on Thu 4 Mar")
   expect news(tab) == "Amara is off on Thu 4 Mar. Nobody can review #102, so it will wait."
+}
+
+test "work that runs past the calendar's end still skips days off, and its review isn't marked" {
+  tab = open_tab("/")
+  tab.click("Mateo")
+  var said = List<Text>()
+  for _ in 0..12 {
+    tab.click("Needs another day")
+    said.push(news(tab))
+  }
+
+  expect said[3..6] == [
+    "#102 now takes 8 days, and ends on Fri 12 Mar. Nobody can review #102, so it will wait.",
+    "#102 now takes 9 days, and ends on Mon 15 Mar.",
+    "#102 now takes 10 days, and ends on Tue 16 Mar. Amara now reviews #102.",
+  ]
+
+  // Mateo is off on Wed 24.
+  expect said[10..] == [
+    "#102 now takes 15 days, and ends on Tue 23 Mar.",
+    "#102 now takes 16 days, and ends on Thu 25 Mar.",
+  ]
+  expect row(tab, "mateo") == "102 102 102 102 102 102 off off 102 102"
+  expect tab.count(css(".cell .review")) == 2
+  expect [103, 104].all(id => tab.count(css(".cell[data-tip='Reviews #{id}'] .review")) == 1)
 }
 
 test "a shortlist follows its tickets' estimates, and those of what they release" {

@@ -180,6 +180,27 @@ test "a new ticket waits for its epic's blockers, which can't be removed" {
   expect tab.is_visible("Remove #110") and not tab.is_visible("Remove #105")
 }
 
+test "a new ticket in an epic with two blockers is credited only to the last of them" {
+  tab = open_tab("/")
+  fill_in_ticket(tab, "Print a gift card", "5", ["mailer"])
+  tab.type("Epic", "Gift cards")
+  tab.click("Add ticket")
+  expect tab.texts(css(".outlook"))
+    == ["Blocked Its parent, “Gift cards”, waits for #102 and #108."]
+  tab.click("Close")
+  expect ranking(tab).has("#108 (2)")
+  expect tab.texts(css("[data-ticket='108'] .no-credit"))
+    == ["Not the last blocker of #126, #138, #139 and #141, so no credit there"]
+
+  for button in ["Mateo", "Finished early", "Priya"] { tab.click(button) }
+  expect ranking(tab)[..3] == ["#105 (10)", "#108 (10)", "#106 (5)"]
+  expect tab.texts(css("[data-ticket='108'] .releases li")) == [
+    "Refund bruised fruit from a photo 2 days",
+    "Sell gift cards 3 days",
+    "Print a gift card 5 days",
+  ]
+}
+
 test "the form opens on every screen, and typing in it triggers no shortcut" {
   tab = open_tab("/")
   for button in ["Next standup", each("Shortlist", "Chains", "Backlog"), "New ticket"] {
