@@ -2,7 +2,7 @@
 // holders and the date change.
 import ./backlog { Resize, Ticket }
 import ./calendar { Calendar, Day, days_present, each_day_in_counts, is_present }
-import ./reviewers { can_review, ranks_as_high }
+import ./reviewers { can_review, knows_all_of, ranks_as_high }
 import ./team { Person, knows }
 
 // A ticket that someone has claimed.
@@ -70,6 +70,16 @@ pub spec fn is_first_choice(
         reviews_owed(jobs, other),
       )
     }
+  }
+}
+
+// The reviewer knows only part of the code, though someone who knows it all could take the review.
+pub spec fn passes_over_expert(job: Job, author: Person, days: Calendar) -> Bool {
+  job.reviewer is some(reviewer) and not knows_all_of(reviewer, job.ticket) and any expert: Person {
+    expert != author
+      and knows(expert, job.ticket.area)
+      and knows_all_of(expert, job.ticket)
+      and is_present(days, expert, job.last_day)
   }
 }
 

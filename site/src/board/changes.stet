@@ -1,0 +1,199 @@
+// Changes to the backlog: new tickets, estimates and blockers.
+part of board
+
+// The highest number that a ticket has, or 0 if there are none.
+pub fn Board.newest_id(self) -> TicketId { @tickets.map(ticket => ticket.id).max() else 0 }
+
+// Finished tickets count too.
+pub fn Board.is_full(self) -> Bool { @tickets.size >= backlog.most_tickets }
+
+pub spec fn is_addable(board: Board, title: Str, days: Int, touches: [Module]) -> Bool {
+  board.tickets.size < 100
+    and title == unicode.trim(title)
+    and 1 <= title.char_count() <= 80
+    and 1 <= days <= 20
+    and 1 <= touches.size <= 3
+    and touches.all_distinct(module => module)
+}
+
+pub fn Board.add_ticket(edit self, title: Str, days: Int, touches: [Module], parent: Epic?) {
+  require (parent?.blockers else []).all(id => @tickets.any(ticket => ticket.id == id))
+  claim succeeds == is_addable(old self, title, days, touches)
+  claim if fails { identical(self, old self) }
+  claim @today == old @today and @calendar == old @calendar and @finished == old @finished
+  claim identical(@jobs, old @jobs)
+
+  // It's added as it was given, with the number after the highest, and no other ticket changes.
+  claim if succeeds {
+    @tickets.last() is some(added)
+      and @tickets == old @tickets + [added]
+      and added.id == ((old @tickets).map(ticket => ticket.id).max() else 0) + 1
+      and added.title == title
+      and added.days == days
+      and added.touches == touches
+      and added.area == touches[0].area
+      and added.blockers.is_empty()
+      and added.parent == parent
+  }
+
+  estimate = Estimate.of(days) else fail Refusal.cannot_add
+  if @is_full() or not backlog.is_title(title) or not backlog.are_modules(touches) {
+    fail Refusal.cannot_add
+  }
+
+  id = @newest_id() + 1
+  @tickets.push(Ticket { id, title, days: estimate, area: touches[0].area, touches, parent })
+}
+
+// The backlogs are the same, but for the ticket that has this number.
+spec fn changes_only(id: TicketId, before: Board, after: Board) -> Bool {
+  after.today == before.today
+    and after.calendar == before.calendar
+    and after.finished == before.finished
+    and after.tickets.size == before.tickets.size
+    and every at, was in before.tickets { was.id == id or after.tickets[at] == was }
+}
+
+// The ticket is unfinished, its estimate stays within 1 to 20, and its holder keeps a day of work.
+pub spec fn is_resizable(board: Board, id: TicketId, change: Resize) -> Bool {
+  not board.finished.has(id)
+    and board.tickets.any(ticket => ticket.id == id and 1 <= ticket.days + change.days <= 20)
+    and every owner, job in board.jobs {
+      job.ticket.id != id or work_left(board, owner, board.today) + change.days >= 1
+    }
+}
+
+pub fn Board.can_resize(self, id: TicketId, change: Resize) -> Bool {
+  claim result == is_resizable(self, id, change)
+
+  ticket = @ticket(id) else return false
+  if @finished.has(id) or Estimate.of(ticket.days + change.days) is none { return false }
+  owner = @owner_of(id) else return true
+  @calendar.days_in(owner, @today, @jobs[owner].last_day) + change.days >= 1
+}
+
+// Changes an estimate by a day. Work that's under way moves its last day, and may lose its
+// reviewer.
+pub fn Board.resize(edit self, id: TicketId, change: Resize) {
+  claim succeeds == is_resizable(old self, id, change)
+  claim if fails { identical(self, old self) }
+  claim changes_only(id, old self, self)
+  claim every at, was in old @tickets {
+    if succeeds and was.id == id {
+      @tickets[at].days == was.days + change.days and @tickets[at].blockers == was.blockers
+    }
+  }
+
+  // Its holder keeps it, with that much more or less to do, and nobody else's job changes.
+  claim every owner: Person {
+    if succeeds and (old @jobs).get(owner)?.ticket.id == id {
+      @jobs.get(owner)?.ticket.id == id
+        and work_left(self, owner, @today) == work_left(old self, owner, @today) + change.days
+    } else {
+      @jobs.get(owner) == (old @jobs).get(owner)
+    }
+  }
+
+  claim if succeeds { is_shared_out(old @jobs, @jobs, @calendar) }
+
+  if not @can_resize(id, change) { fail Refusal.cannot_change }
+  (at, holder) = (@position_of(id), @owner_of(id))
+  @tickets[at].days += change.days
+  prove every was in old @tickets { was.id == id or @tickets.has(was) }
+  prove every owner, job in @jobs { holder == owner or job.ticket.id != id }
+  prove @tickets.has(@tickets[at])
+  if holder is some(owner) {
+    @jobs = plans.resized(@jobs, owner, @tickets[at], change, @today, @calendar)
+  }
+}
+
+// If several apply to a new blocker, the first in this order is given.
+pub type Objection = no_such_ticket | already_done | already_waits | makes_loop
+
+pub fn Board.objection(self, ticket: Ticket, blocker: TicketId) -> Objection? {
+  claim result
+    == if not @tickets.any(other => other.id == blocker) {
+      some(Objection.no_such_ticket)
+    } else if @finished.has(blocker) {
+      some(Objection.already_done)
+    } else if waits_for(ticket, blocker, @finished) {
+      some(Objection.already_waits)
+    } else if would_loop(@tickets, ticket.id, blocker) {
+      some(Objection.makes_loop)
+    } else {
+      none
+    }
+
+  if @ticket(blocker) is none { return :no_such_ticket }
+  if @finished.has(blocker) { return :already_done }
+  if ticket.all_blockers().has(blocker) { return :already_waits }
+  if makes_loop(@tickets, ticket.id, blocker) { :makes_loop } else { none }
+}
+
+// Both tickets are unfinished, the one doesn't wait for the other yet, and no loop would be made.
+pub spec fn is_blockable(board: Board, id: TicketId, blocker: TicketId) -> Bool {
+  not board.finished.has(id)
+    and not board.finished.has(blocker)
+    and board.tickets.any(ticket => ticket.id == blocker)
+    and board.tickets.any(ticket => ticket.id == id and not waits_for(ticket, blocker, []))
+    and not would_loop(board.tickets, id, blocker)
+}
+
+// Whoever is on the ticket puts it back.
+pub fn Board.add_blocker(edit self, id: TicketId, blocker: TicketId) {
+  claim succeeds == is_blockable(old self, id, blocker)
+  claim if fails { identical(self, old self) }
+  claim changes_only(id, old self, self)
+  claim every at, was in old @tickets {
+    if succeeds and was.id == id {
+      @tickets[at].blockers == was.blockers + [blocker] and @tickets[at].days == was.days
+    }
+  }
+
+  claim every owner: Person {
+    if succeeds and (old @jobs).get(owner)?.ticket.id == id {
+      not @jobs.has(owner)
+    } else {
+      @jobs.get(owner) == (old @jobs).get(owner)
+    }
+  }
+
+  ticket = @ticket(id) else fail Refusal.cannot_change
+  if @finished.has(id) or @objection(ticket, blocker) is not none { fail Refusal.cannot_change }
+  at = @position_of(id)
+  if @owner_of(id) is some(owner) { _ = @jobs.swap_remove(owner) }
+  @tickets[at].blockers.push(blocker)
+}
+
+// The blocker is unfinished, and is the ticket's own.
+pub spec fn is_removable(board: Board, id: TicketId, blocker: TicketId) -> Bool {
+  not board.finished.has(blocker)
+    and board.tickets.any(ticket => ticket.id == id and ticket.blockers.has(blocker))
+}
+
+pub fn Board.can_remove(self, id: TicketId, blocker: TicketId) -> Bool {
+  claim result == is_removable(self, id, blocker)
+
+  @ticket(id) is some(ticket) and ticket.blockers.has(blocker) and not @finished.has(blocker)
+}
+
+// Nobody gets the ticket back, even if they put it back for this blocker.
+pub fn Board.remove_blocker(edit self, id: TicketId, blocker: TicketId) {
+  claim succeeds == is_removable(old self, id, blocker)
+  claim if fails { identical(self, old self) }
+  claim changes_only(id, old self, self) and identical(@jobs, old @jobs)
+  claim every at, was in old @tickets {
+    if succeeds and was.id == id {
+      @tickets[at].blockers == was.blockers.filter(other => other != blocker)
+        and @tickets[at].days == was.days
+    }
+  }
+
+  if not @can_remove(id, blocker) { fail Refusal.cannot_change }
+  at = @position_of(id)
+  @tickets[at].blockers.retain(other => other != blocker)
+}
+
+fn Board.position_of(self, id: TicketId) -> Size {
+  @tickets.find_where(ticket => ticket.id == id) else panic("the ticket is in the backlog")
+}
