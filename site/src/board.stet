@@ -1,5 +1,8 @@
 // Where the team stands on one day: what's finished, who is on what, and who will review it.
 // This file has what's true of every board, and its parts in board/ have the moves.
+//
+// When a move is allowed is written twice, on purpose. A spec function such as `is_resizable` says
+// it for the claims, and a method such as `can_resize` works it out for the page.
 import unicode
 import ./backlog { Epic, Estimate, Resize, Ticket, TicketId, are_apart, is_ready, waits_for }
 import ./calendar { Calendar, Day, days_in_view, days_present, is_present }
@@ -62,7 +65,7 @@ pub type Board {
   claim every method {
     every id in @finished {
       (old @finished).has(id) or any author, job in old @jobs {
-        job.ticket.id == id and can_finish_today(old self, author, job.ticket)
+        job.ticket.id == id and is_finishable(old self, author, job.ticket)
       }
     }
   }
@@ -78,7 +81,7 @@ pub type Board {
   }
 
 // A review needs its author, to answer the comments, and someone else who knows the area.
-pub spec fn can_finish_today(board: Board, author: Person, ticket: Ticket) -> Bool {
+pub spec fn is_finishable(board: Board, author: Person, ticket: Ticket) -> Bool {
   is_present(board.calendar, author, board.today) and any other: Person {
     other != author and knows(other, ticket.area) and is_present(board.calendar, other, board.today)
   }

@@ -3,8 +3,8 @@
 import json { Json }
 import ./backlog { Resize, Ticket, TicketId }
 import ./board {
-  Board, Refusal, can_finish_today, can_take_over, is_addable, is_blockable, is_done_on,
-  is_removable, is_resizable,
+  Board, Refusal, is_addable, is_blockable, is_done_on, is_finishable, is_removable, is_resizable,
+  is_transferable,
 }
 import ./calendar { Day, days_in_view }
 import ./sample { EpicName }
@@ -63,7 +63,7 @@ spec fn is_allowed(move: Move, board: Board) -> Bool {
     :pick_up(person, id) => not board.jobs.has(person)
       and board.tickets.any(ticket => ticket.id == id and is_pickable(board, person, ticket))
     :finish(person) =>
-      board.jobs.get(person) is some(job) and can_finish_today(board, person, job.ticket)
+      board.jobs.get(person) is some(job) and is_finishable(board, person, job.ticket)
     :put_back(person) => board.jobs.has(person)
     :toggle_day_off(_, day) => board.today <= day < board.today + days_in_view
     :end_day => true
@@ -71,7 +71,7 @@ spec fn is_allowed(move: Move, board: Board) -> Bool {
     :resize(id, change) => is_resizable(board, id, change)
     :add_blocker(id, blocker) => is_blockable(board, id, blocker)
     :remove_blocker(id, blocker) => is_removable(board, id, blocker)
-    :hand_over(id, colleague) => can_take_over(board, id, colleague)
+    :hand_over(id, colleague) => is_transferable(board, id, colleague)
   }
 }
 

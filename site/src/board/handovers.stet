@@ -2,7 +2,7 @@
 part of board
 
 // Someone is on the ticket, and the colleague is free and in today.
-pub spec fn can_take_over(board: Board, id: TicketId, colleague: Person) -> Bool {
+pub spec fn is_transferable(board: Board, id: TicketId, colleague: Person) -> Bool {
   not board.jobs.has(colleague)
     and is_present(board.calendar, colleague, board.today)
     and any _, job in board.jobs { job.ticket.id == id }
@@ -15,7 +15,7 @@ pub type Takeover = off_today | busy(id: TicketId) | ends_on(last_day: Day)
 // none if nobody is on the ticket.
 pub fn Board.takeover(self, id: TicketId, colleague: Person) -> Takeover? {
   claim (result is none) == every _, job in @jobs { job.ticket.id != id }
-  claim (result is some(:ends_on(_))) == can_take_over(self, id, colleague)
+  claim (result is some(:ends_on(_))) == is_transferable(self, id, colleague)
   claim if result is some(found) {
     (found is :off_today) == not is_present(@calendar, colleague, @today)
   }
@@ -31,7 +31,7 @@ pub fn Board.takeover(self, id: TicketId, colleague: Person) -> Takeover? {
 
 // The colleague takes over the days that are left, starting today.
 pub fn Board.hand_over(edit self, id: TicketId, colleague: Person) {
-  claim succeeds == can_take_over(old self, id, colleague)
+  claim succeeds == is_transferable(old self, id, colleague)
   claim if fails { identical(self, old self) }
   claim @today == old @today and @calendar == old @calendar and @finished == old @finished
 

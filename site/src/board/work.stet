@@ -44,7 +44,7 @@ pub type Holdup = author_off | no_reviewer
 
 // Why the ticket can't be finished today. Anyone who can review it will do, whoever promised to.
 pub fn Board.holdup(self, author: Person, ticket: Ticket) -> Holdup? {
-  claim (result is none) == can_finish_today(self, author, ticket)
+  claim (result is none) == is_finishable(self, author, ticket)
   claim (result is some(:author_off)) == not is_present(@calendar, author, @today)
 
   if not @calendar.is_in(author, @today) { return :author_off }
@@ -55,7 +55,7 @@ pub fn Board.holdup(self, author: Person, ticket: Ticket) -> Holdup? {
 // The person's ticket is done and reviewed, ahead of time or not.
 pub fn Board.finish(edit self, person: Person) {
   claim succeeds
-    == ((old @jobs).get(person) is some(job) and can_finish_today(old self, person, job.ticket))
+    == ((old @jobs).get(person) is some(job) and is_finishable(old self, person, job.ticket))
   claim if succeeds and (old @jobs).get(person) is some(job) {
     @finished == old @finished + [job.ticket.id] and not @jobs.has(person)
   }
