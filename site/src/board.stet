@@ -87,16 +87,20 @@ pub spec fn is_finishable(board: Board, author: Person, ticket: Ticket) -> Bool 
   }
 }
 
+// Why a move is refused.
 pub type Refusal =
   | not_on_offer
   | already_busy
   | not_busy
   | held_up
   | day_out_of_view
-  | out_of_date
-  | cannot_change
-  | cannot_add
-  | cannot_hand_over
+  | unclaimed
+  | colleague_unavailable
+  | backlog_full
+  | outside_limits
+  | no_such_ticket
+  | already_done
+  | unsuitable_blocker
 
 pub fn Board.new(take tickets: List<Ticket>, take days: Calendar) -> Board {
   proved require tickets.all_distinct(ticket => ticket.id)

@@ -104,10 +104,10 @@ test "a promise that the same day off cancels isn't counted against its reviewer
 
 test "an estimate stays within 1 to 20 days" {
   var board = Board([ticket(1, :cart), ticket(2, :jobs, days: 19)], Calendar {})
-  expect board.resize(1, :day_less) fails :cannot_change
+  expect board.resize(1, :day_less) fails :outside_limits
   board.resize(2, :day_more)
-  expect board.resize(2, :day_more) fails :cannot_change
-  expect board.resize(3, :day_more) fails :cannot_change
+  expect board.resize(2, :day_more) fails :outside_limits
+  expect board.resize(3, :day_more) fails :no_such_ticket
   expect board.tickets.map(it => it.days) == [1, 20]
 }
 
@@ -116,9 +116,9 @@ test "claimed work keeps a day, and a finished ticket keeps its estimate" {
   board.end_day()
   board.resize(1, :day_less)
   expect plan_of(board, :priya) == (1, :kenji)
-  expect board.resize(1, :day_less) fails :cannot_change
+  expect board.resize(1, :day_less) fails :outside_limits
   board.end_day()
-  expect board.resize(1, :day_more) fails :cannot_change
+  expect board.resize(1, :day_more) fails :already_done
   expect board.finished == [1] and board.tickets[0].days == 2
 }
 
@@ -127,9 +127,18 @@ test "work that's only waiting for its review has one day left" {
   board.toggle_day_off(:noor, 1)
   for _ in 0..2 { board.end_day() }
   expect plan_of(board, :priya) == (2, none)
-  expect board.resize(1, :day_less) fails :cannot_change
+  expect board.resize(1, :day_less) fails :outside_limits
   board.resize(1, :day_more)
   expect plan_of(board, :priya) == (4, :noor)
+}
+
+test "a change to the backlog that's refused says why" {
+  var board = Board([ticket(1, :cart), ticket(2, :jobs, after: [1])], Calendar {})
+  expect board.add_ticket("", 1, [:cart], none) fails :outside_limits
+  expect board.add_blocker(1, 2) fails :unsuitable_blocker
+  expect board.remove_blocker(1, 2) fails :unsuitable_blocker
+  for _ in 0..98 { board.add_ticket("New", 1, [:cart], none) }
+  expect board.add_ticket("New", 1, [:cart], none) fails :backlog_full
 }
 
 test "only claimed work is handed over, and only to someone who's free and in today" {
@@ -138,9 +147,11 @@ test "only claimed work is handed over, and only to someone who's free and in to
     unclaimed: [ticket(3, :login)],
     days_off: [(:kenji, 0)],
   )
-  (id, colleague): (TicketId, Person) =
-    each((1, :priya), (1, :noor), (1, :kenji), (3, :amara), (4, :amara))
-  expect board.hand_over(id, colleague) fails :cannot_hand_over
+  for colleague in [Person.priya, Person.noor, Person.kenji] {
+    expect board.hand_over(1, colleague) fails :colleague_unavailable
+  }
+
+  for id in [3, 4] { expect board.hand_over(id, :amara) fails :unclaimed }
 }
 
 test "a handover skips the colleague's days off, and not the old holder's" {

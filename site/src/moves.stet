@@ -103,6 +103,9 @@ pub fn Replay.new(moves: [Move]) -> Replay {
 
 pub fn replay(moves: [Move]) -> Board { Replay(moves).board }
 
+// Why a tab can't change the saved list, whatever the board's rules say.
+pub type TabRefusal = out_of_date | nothing_to_undo
+
 // Adds a move that was made while `shown` was on the screen. It's tried on the board that `played`
 // gives, since another tab may have got there first.
 pub fn record(edit played: List<Move>, move: Move, shown: Board) {
@@ -148,7 +151,7 @@ pub fn record(edit played: List<Move>, move: Move, shown: Board) {
   }
 
   var current = replay(played)
-  if not means_the_same(move, shown, current) { fail Refusal.out_of_date }
+  if not means_the_same(move, shown, current) { fail TabRefusal.out_of_date }
   play(edit current, move)
   played.push(move)
 }
@@ -160,8 +163,8 @@ pub fn take_back(edit played: List<Move>, shown: [Move]) {
   claim if fails { played == old played }
   claim if succeeds { shown.starts_with(played) and played.size == shown.size - 1 }
 
-  if played != shown { fail Refusal.out_of_date }
-  _ = played.pop() else fail Refusal.out_of_date
+  if played != shown { fail TabRefusal.out_of_date }
+  _ = played.pop() else fail TabRefusal.nothing_to_undo
 }
 
 // What a move does depends on the board that it meets.

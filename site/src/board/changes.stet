@@ -36,13 +36,18 @@ pub fn Board.add_ticket(edit self, title: Str, days: Int, touches: [Module], par
       and added.parent == parent
   }
 
-  estimate = Estimate.of(days) else fail Refusal.cannot_add
-  if @is_full() or not backlog.is_title(title) or not backlog.are_modules(touches) {
-    fail Refusal.cannot_add
-  }
+  if @is_full() { fail Refusal.backlog_full }
+  estimate = Estimate.of(days) else fail Refusal.outside_limits
+  if not backlog.is_title(title) or not backlog.are_modules(touches) { fail Refusal.outside_limits }
 
   id = @newest_id() + 1
   @tickets.push(Ticket { id, title, days: estimate, area: touches[0].area, touches, parent })
+}
+
+// Only an unfinished ticket can be changed, so this refuses any other.
+fn Board.position_of_unfinished(self, id: TicketId) -> Size {
+  if @finished.has(id) { fail Refusal.already_done }
+  @tickets.find_where(ticket => ticket.id == id) else fail Refusal.no_such_ticket
 }
 
 // The backlogs are the same, but for the ticket that has this number.
@@ -96,8 +101,9 @@ pub fn Board.resize(edit self, id: TicketId, change: Resize) {
 
   claim if succeeds { is_shared_out(old @jobs, @jobs, @calendar) }
 
-  if not @can_resize(id, change) { fail Refusal.cannot_change }
-  (at, holder) = (@position_of(id), @owner_of(id))
+  at = @position_of_unfinished(id)
+  if not @can_resize(id, change) { fail Refusal.outside_limits }
+  holder = @owner_of(id)
   @tickets[at].days += change.days
   prove every was in old @tickets { was.id == id or @tickets.has(was) }
   prove every owner, job in @jobs { holder == owner or job.ticket.id != id }
@@ -158,9 +164,8 @@ pub fn Board.add_blocker(edit self, id: TicketId, blocker: TicketId) {
     }
   }
 
-  ticket = @ticket(id) else fail Refusal.cannot_change
-  if @finished.has(id) or @objection(ticket, blocker) is not none { fail Refusal.cannot_change }
-  at = @position_of(id)
+  at = @position_of_unfinished(id)
+  if @objection(@tickets[at], blocker) is not none { fail Refusal.unsuitable_blocker }
   if @owner_of(id) is some(owner) { _ = @jobs.swap_remove(owner) }
   @tickets[at].blockers.push(blocker)
 }
@@ -189,11 +194,7 @@ pub fn Board.remove_blocker(edit self, id: TicketId, blocker: TicketId) {
     }
   }
 
-  if not @can_remove(id, blocker) { fail Refusal.cannot_change }
-  at = @position_of(id)
+  at = @position_of_unfinished(id)
+  if not @can_remove(id, blocker) { fail Refusal.unsuitable_blocker }
   @tickets[at].blockers.retain(other => other != blocker)
-}
-
-fn Board.position_of(self, id: TicketId) -> Size {
-  @tickets.find_where(ticket => ticket.id == id) else panic("the ticket is in the backlog")
 }

@@ -64,7 +64,7 @@ pub fn Board.hand_over(edit self, id: TicketId, colleague: Person) {
     any _, job in @jobs { job.ticket == was.ticket }
   }
 
-  holder = @owner_of(id) else fail Refusal.cannot_hand_over
-  some(:ends_on(last_day)) = @takeover(id, colleague) else fail Refusal.cannot_hand_over
+  holder = @owner_of(id) else fail Refusal.unclaimed
+  some(:ends_on(last_day)) = @takeover(id, colleague) else fail Refusal.colleague_unavailable
   @jobs = plans.handed_over(@jobs, holder, colleague, last_day, @today, @calendar)
 }
