@@ -39,14 +39,14 @@ pub type Board {
     is_ready(job.ticket, @finished) and not @finished.has(job.ticket.id)
   }
   // No two people are on the same ticket, or in the same code.
-  claim every owner, job in @jobs {
+  claim every holder, job in @jobs {
     every colleague, theirs in @jobs {
-      owner == colleague
+      holder == colleague
         or (job.ticket.id != theirs.ticket.id and are_apart(job.ticket, theirs.ticket))
     }
   }
-  // Every job ends on a day when its owner is in, and has a reviewer then if it can have one.
-  claim every owner, job in @jobs { is_planned(job, owner, @today, @calendar) }
+  // Every job ends on a day when its holder is in, and has a reviewer then if it can have one.
+  claim every holder, job in @jobs { is_planned(job, holder, @today, @calendar) }
   // No move makes a finished ticket unfinished, or goes back a day.
   claim every method {
     @finished.starts_with(old @finished) and @today >= old @today
@@ -61,29 +61,29 @@ pub type Board {
       @tickets[at].is_version_of(was) and (@tickets[at] == was or not @finished.has(was.id))
     }
   }
-  // However a ticket is finished, its author is in that day, and so is someone who can review it.
+  // However a ticket is finished, its holder is in that day, and so is someone who can review it.
   claim every method {
     every id in @finished {
-      (old @finished).has(id) or any author, job in old @jobs {
-        job.ticket.id == id and is_finishable(old self, author, job.ticket)
+      (old @finished).has(id) or any holder, job in old @jobs {
+        job.ticket.id == id and is_finishable(old self, holder, job.ticket)
       }
     }
   }
   // A review never goes to someone who knows part of the code, if one who knows it all can take it.
   claim every method {
-    every author, job in @jobs {
+    every holder, job in @jobs {
       is_kept = any _, was in old @jobs {
         was.ticket.id == job.ticket.id and was.reviewer == job.reviewer
       }
 
-      is_kept or not plans.passes_over_expert(job, author, @calendar)
+      is_kept or not plans.passes_over_expert(job, holder, @calendar)
     }
   }
 
-// A review needs its author, to answer the comments, and someone else who knows the area.
-pub spec fn is_finishable(board: Board, author: Person, ticket: Ticket) -> Bool {
-  is_present(board.calendar, author, board.today) and any other: Person {
-    other != author and knows(other, ticket.area) and is_present(board.calendar, other, board.today)
+// A review needs the ticket's holder, to answer the comments, and someone else who knows the area.
+pub spec fn is_finishable(board: Board, holder: Person, ticket: Ticket) -> Bool {
+  is_present(board.calendar, holder, board.today) and any other: Person {
+    other != holder and knows(other, ticket.area) and is_present(board.calendar, other, board.today)
   }
 }
 
@@ -118,19 +118,19 @@ pub fn Board.ticket(self, id: TicketId) -> Ticket? {
   @tickets.first_where(ticket => ticket.id == id)
 }
 
-pub fn Board.owner_of(self, id: TicketId) -> Person? {
+pub fn Board.holder_of(self, id: TicketId) -> Person? {
   claim (result is none) == every _, job in @jobs { job.ticket.id != id }
-  claim if result is some(owner) { @jobs.get(owner)?.ticket.id == id }
+  claim if result is some(holder) { @jobs.get(holder)?.ticket.id == id }
 
-  for owner, job in @jobs {
-    if job.ticket.id == id { return owner }
+  for holder, job in @jobs {
+    if job.ticket.id == id { return holder }
   }
 
   none
 }
 
-// How many days the owner is in for, from `first` to the end of their job.
-spec fn work_left(board: Board, owner: Person, first: Day) -> Int {
-  job = board.jobs.get(owner) else return 0
-  days_present(board.calendar, owner, first, job.last_day)
+// How many days the holder is in for, from `first` to the end of their job.
+spec fn work_left(board: Board, holder: Person, first: Day) -> Int {
+  job = board.jobs.get(holder) else return 0
+  days_present(board.calendar, holder, first, job.last_day)
 }

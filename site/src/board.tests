@@ -65,8 +65,8 @@ test "days off can be booked two weeks ahead, and no further" {
   expect board.toggle_day_off(:priya, 10) fails :day_out_of_view
 }
 
-fn reviewers_of(board: Board, owners: [Person]) -> List<Person?> {
-  owners.map(owner => board.jobs.get(owner)?.reviewer)
+fn reviewers_of(board: Board, holders: [Person]) -> List<Person?> {
+  holders.map(holder => board.jobs.get(holder)?.reviewer)
 }
 
 // Priya, Kenji and Mateo know checkout. Only Kenji can review Jonas's work on delivery.

@@ -35,7 +35,7 @@ type Step =
   | hand_over(id: AnyId, colleague: Person)
   | hand_over_work(person: Person, colleague: Person)
 
-data Work { owner: Person, ticket: Ticket, days_left: Int, reviewer: Person? }
+data Work { holder: Person, ticket: Ticket, days_left: Int, reviewer: Person? }
 
 data Model {
   tickets: List<Ticket>,
@@ -51,9 +51,9 @@ fn opening_model() -> Model {
     today: 1,
     done: Set.of([101]),
     work: [
-      Work { owner: :mateo, ticket: sample.tickets[1], days_left: 3, reviewer: :amara },
-      Work { owner: :noor, ticket: sample.tickets[2], days_left: 2, reviewer: :priya },
-      Work { owner: :jonas, ticket: sample.tickets[3], days_left: 3, reviewer: :kenji },
+      Work { holder: :mateo, ticket: sample.tickets[1], days_left: 3, reviewer: :amara },
+      Work { holder: :noor, ticket: sample.tickets[2], days_left: 2, reviewer: :priya },
+      Work { holder: :jonas, ticket: sample.tickets[3], days_left: 3, reviewer: :kenji },
     ],
     days_off: Set.of(sample.days_off.days_off.map(((person, day)) => (person, Int(day)))),
   }
@@ -65,12 +65,12 @@ fn Model.waits_for(self, ticket: Ticket) -> Set<Int> {
   ids.difference(@done)
 }
 
-fn Model.reviewers(self, author: Person, ticket: Ticket, day: Int) -> List<Person> {
-  Person.all.filter(it => it != author and knows(it, ticket.area) and not @days_off.has((it, day)))
+fn Model.reviewers(self, holder: Person, ticket: Ticket, day: Int) -> List<Person> {
+  Person.all.filter(it => it != holder and knows(it, ticket.area) and not @days_off.has((it, day)))
 }
 
-fn Model.first_choice(self, author: Person, ticket: Ticket, day: Int) -> Person? {
-  able = @reviewers(author, ticket, day)
+fn Model.first_choice(self, holder: Person, ticket: Ticket, day: Int) -> Person? {
+  able = @reviewers(holder, ticket, day)
   experts = able.filter(person => ticket.touches.all(module => knows(person, module.area)))
   asked = if experts.is_empty() { able } else { experts }
   asked.sorted_by(person => @work.count(work => work.reviewer == person)).first()
@@ -79,7 +79,7 @@ fn Model.first_choice(self, author: Person, ticket: Ticket, day: Int) -> Person?
 fn Model.last_day(self, work: Work) -> Int {
   var days_in = List<Int>(), day = @today
   while days_in.size < work.days_left {
-    if not @days_off.has((work.owner, day)) { days_in.push(day) }
+    if not @days_off.has((work.holder, day)) { days_in.push(day) }
     day += 1
   }
 
@@ -87,15 +87,15 @@ fn Model.last_day(self, work: Work) -> Int {
 }
 
 fn Model.pass_on_reviews(edit self) {
-  @work.sort_by(work => Int(work.owner))
+  @work.sort_by(work => Int(work.holder))
   for i, work in copy @work {
-    able = @reviewers(work.owner, work.ticket, @last_day(work))
+    able = @reviewers(work.holder, work.ticket, @last_day(work))
     if not able.any(person => person == work.reviewer) { @work[i].reviewer = none }
   }
 
   for i, work in copy @work {
     if work.reviewer is none {
-      @work[i].reviewer = @first_choice(work.owner, work.ticket, @last_day(work))
+      @work[i].reviewer = @first_choice(work.holder, work.ticket, @last_day(work))
     }
   }
 }
@@ -104,7 +104,7 @@ fn Model.offers(self, person: Person, ticket: Ticket) -> Bool {
   if @done.has(ticket.id) or not @waits_for(ticket).is_empty() { return false }
   for work in @work {
     if work.ticket.id == ticket.id { return false }
-    if work.owner != person and Set.of(work.ticket.touches).has_any(Set.of(ticket.touches)) {
+    if work.holder != person and Set.of(work.ticket.touches).has_any(Set.of(ticket.touches)) {
       return false
     }
   }
@@ -128,9 +128,9 @@ fn Model.ranked(self, person: Person) -> List<Ticket> {
 fn Model.end_day(edit self) {
   var unfinished = List<Work>()
   for work in copy @work {
-    if @days_off.has((work.owner, @today)) {
+    if @days_off.has((work.holder, @today)) {
       unfinished.push(work)
-    } else if work.days_left > 1 or @reviewers(work.owner, work.ticket, @today).is_empty() {
+    } else if work.days_left > 1 or @reviewers(work.holder, work.ticket, @today).is_empty() {
       unfinished.push(Work { ..work, days_left: max(1, work.days_left - 1) })
     } else {
       @done.add(work.ticket.id)
@@ -143,27 +143,27 @@ fn Model.end_day(edit self) {
 
 fn Model.move_for(self, step: Step) -> moves.Move? {
   match step {
-    :pick_up(owner, rank) => :pick_up(owner, (try @ranked(owner).get(rank)).id)
-    :try_to_pick_up(owner, id) => :pick_up(owner, id)
-    :finish(owner) => :finish(owner)
-    :put_back(owner) => :put_back(owner)
+    :pick_up(holder, rank) => :pick_up(holder, (try @ranked(holder).get(rank)).id)
+    :try_to_pick_up(holder, id) => :pick_up(holder, id)
+    :finish(holder) => :finish(holder)
+    :put_back(holder) => :put_back(holder)
     :toggle_day_off(person, days_ahead) => :toggle_day_off(person, @today + days_ahead)
     :end_day => :end_day
     :add_ticket(days, touches, epic) => :add_ticket("New {@tickets.size}", days, touches, epic)
     :resize(id, change) => :resize(id, change)
-    :resize_work(owner, change) =>
-      :resize((try @work.first_where(work => work.owner == owner)).ticket.id, change)
+    :resize_work(holder, change) =>
+      :resize((try @work.first_where(work => work.holder == holder)).ticket.id, change)
     :add_blocker(id, blocker) => :add_blocker(id, blocker)
-    :block_work(owner, blocker) =>
-      :add_blocker((try @work.first_where(work => work.owner == owner)).ticket.id, blocker)
+    :block_work(holder, blocker) =>
+      :add_blocker((try @work.first_where(work => work.holder == holder)).ticket.id, blocker)
     :reverse_link(id, rank) => :add_blocker(try @upstream(id).reversed().get(rank), id)
     :remove_blocker(id, rank) => {
       ticket = try @tickets.first_where(ticket => ticket.id == id)
       :remove_blocker(id, try (ticket.blockers + (ticket.parent?.blockers else [])).get(rank))
     }
     :hand_over(id, colleague) => :hand_over(id, colleague)
-    :hand_over_work(owner, colleague) =>
-      :hand_over((try @work.first_where(work => work.owner == owner)).ticket.id, colleague)
+    :hand_over_work(holder, colleague) =>
+      :hand_over((try @work.first_where(work => work.holder == holder)).ticket.id, colleague)
   }
 }
 
@@ -187,20 +187,20 @@ fn Model.find_unfinished(self, id: Int) -> Size? {
 // Returns false if the move isn't allowed.
 fn Model.play(edit self, move: moves.Move) -> Bool {
   match move {
-    :pick_up(owner, id) => {
-      if @work.any(work => work.owner == owner) { return false }
-      ticket = copy @ranked(owner).first_where(it => it.id == id) else return false
-      reviewer = @first_choice(owner, ticket, @today + ticket.days - 1)
-      @work.push(Work { owner, ticket, days_left: ticket.days, reviewer })
+    :pick_up(holder, id) => {
+      if @work.any(work => work.holder == holder) { return false }
+      ticket = copy @ranked(holder).first_where(it => it.id == id) else return false
+      reviewer = @first_choice(holder, ticket, @today + ticket.days - 1)
+      @work.push(Work { holder, ticket, days_left: ticket.days, reviewer })
     }
-    :finish(owner) => {
-      at = @work.find_where(work => work.owner == owner) else return false
-      if @days_off.has((owner, @today)) { return false }
-      if @reviewers(owner, @work[at].ticket, @today).is_empty() { return false }
+    :finish(holder) => {
+      at = @work.find_where(work => work.holder == holder) else return false
+      if @days_off.has((holder, @today)) { return false }
+      if @reviewers(holder, @work[at].ticket, @today).is_empty() { return false }
       @done.add(@work.remove(at).ticket.id)
     }
-    :put_back(owner) => {
-      at = @work.find_where(work => work.owner == owner) else return false
+    :put_back(holder) => {
+      at = @work.find_where(work => work.holder == holder) else return false
       _ = @work.remove(at)
     }
     :toggle_day_off(person, day) => {
@@ -240,9 +240,9 @@ fn Model.play(edit self, move: moves.Move) -> Bool {
     }
     :hand_over(id, colleague) => {
       at = @work.find_where(work => work.ticket.id == id) else return false
-      if @work.any(work => work.owner == colleague) { return false }
+      if @work.any(work => work.holder == colleague) { return false }
       if @days_off.has((colleague, @today)) { return false }
-      @work[at].owner = colleague
+      @work[at].holder = colleague
     }
   }
 
@@ -259,7 +259,7 @@ fn compare(board: Board, model: Model) {
   expect board.today == model.today and Set.of(board.finished).same_as(model.done)
   expect board.tickets == model.tickets and board.jobs.size == model.work.size
   for work in model.work {
-    expect board.jobs.get(work.owner).map(job => (job.ticket, Int(job.last_day), job.reviewer))
+    expect board.jobs.get(work.holder).map(job => (job.ticket, Int(job.last_day), job.reviewer))
       == (work.ticket, model.last_day(work), work.reviewer)
   }
 
@@ -376,7 +376,7 @@ fn compare_shortlist(tab: BrowserTab, model: Model, person: Person) {
 }
 
 fn compare_desk(tab: BrowserTab, model: Model, person: Person) {
-  work = model.work.first_where(work => work.owner == person) else return
+  work = model.work.first_where(work => work.holder == person) else return
   reasons: List<Text> = if model.days_off.has((person, model.today)) {
     ["{person.first_name} is off"]
   } else if model.reviewers(person, work.ticket, model.today).is_empty() {
@@ -462,9 +462,9 @@ test "the chains have just the linked tickets, all the way through the backlog" 
   set_time_limit(120s)
   is_unlinked_first = each(true, false)
   var model = opening_model(), played = List<moves.Move>()
-  for owner in [Person.mateo, Person.noor, Person.jonas] {
-    expect model.play(:put_back(owner))
-    played.push(:put_back(owner))
+  for holder in [Person.mateo, Person.noor, Person.jonas] {
+    expect model.play(:put_back(holder))
+    played.push(:put_back(holder))
   }
 
   tab = open_blank_tab()

@@ -134,12 +134,12 @@ pub fn record(edit played: List<Move>, move: Move, shown: Board) {
 
   // A change is made only to a ticket whose estimate, blockers and holder are as they were shown.
   claim if succeeds and move is :resize(id, _) | :add_blocker(id, _) | :remove_blocker(id, _) {
-    newest.ticket(id) == shown.ticket(id) and newest.owner_of(id) == shown.owner_of(id)
+    newest.ticket(id) == shown.ticket(id) and newest.holder_of(id) == shown.holder_of(id)
   }
 
   // A handover has the holder, the estimate and the last day that its drawer showed.
   claim if succeeds and move is :hand_over(id, colleague) {
-    newest.owner_of(id) == shown.owner_of(id)
+    newest.holder_of(id) == shown.holder_of(id)
       and newest.ticket(id)?.days == shown.ticket(id)?.days
       and newest.takeover(id, colleague) == shown.takeover(id, colleague)
   }
@@ -177,9 +177,9 @@ fn means_the_same(move: Move, shown: Board, newest: Board) -> Bool {
     :toggle_day_off(person, day) =>
       shown.calendar.is_in(person, day) == newest.calendar.is_in(person, day)
     :end_day => shown.today == newest.today
-      and Person.all.all(owner => shown.due_ticket(owner) == newest.due_ticket(owner))
-      and Person.all.all(owner => {
-        shown.due_ticket(owner) is none or holds_the_same(owner, shown, newest)
+      and Person.all.all(holder => shown.due_ticket(holder) == newest.due_ticket(holder))
+      and Person.all.all(holder => {
+        shown.due_ticket(holder) is none or holds_the_same(holder, shown, newest)
       })
     :add_ticket(_, _, _, _) => true
     :resize(id, _) => is_unchanged(id, shown, newest)
@@ -187,7 +187,7 @@ fn means_the_same(move: Move, shown: Board, newest: Board) -> Bool {
       and is_same_work(shown.ticket(blocker), newest.ticket(blocker))
     :hand_over(id, colleague) => is_same_work(shown.ticket(id), newest.ticket(id))
       and shown.ticket(id)?.days == newest.ticket(id)?.days
-      and shown.owner_of(id) == newest.owner_of(id)
+      and shown.holder_of(id) == newest.holder_of(id)
       and shown.takeover(id, colleague) == newest.takeover(id, colleague)
   }
 }
@@ -202,5 +202,5 @@ fn is_same_work(seen: read Ticket?, current: read Ticket?) -> Bool {
 }
 
 fn is_unchanged(id: TicketId, shown: Board, newest: Board) -> Bool {
-  shown.ticket(id) == newest.ticket(id) and shown.owner_of(id) == newest.owner_of(id)
+  shown.ticket(id) == newest.ticket(id) and shown.holder_of(id) == newest.holder_of(id)
 }

@@ -18,7 +18,7 @@ test "the page opens on Tuesday, with three people busy" {
 test "a move that breaks the rules is left out" {
   board =
     replay([:pick_up(:priya, 120), :pick_up(:priya, 999), :finish(:kenji), :pick_up(:kenji, 105)])
-  expect not board.jobs.has(:priya) and board.owner_of(105) == :kenji
+  expect not board.jobs.has(:priya) and board.holder_of(105) == :kenji
 }
 
 test "a team that always takes its top picks finishes the backlog" {

@@ -32,13 +32,13 @@ pub fn headline(move: Move, before: Board, after: Board) -> Text {
     :end_day => "It's {date_text(after.today, pattern: "%A")}.{progress(before, after)}"
     :add_ticket(_, _, _, _) => "#{after.newest_id()} has been added to the backlog."
     :resize(id, _) => "{new_estimate(id, after)}{moved_reviews(before, after)}"
-    :add_blocker(id, blocker) => match before.owner_of(id) {
-      some(owner) => "{owner.first_name} put #{id} back to wait for #{blocker}."
+    :add_blocker(id, blocker) => match before.holder_of(id) {
+      some(holder) => "{holder.first_name} put #{id} back to wait for #{blocker}."
       none => "#{id} now waits for #{blocker}."
     }
     :remove_blocker(id, blocker) => "#{blocker} is no longer a blocker of #{id}."
     :hand_over(id, colleague) => {
-      holder = before.owner_of(id) else panic("only claimed work is handed over")
+      holder = before.holder_of(id) else panic("only claimed work is handed over")
       ending =
         "it ends on {date_text(after.jobs[colleague].last_day)}.{moved_reviews(before, after)}"
       "{holder.first_name} handed #{id} to {colleague.first_name}, and {ending}"
@@ -48,8 +48,8 @@ pub fn headline(move: Move, before: Board, after: Board) -> Text {
 
 fn new_estimate(id: TicketId, board: Board) -> Text {
   ticket = board.ticket(id) else panic("only the backlog's tickets are changed")
-  ending = match board.owner_of(id) {
-    some(owner) => ", and ends on {date_text(board.jobs[owner].last_day)}"
+  ending = match board.holder_of(id) {
+    some(holder) => ", and ends on {date_text(board.jobs[holder].last_day)}"
     none => ""
   }
 

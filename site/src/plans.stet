@@ -8,24 +8,26 @@ import ./team { Person, knows }
 // A ticket that someone has claimed.
 pub data Job { ticket: Ticket, last_day: Day, reviewer: Person? }
 
-// Each job is kept under the name of its owner.
+// Each job is kept under the name of its holder, who is the person that's on it.
 pub type Jobs = Map<Person, Job>
 
-// On a job's last day its owner is in, and so is its reviewer, who is someone else. It lacks a
+// On a job's last day its holder is in, and so is its reviewer, who is someone else. It lacks a
 // reviewer only if nobody could be one.
-pub spec fn is_planned(job: Job, owner: Person, today: Day, days: Calendar) -> Bool {
-  job.last_day >= today and days.is_in(owner, job.last_day) and has_right_reviewer(job, owner, days)
+pub spec fn is_planned(job: Job, holder: Person, today: Day, days: Calendar) -> Bool {
+  job.last_day >= today
+    and days.is_in(holder, job.last_day)
+    and has_right_reviewer(job, holder, days)
 }
 
-spec fn has_right_reviewer(job: Job, owner: Person, days: Calendar) -> Bool {
+spec fn has_right_reviewer(job: Job, holder: Person, days: Calendar) -> Bool {
   match job.reviewer {
-    some(reviewer) => is_able(reviewer, job, owner, days)
-    none => every other: Person { not is_able(other, job, owner, days) }
+    some(reviewer) => is_able(reviewer, job, holder, days)
+    none => every other: Person { not is_able(other, job, holder, days) }
   }
 }
 
-spec fn is_able(reviewer: Person, job: Job, owner: Person, days: Calendar) -> Bool {
-  can_review(reviewer, owner, job.ticket.area, job.last_day, days)
+spec fn is_able(reviewer: Person, job: Job, holder: Person, days: Calendar) -> Bool {
+  can_review(reviewer, holder, job.ticket.area, job.last_day, days)
 }
 
 // Has a name for each review that has been promised.
@@ -35,33 +37,33 @@ pub fn promised_reviews(jobs: Jobs) -> List<Person> {
   }
 
   var names = List<Person>()
-  for at, owner in Person.all {
+  for at, holder in Person.all {
     invariant every reviewer: Person {
       names.count(name => name == reviewer)
         == Person.all[..at].count(it => jobs.get(it)?.reviewer == reviewer)
     }
 
-    if jobs.get(owner)?.reviewer is some(reviewer) { names.push(reviewer) }
+    if jobs.get(holder)?.reviewer is some(reviewer) { names.push(reviewer) }
   }
 
   names
 }
 
 spec fn reviews_owed(jobs: Jobs, reviewer: Person) -> Int {
-  Person.all.count(owner => jobs.get(owner)?.reviewer == reviewer)
+  Person.all.count(holder => jobs.get(holder)?.reviewer == reviewer)
 }
 
-// Nobody else who could review the author's work on that day ranks higher.
+// Nobody else who could review the holder's work on that day ranks higher.
 pub spec fn is_first_choice(
   reviewer: Person,
-  author: Person,
+  holder: Person,
   ticket: Ticket,
   day: Int,
   jobs: Jobs,
   days: Calendar,
 ) -> Bool {
   every other: Person {
-    if other != author and knows(other, ticket.area) and is_present(days, other, day) {
+    if other != holder and knows(other, ticket.area) and is_present(days, other, day) {
       ranks_as_high(
         ticket,
         reviewer,
@@ -74,9 +76,9 @@ pub spec fn is_first_choice(
 }
 
 // The reviewer knows only part of the code, though someone who knows it all could take the review.
-pub spec fn passes_over_expert(job: Job, author: Person, days: Calendar) -> Bool {
+pub spec fn passes_over_expert(job: Job, holder: Person, days: Calendar) -> Bool {
   job.reviewer is some(reviewer) and not knows_all_of(reviewer, job.ticket) and any expert: Person {
-    expert != author
+    expert != holder
       and knows(expert, job.ticket.area)
       and knows_all_of(expert, job.ticket)
       and is_present(days, expert, job.last_day)
@@ -86,31 +88,31 @@ pub spec fn passes_over_expert(job: Job, author: Person, days: Calendar) -> Bool
 // A reviewer keeps a promise for as long as they can. The other reviews are given out in the team's
 // order, each to whoever ranks highest by then.
 pub spec fn is_shared_out(before: Jobs, after: Jobs, days: Calendar) -> Bool {
-  every owner, job in after {
-    if before.get(owner)?.reviewer is some(promised) and is_able(promised, job, owner, days) {
+  every holder, job in after {
+    if before.get(holder)?.reviewer is some(promised) and is_able(promised, job, holder, days) {
       job.reviewer == promised
     } else {
-      went_to_first_choice(job, owner, before, after, days)
+      went_to_first_choice(job, holder, before, after, days)
     }
   }
 }
 
 spec fn went_to_first_choice(
   job: Job,
-  owner: Person,
+  holder: Person,
   before: Jobs,
   after: Jobs,
   days: Calendar,
 ) -> Bool {
   every other: Person {
-    if is_able(other, job, owner, days) {
+    if is_able(other, job, holder, days) {
       job.reviewer is some(reviewer)
         and ranks_as_high(
           job.ticket,
           reviewer,
-          owed_by_then(reviewer, owner, before, after),
+          owed_by_then(reviewer, holder, before, after),
           other,
-          owed_by_then(other, owner, before, after),
+          owed_by_then(other, holder, before, after),
         )
     }
   }
@@ -118,12 +120,12 @@ spec fn went_to_first_choice(
 
 // The reviews that someone has kept, or has been given before it's the turn of `next`'s job.
 spec fn owed_by_then(reviewer: Person, next: Person, before: Jobs, after: Jobs) -> Int {
-  Person.all.count(owner => promised_by_then(owner, next, before, after) == reviewer)
+  Person.all.count(holder => promised_by_then(holder, next, before, after) == reviewer)
 }
 
-spec fn promised_by_then(owner: Person, next: Person, before: Jobs, after: Jobs) -> Person? {
-  reviewer = after.get(owner)?.reviewer
-  if Int(owner) < Int(next) or before.get(owner)?.reviewer == reviewer { reviewer } else { none }
+spec fn promised_by_then(holder: Person, next: Person, before: Jobs, after: Jobs) -> Person? {
+  reviewer = after.get(holder)?.reviewer
+  if Int(holder) < Int(next) or before.get(holder)?.reviewer == reviewer { reviewer } else { none }
 }
 
 // Two histories that agree on each job's promise agree on what each reviewer owes.
@@ -138,9 +140,9 @@ pub proof fn same_promises_owe_the_same(
   about owed_by_then(reviewer, next, before, after),
     owed_by_then(reviewer, next, other_before, other_after)
 
-  require every owner: Person {
-    promised_by_then(owner, next, before, after)
-      == promised_by_then(owner, next, other_before, other_after)
+  require every holder: Person {
+    promised_by_then(holder, next, before, after)
+      == promised_by_then(holder, next, other_before, other_after)
   }
 
   claim owed_by_then(reviewer, next, before, after)
@@ -149,17 +151,17 @@ pub proof fn same_promises_owe_the_same(
 
 // Fits what's left of each job into a new calendar, from `today` on.
 pub fn replanned(jobs: Jobs, today: Day, from: Calendar, to: Calendar) -> Jobs {
-  claim every owner: Person { result.get(owner)?.ticket == jobs.get(owner)?.ticket }
-  claim every owner, job in result {
-    is_planned(job, owner, today, to)
-      and jobs.get(owner) is some(was)
-      and has_same_work(job, was, owner, today, from, to)
+  claim every holder: Person { result.get(holder)?.ticket == jobs.get(holder)?.ticket }
+  claim every holder, job in result {
+    is_planned(job, holder, today, to)
+      and jobs.get(holder) is some(was)
+      and has_same_work(job, was, holder, today, from, to)
   }
 
   claim is_shared_out(jobs, result, to)
 
   var planned = Jobs()
-  for owner, job in jobs {
+  for holder, job in jobs {
     invariant every person: Person {
       planned.has(person) == (jobs.has(person) and not _rest.has(person))
     }
@@ -168,7 +170,7 @@ pub fn replanned(jobs: Jobs, today: Day, from: Calendar, to: Calendar) -> Jobs {
       jobs.get(person) is some(was) and is_moved(moved, was, person, today, from, to)
     }
 
-    planned[owner] = job.moved(owner, today, from, to)
+    planned[holder] = job.moved(holder, today, from, to)
   }
 
   spec kept = planned
@@ -184,29 +186,29 @@ pub fn replanned(jobs: Jobs, today: Day, from: Calendar, to: Calendar) -> Jobs {
   planned
 }
 
-// Gives the owner a day more or less to do on `ticket`, which has its new estimate.
+// Gives the holder a day more or less to do on `ticket`, which has its new estimate.
 pub fn resized(
   jobs: Jobs,
-  owner: Person,
+  holder: Person,
   ticket: Ticket,
   change: Resize,
   today: Day,
   days: Calendar,
 ) -> Jobs {
-  proved require jobs.has(owner)
+  proved require jobs.has(holder)
   proved require every person, job in jobs { is_planned(job, person, today, days) }
-  claim every person: Person { person == owner or result.get(person) == jobs.get(person) }
+  claim every person: Person { person == holder or result.get(person) == jobs.get(person) }
   claim every person, job in result { is_planned(job, person, today, days) }
   claim is_shared_out(jobs, result, days)
-  claim result.get(owner) is some(job)
+  claim result.get(holder) is some(job)
     and job.ticket == ticket
-    and days_present(days, owner, today, job.last_day)
-      == max(1, days_present(days, owner, today, jobs[owner].last_day) + change.days)
+    and days_present(days, holder, today, job.last_day)
+      == max(1, days_present(days, holder, today, jobs[holder].last_day) + change.days)
 
-  was = jobs[owner]
-  days_left = days.days_in(owner, today, was.last_day) + change.days
+  was = jobs[holder]
+  days_left = days.days_in(holder, today, was.last_day) + change.days
   var changed = copy jobs
-  changed[owner] = Job { ..was, ticket, last_day: days.last_day_of(owner, today, days_left) }
+  changed[holder] = Job { ..was, ticket, last_day: days.last_day_of(holder, today, days_left) }
   planned = replanned(changed, today, days, days)
 
   // The same reviews had been promised before the change as after it.
@@ -225,16 +227,16 @@ pub fn resized(
 pub spec fn is_review_carried(
   was: Job,
   job: Job,
-  owner: Person,
+  holder: Person,
   jobs: Jobs,
   days: Calendar,
 ) -> Bool {
-  if was.reviewer is some(promised) and is_able(promised, job, owner, days) {
+  if was.reviewer is some(promised) and is_able(promised, job, holder, days) {
     job.reviewer == promised
   } else if job.reviewer is some(reviewer) {
-    is_first_choice(reviewer, owner, job.ticket, job.last_day, jobs, days)
+    is_first_choice(reviewer, holder, job.ticket, job.last_day, jobs, days)
   } else {
-    every other: Person { not is_able(other, job, owner, days) }
+    every other: Person { not is_able(other, job, holder, days) }
   }
 }
 
@@ -285,61 +287,61 @@ pub fn handed_over(
 spec fn has_same_work(
   job: Job,
   was: Job,
-  owner: Person,
+  holder: Person,
   today: Day,
   from: Calendar,
   to: Calendar,
 ) -> Bool {
-  days_left = max(1, days_present(from, owner, today, was.last_day))
-  still_fits = from == to and was.last_day >= today and from.is_in(owner, was.last_day)
-  days_present(to, owner, today, job.last_day) == days_left
+  days_left = max(1, days_present(from, holder, today, was.last_day))
+  still_fits = from == to and was.last_day >= today and from.is_in(holder, was.last_day)
+  days_present(to, holder, today, job.last_day) == days_left
     and if still_fits { job.last_day == was.last_day }
 }
 
 // Someone who has promised a review keeps it for as long as they can do it.
-fn Job.moved(self, owner: Person, today: Day, from: Calendar, to: Calendar) -> Job {
-  claim is_moved(result, self, owner, today, from, to)
+fn Job.moved(self, holder: Person, today: Day, from: Calendar, to: Calendar) -> Job {
+  claim is_moved(result, self, holder, today, from, to)
 
-  days_left = max(1, from.days_in(owner, today, @last_day))
-  last_day = to.last_day_of(owner, today, days_left)
+  days_left = max(1, from.days_in(holder, today, @last_day))
+  last_day = to.last_day_of(holder, today, days_left)
 
   // If the calendar is the same, the work can end neither sooner nor later than it did.
-  proof each_day_in_counts(to, owner, today, last_day, @last_day)
-  proof each_day_in_counts(to, owner, today, @last_day, last_day)
+  proof each_day_in_counts(to, holder, today, last_day, @last_day)
+  proof each_day_in_counts(to, holder, today, @last_day, last_day)
 
-  is_kept = @reviewer is some(reviewer) and can_review(reviewer, owner, @ticket.area, last_day, to)
+  is_kept = @reviewer is some(reviewer) and can_review(reviewer, holder, @ticket.area, last_day, to)
   Job { ticket: @ticket, last_day, reviewer: if is_kept { @reviewer } else { none } }
 }
 
 spec fn is_moved(
   job: Job,
   was: Job,
-  owner: Person,
+  holder: Person,
   today: Day,
   from: Calendar,
   to: Calendar,
 ) -> Bool {
-  is_kept = was.reviewer is some(promised) and is_able(promised, job, owner, to)
+  is_kept = was.reviewer is some(promised) and is_able(promised, job, holder, to)
   job.ticket == was.ticket
     and job.last_day >= today
-    and to.is_in(owner, job.last_day)
-    and has_same_work(job, was, owner, today, from, to)
+    and to.is_in(holder, job.last_day)
+    and has_same_work(job, was, holder, today, from, to)
     and job.reviewer == if is_kept { was.reviewer } else { none }
 }
 
 // Asks someone to review each job that has no reviewer.
 fn find_reviewers(edit jobs: Jobs, days: Calendar) {
   claim only_gains_reviewers(old jobs, jobs)
-  claim every owner, job in jobs {
-    (old jobs).get(owner)?.reviewer is not none or has_right_reviewer(job, owner, days)
+  claim every holder, job in jobs {
+    (old jobs).get(holder)?.reviewer is not none or has_right_reviewer(job, holder, days)
   }
 
-  claim every owner, job in jobs {
-    (old jobs).get(owner)?.reviewer is not none
-      or went_to_first_choice(job, owner, old jobs, jobs, days)
+  claim every holder, job in jobs {
+    (old jobs).get(holder)?.reviewer is not none
+      or went_to_first_choice(job, holder, old jobs, jobs, days)
   }
 
-  for at, owner in Person.all {
+  for at, holder in Person.all {
     invariant only_gains_reviewers(old jobs, jobs)
     invariant every person: Person {
       Int(person) < at or jobs.get(person) == (old jobs).get(person)
@@ -359,13 +361,13 @@ fn find_reviewers(edit jobs: Jobs, days: Calendar) {
 
     spec earlier = jobs
     promised = promised_reviews(jobs)
-    if edit jobs.get(owner) is some(job) and job.reviewer is none {
-      job.reviewer = reviewers.suggest(owner, job.ticket, job.last_day, days, promised)
+    if edit jobs.get(holder) is some(job) and job.reviewer is none {
+      job.reviewer = reviewers.suggest(holder, job.ticket, job.last_day, days, promised)
     }
 
     // This turn used the right counts, and doesn't change those that earlier turns used.
     prove every reviewer: Person {
-      owed_by_then(reviewer, owner, old jobs, jobs) == reviews_owed(earlier, reviewer)
+      owed_by_then(reviewer, holder, old jobs, jobs) == reviews_owed(earlier, reviewer)
     }
 
     prove every reviewer: Person {
@@ -380,8 +382,8 @@ fn find_reviewers(edit jobs: Jobs, days: Calendar) {
 }
 
 spec fn only_gains_reviewers(before: Jobs, after: Jobs) -> Bool {
-  every owner: Person {
-    (was, job) = (before.get(owner), after.get(owner))
+  every holder: Person {
+    (was, job) = (before.get(holder), after.get(holder))
     job?.ticket == was?.ticket
       and job?.last_day == was?.last_day
       and (was?.reviewer is none or job?.reviewer == was?.reviewer)

@@ -5,14 +5,14 @@ import ./team { Area, Person, knows }
 
 pub fn can_review(
   reviewer: Person,
-  author: Person,
+  holder: Person,
   area: Area,
   day: Day,
   calendar: Calendar,
 ) -> Bool {
-  claim result == (reviewer != author and calendar.is_in(reviewer, day) and knows(reviewer, area))
+  claim result == (reviewer != holder and calendar.is_in(reviewer, day) and knows(reviewer, area))
 
-  reviewer != author and knows(reviewer, area) and calendar.is_in(reviewer, day)
+  reviewer != holder and knows(reviewer, area) and calendar.is_in(reviewer, day)
 }
 
 // The person knows every area that the ticket changes. Only claims use this.
@@ -37,18 +37,18 @@ pub spec fn ranks_as_high(
 
 // `promised` has a name for each review that's already been promised, so that they're shared out.
 pub fn suggest(
-  author: Person,
+  holder: Person,
   ticket: Ticket,
   last_day: Day,
   calendar: Calendar,
   promised: [Person],
 ) -> Person? {
   claim if result is some(reviewer) {
-    can_review(reviewer, author, ticket.area, last_day, calendar)
+    can_review(reviewer, holder, ticket.area, last_day, calendar)
   }
 
   claim every other: Person {
-    if can_review(other, author, ticket.area, last_day, calendar) {
+    if can_review(other, holder, ticket.area, last_day, calendar) {
       result is some(reviewer)
         and ranks_as_high(
           ticket,
@@ -60,7 +60,7 @@ pub fn suggest(
     }
   }
 
-  able = Person.all.filter(person => can_review(person, author, ticket.area, last_day, calendar))
+  able = Person.all.filter(person => can_review(person, holder, ticket.area, last_day, calendar))
   able.min_by(person => {
     knows_only_part = ticket.touches.any(module => not knows(person, module.area))
     (knows_only_part, reviews_by(person, promised))

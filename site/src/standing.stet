@@ -48,7 +48,7 @@ pub fn judge_all(board: Board, person: Person) -> List<Judged> {
 fn explain(found: Verdict, person: Person, ticket: Ticket) -> Text {
   match found {
     :finished => "Finished and reviewed."
-    :taken(owner) => "{owner.first_name} is on it."
+    :taken(holder) => "{holder.first_name} is on it."
     :blocked(blockers) => explain_blockers(blockers, ticket)
     :overlaps(colleague, module) => "{colleague.first_name} is changing {module.path()}."
     :leaves_first(day) => "{person.first_name} is off on {date_text(day)}, before it would be done."

@@ -131,7 +131,7 @@ test "a stale tab's claim doesn't get a reviewer or a day that its card didn't s
   expect warnings(tab) == [warning] and tab.stored(:local, "standup") == saved_text(newest)
 }
 
-test "a stale tab can't finish a ticket once its author or its only reviewer is off" {
+test "a stale tab can't finish a ticket once its holder or its only reviewer is off" {
   newest: List<Move> = [:toggle_day_off(each(Person.amara, Person.mateo), 1)]
   tab = open_tab("/")
   tab.click("Mateo")

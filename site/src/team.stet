@@ -54,8 +54,8 @@ pub table knows(person: Person, area: Area) -> Bool {
 }
 
 // Whoever does the work, there's somebody else who could review it.
-claim every author: Person {
+claim every holder: Person {
   every area: Area {
-    any other: Person { other != author and knows(other, area) }
+    any other: Person { other != holder and knows(other, area) }
   }
 }

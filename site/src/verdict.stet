@@ -9,7 +9,7 @@ import ./team { Module, Person, knows }
 // If a ticket has several things against it, the verdict names the first in this order.
 pub type Verdict =
   | finished
-  | taken(owner: Person)
+  | taken(holder: Person)
   | blocked(blockers: List<TicketId>)
   | overlaps(colleague: Person, module: Module)
   | leaves_first(day_off: Day)
@@ -21,7 +21,7 @@ pub spec fn is_pickable(board: Board, person: Person, ticket: Ticket) -> Bool {
   last_day = board.today + ticket.days - 1
   is_open = not board.finished.has(ticket.id)
     and every _, job in board.jobs { job.ticket.id != ticket.id }
-  is_clear = every owner, job in board.jobs { owner == person or are_apart(ticket, job.ticket) }
+  is_clear = every holder, job in board.jobs { holder == person or are_apart(ticket, job.ticket) }
   stays = every day in board.today..=last_day { is_present(board.calendar, person, day) }
   has_reviewer = any other: Person {
     other != person and knows(other, ticket.area) and is_present(board.calendar, other, last_day)
@@ -43,7 +43,7 @@ pub fn judge(board: Board, person: Person, ticket: Ticket) -> Verdict {
   claim is_true(result, board, person, ticket)
 
   if board.finished.has(ticket.id) { return :finished }
-  if board.owner_of(ticket.id) is some(owner) { return :taken(owner) }
+  if board.holder_of(ticket.id) is some(holder) { return :taken(holder) }
 
   blockers = ticket.unfinished_blockers(board.finished)
   if not blockers.is_empty() { return :blocked(blockers) }
@@ -60,7 +60,7 @@ spec fn is_true(found: Verdict, board: Board, person: Person, ticket: Ticket) ->
   ends_on = today + ticket.days - 1
   match found {
     :finished => board.finished.has(ticket.id)
-    :taken(owner) => board.jobs.get(owner)?.ticket.id == ticket.id
+    :taken(holder) => board.jobs.get(holder)?.ticket.id == ticket.id
     :blocked(ids) => not ids.is_empty()
       and every id: TicketId { ids.has(id) == waits_for(ticket, id, board.finished) }
     :overlaps(colleague, module) => colleague != person
@@ -78,9 +78,9 @@ spec fn is_true(found: Verdict, board: Board, person: Person, ticket: Ticket) ->
 }
 
 fn overlap(board: Board, person: Person, ticket: Ticket) -> (Person, Module)? {
-  for owner, job in board.jobs {
-    if owner != person and ticket.shared_module(job.ticket) is some(module) {
-      return (owner, module)
+  for holder, job in board.jobs {
+    if holder != person and ticket.shared_module(job.ticket) is some(module) {
+      return (holder, module)
     }
   }
 

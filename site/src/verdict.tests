@@ -15,7 +15,7 @@ test "a colleague's code is out of bounds, but one's own isn't" {
   expect judge(board, :kenji, ticket(2, :cart)) == :ready(0, :mateo)
 }
 
-test "the work has to end before its author's next day off" {
+test "the work has to end before its holder's next day off" {
   board = Board([], Calendar { days_off: [(:priya, 2)] })
   expect judge(board, :priya, ticket(1, :cart, days: 2)) == :ready(1, :kenji)
   expect judge(board, :priya, ticket(1, :cart, days: 3)) == :leaves_first(2)

@@ -63,8 +63,8 @@ spec fn changes_only(id: TicketId, before: Board, after: Board) -> Bool {
 pub spec fn is_resizable(board: Board, id: TicketId, change: Resize) -> Bool {
   not board.finished.has(id)
     and board.tickets.any(ticket => ticket.id == id and 1 <= ticket.days + change.days <= 20)
-    and every owner, job in board.jobs {
-      job.ticket.id != id or work_left(board, owner, board.today) + change.days >= 1
+    and every holder, job in board.jobs {
+      job.ticket.id != id or work_left(board, holder, board.today) + change.days >= 1
     }
 }
 
@@ -73,8 +73,8 @@ pub fn Board.can_resize(self, id: TicketId, change: Resize) -> Bool {
 
   ticket = @ticket(id) else return false
   if @finished.has(id) or Estimate.of(ticket.days + change.days) is none { return false }
-  owner = @owner_of(id) else return true
-  @calendar.days_in(owner, @today, @jobs[owner].last_day) + change.days >= 1
+  holder = @holder_of(id) else return true
+  @calendar.days_in(holder, @today, @jobs[holder].last_day) + change.days >= 1
 }
 
 // Changes an estimate by a day. Work that's under way moves its last day, and may lose its
@@ -90,12 +90,12 @@ pub fn Board.resize(edit self, id: TicketId, change: Resize) {
   }
 
   // Its holder keeps it, with that much more or less to do, and nobody else's job changes.
-  claim every owner: Person {
-    if succeeds and (old @jobs).get(owner)?.ticket.id == id {
-      @jobs.get(owner)?.ticket.id == id
-        and work_left(self, owner, @today) == work_left(old self, owner, @today) + change.days
+  claim every holder: Person {
+    if succeeds and (old @jobs).get(holder)?.ticket.id == id {
+      @jobs.get(holder)?.ticket.id == id
+        and work_left(self, holder, @today) == work_left(old self, holder, @today) + change.days
     } else {
-      @jobs.get(owner) == (old @jobs).get(owner)
+      @jobs.get(holder) == (old @jobs).get(holder)
     }
   }
 
@@ -103,13 +103,13 @@ pub fn Board.resize(edit self, id: TicketId, change: Resize) {
 
   at = @position_of_unfinished(id)
   if not @can_resize(id, change) { fail Refusal.outside_limits }
-  holder = @owner_of(id)
+  claimed_by = @holder_of(id)
   @tickets[at].days += change.days
   prove every was in old @tickets { was.id == id or @tickets.has(was) }
-  prove every owner, job in @jobs { holder == owner or job.ticket.id != id }
+  prove every person, job in @jobs { claimed_by == person or job.ticket.id != id }
   prove @tickets.has(@tickets[at])
-  if holder is some(owner) {
-    @jobs = plans.resized(@jobs, owner, @tickets[at], change, @today, @calendar)
+  if claimed_by is some(holder) {
+    @jobs = plans.resized(@jobs, holder, @tickets[at], change, @today, @calendar)
   }
 }
 
@@ -156,17 +156,17 @@ pub fn Board.add_blocker(edit self, id: TicketId, blocker: TicketId) {
     }
   }
 
-  claim every owner: Person {
-    if succeeds and (old @jobs).get(owner)?.ticket.id == id {
-      not @jobs.has(owner)
+  claim every holder: Person {
+    if succeeds and (old @jobs).get(holder)?.ticket.id == id {
+      not @jobs.has(holder)
     } else {
-      @jobs.get(owner) == (old @jobs).get(owner)
+      @jobs.get(holder) == (old @jobs).get(holder)
     }
   }
 
   at = @position_of_unfinished(id)
   if @objection(@tickets[at], blocker) is not none { fail Refusal.unsuitable_blocker }
-  if @owner_of(id) is some(owner) { _ = @jobs.swap_remove(owner) }
+  if @holder_of(id) is some(holder) { _ = @jobs.swap_remove(holder) }
   @tickets[at].blockers.push(blocker)
 }
 

@@ -19,9 +19,9 @@ pub fn Board.toggle_day_off(edit self, person: Person, day: Day) {
   }
 
   // Everyone keeps their ticket, with as many days of work to do on it as before.
-  claim every owner: Person {
-    @jobs.get(owner)?.ticket == (old @jobs).get(owner)?.ticket
-      and work_left(self, owner, @today) == work_left(old self, owner, @today)
+  claim every holder: Person {
+    @jobs.get(holder)?.ticket == (old @jobs).get(holder)?.ticket
+      and work_left(self, holder, @today) == work_left(old self, holder, @today)
   }
 
   claim if succeeds { is_shared_out(old @jobs, @jobs, @calendar) }
@@ -54,28 +54,28 @@ pub fn Board.end_day(edit self) {
   }
 
   // Every other job goes on, and nobody gets a new one.
-  claim every owner: Person {
-    if (old @jobs).get(owner) is some(job) and not is_done_on(job, old @today) {
-      @jobs.get(owner)?.ticket == job.ticket
+  claim every holder: Person {
+    if (old @jobs).get(holder) is some(job) and not is_done_on(job, old @today) {
+      @jobs.get(holder)?.ticket == job.ticket
     } else {
-      not @jobs.has(owner)
+      not @jobs.has(holder)
     }
   }
 
-  // Work that isn't due keeps its last day. Work that waits for a review ends on its owner's next
+  // Work that isn't due keeps its last day. Work that waits for a review ends on its holder's next
   // day in.
-  claim every owner, job in @jobs {
-    (old @jobs).get(owner) is some(was)
+  claim every holder, job in @jobs {
+    (old @jobs).get(holder) is some(was)
       and if was.last_day > old @today {
         job.last_day == was.last_day
       } else {
-        work_left(self, owner, @today) == 1
+        work_left(self, holder, @today) == 1
       }
   }
 
   claim is_shared_out(old @jobs, @jobs, @calendar)
 
-  for at, owner in Person.all {
+  for at, holder in Person.all {
     invariant @today == old @today and @calendar == old @calendar
     invariant every person: Person {
       if Int(person) < at and (old @jobs).get(person) is some(job) and is_done_on(job, @today) {
@@ -90,8 +90,8 @@ pub fn Board.end_day(edit self) {
         or any _, job in old @jobs { job.ticket.id == id and is_done_on(job, @today) }
     }
 
-    if @due_ticket(owner) is not none {
-      @finish(owner) catch _ { panic("work that's due has its author and its reviewer in") }
+    if @due_ticket(holder) is not none {
+      @finish(holder) catch _ { panic("work that's due has its holder and its reviewer in") }
     }
   }
 

@@ -22,7 +22,7 @@ pub fn Board.takeover(self, id: TicketId, colleague: Person) -> Takeover? {
 
   claim if result is some(:busy(theirs)) { @jobs.get(colleague)?.ticket.id == theirs }
 
-  holder = try @owner_of(id)
+  holder = try @holder_of(id)
   if not @calendar.is_in(colleague, @today) { return :off_today }
   if @jobs.get(colleague) is some(job) { return :busy(job.ticket.id) }
   days_left = @calendar.days_in(holder, @today, @jobs[holder].last_day)
@@ -64,7 +64,7 @@ pub fn Board.hand_over(edit self, id: TicketId, colleague: Person) {
     any _, job in @jobs { job.ticket == was.ticket }
   }
 
-  holder = @owner_of(id) else fail Refusal.unclaimed
+  holder = @holder_of(id) else fail Refusal.unclaimed
   some(:ends_on(last_day)) = @takeover(id, colleague) else fail Refusal.colleague_unavailable
   @jobs = plans.handed_over(@jobs, holder, colleague, last_day, @today, @calendar)
 }

@@ -40,15 +40,15 @@ pub fn Board.pick_up(edit self, person: Person, ticket: Ticket) {
   @jobs[person] = Job { ticket, last_day, reviewer }
 }
 
-pub type Holdup = author_off | no_reviewer
+pub type Holdup = holder_off | no_reviewer
 
 // Why the ticket can't be finished today. Anyone who can review it will do, whoever promised to.
-pub fn Board.holdup(self, author: Person, ticket: Ticket) -> Holdup? {
-  claim (result is none) == is_finishable(self, author, ticket)
-  claim (result is some(:author_off)) == not is_present(@calendar, author, @today)
+pub fn Board.holdup(self, holder: Person, ticket: Ticket) -> Holdup? {
+  claim (result is none) == is_finishable(self, holder, ticket)
+  claim (result is some(:holder_off)) == not is_present(@calendar, holder, @today)
 
-  if not @calendar.is_in(author, @today) { return :author_off }
-  has_reviewer = Person.all.any(other => can_review(other, author, ticket.area, @today, @calendar))
+  if not @calendar.is_in(holder, @today) { return :holder_off }
+  has_reviewer = Person.all.any(other => can_review(other, holder, ticket.area, @today, @calendar))
   if has_reviewer { none } else { :no_reviewer }
 }
 

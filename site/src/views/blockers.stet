@@ -19,8 +19,8 @@ pub view AddBlocker(ticket: Ticket) {
     }
 
     @mistake = none
-    if shown.owner_of(id) is some(owner) {
-      question = "{owner.first_name} is on #{id}. Put it back to wait for #{blocker}?"
+    if shown.holder_of(id) is some(holder) {
+      question = "{holder.first_name} is on #{id}. Put it back to wait for #{blocker}?"
       if not await dialog.confirm(question, accept: "Yes", decline: "No") { return }
     }
 

@@ -73,7 +73,7 @@ view Busy(job: Job) {
 
 fn explain(holdup: Holdup, area: Area) -> Text {
   match holdup {
-    :author_off => "{standup.person.first_name} is off"
+    :holder_off => "{standup.person.first_name} is off"
     :no_reviewer => "nobody else who knows {area.label} is in to review it"
   }
 }

@@ -94,7 +94,7 @@ test "a ticket can't be finished early while nobody is in to review it" {
   expect tab.has_text(css("body"), "Mateo finished early. #102 is done")
 }
 
-test "a ticket can't be finished early by an author who's off" {
+test "a ticket can't be finished early by a holder who's off" {
   tab = open_tab("/")
   tab.click("Mateo off on Tue 2 Mar")
   tab.click("Mateo")

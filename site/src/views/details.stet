@@ -40,7 +40,7 @@ pub view Details(ticket: Ticket) {
         <div class="changes"><EstimateRow ticket={ticket}/><AddBlocker ticket={ticket}/></div>
       }
       <Outlook ticket={ticket}/>
-      if standup.board.owner_of(ticket.id) is some(holder) {
+      if standup.board.holder_of(ticket.id) is some(holder) {
         <HandOver id={ticket.id} holder={holder}/>
       }
       <Related title="Its blockers" tickets={@blockers}>

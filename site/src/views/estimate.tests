@@ -3,7 +3,7 @@ import ./reading { desk, news, open_drawer, ranking, row }
 
 with test_tabs
 
-test "late work skips its author's days off, and the news says when its review moves" {
+test "late work skips its holder's days off, and the news says when its review moves" {
   tab = open_tab("/")
   tab.click("Jonas")
   tab.click("Needs another day")
