@@ -102,13 +102,13 @@ pub type Refusal =
   | already_done
   | unsuitable_blocker
 
-pub fn Board.new(take tickets: List<Ticket>, take days: Calendar) -> Board {
+pub fn Board.new(take tickets: List<Ticket>, take calendar: Calendar) -> Board {
   proved require tickets.all_distinct(ticket => ticket.id)
   proved require has_no_loops(tickets) and has_known_blockers(tickets)
-  claim result.tickets == tickets and result.calendar == days
+  claim result.tickets == tickets and result.calendar == calendar
   claim result.today == 0 and result.finished.is_empty() and result.jobs.is_empty()
 
-  Board { tickets, calendar: days }
+  Board { tickets, calendar }
 }
 
 pub fn Board.ticket(self, id: TicketId) -> Ticket? {

@@ -13,21 +13,21 @@ pub type Jobs = Map<Person, Job>
 
 // On a job's last day its holder is in, and so is its reviewer, who is someone else. It lacks a
 // reviewer only if nobody could be one.
-pub spec fn is_planned(job: Job, holder: Person, today: Day, days: Calendar) -> Bool {
+pub spec fn is_planned(job: Job, holder: Person, today: Day, calendar: Calendar) -> Bool {
   job.last_day >= today
-    and days.is_in(holder, job.last_day)
-    and has_right_reviewer(job, holder, days)
+    and calendar.is_in(holder, job.last_day)
+    and has_right_reviewer(job, holder, calendar)
 }
 
-spec fn has_right_reviewer(job: Job, holder: Person, days: Calendar) -> Bool {
+spec fn has_right_reviewer(job: Job, holder: Person, calendar: Calendar) -> Bool {
   match job.reviewer {
-    some(reviewer) => is_able(reviewer, job, holder, days)
-    none => every other: Person { not is_able(other, job, holder, days) }
+    some(reviewer) => is_able(reviewer, job, holder, calendar)
+    none => every other: Person { not is_able(other, job, holder, calendar) }
   }
 }
 
-spec fn is_able(reviewer: Person, job: Job, holder: Person, days: Calendar) -> Bool {
-  can_review(reviewer, holder, job.ticket.area, job.last_day, days)
+spec fn is_able(reviewer: Person, job: Job, holder: Person, calendar: Calendar) -> Bool {
+  can_review(reviewer, holder, job.ticket.area, job.last_day, calendar)
 }
 
 // Has a name for each review that has been promised.
@@ -60,10 +60,10 @@ pub spec fn is_first_choice(
   ticket: Ticket,
   day: Int,
   jobs: Jobs,
-  days: Calendar,
+  calendar: Calendar,
 ) -> Bool {
   every other: Person {
-    if other != holder and knows(other, ticket.area) and is_present(days, other, day) {
+    if other != holder and knows(other, ticket.area) and is_present(calendar, other, day) {
       ranks_as_high(
         ticket,
         reviewer,
@@ -76,23 +76,23 @@ pub spec fn is_first_choice(
 }
 
 // The reviewer knows only part of the code, though someone who knows it all could take the review.
-pub spec fn passes_over_expert(job: Job, holder: Person, days: Calendar) -> Bool {
+pub spec fn passes_over_expert(job: Job, holder: Person, calendar: Calendar) -> Bool {
   job.reviewer is some(reviewer) and not knows_all_of(reviewer, job.ticket) and any expert: Person {
     expert != holder
       and knows(expert, job.ticket.area)
       and knows_all_of(expert, job.ticket)
-      and is_present(days, expert, job.last_day)
+      and is_present(calendar, expert, job.last_day)
   }
 }
 
 // A reviewer keeps a promise for as long as they can. The other reviews are given out in the team's
 // order, each to whoever ranks highest by then.
-pub spec fn is_shared_out(before: Jobs, after: Jobs, days: Calendar) -> Bool {
+pub spec fn is_shared_out(before: Jobs, after: Jobs, calendar: Calendar) -> Bool {
   every holder, job in after {
-    if before.get(holder)?.reviewer is some(promised) and is_able(promised, job, holder, days) {
+    if before.get(holder)?.reviewer is some(promised) and is_able(promised, job, holder, calendar) {
       job.reviewer == promised
     } else {
-      went_to_first_choice(job, holder, before, after, days)
+      went_to_first_choice(job, holder, before, after, calendar)
     }
   }
 }
@@ -102,10 +102,10 @@ spec fn went_to_first_choice(
   holder: Person,
   before: Jobs,
   after: Jobs,
-  days: Calendar,
+  calendar: Calendar,
 ) -> Bool {
   every other: Person {
-    if is_able(other, job, holder, days) {
+    if is_able(other, job, holder, calendar) {
       job.reviewer is some(reviewer)
         and ranks_as_high(
           job.ticket,
@@ -155,7 +155,7 @@ pub fn replanned(jobs: Jobs, today: Day, from: Calendar, to: Calendar) -> Jobs {
   claim every holder, job in result {
     is_planned(job, holder, today, to)
       and jobs.get(holder) is some(was)
-      and has_same_work(job, was, holder, today, from, to)
+      and keeps_days_left(job, was, holder, today, from, to)
   }
 
   claim is_shared_out(jobs, result, to)
@@ -193,23 +193,23 @@ pub fn resized(
   ticket: Ticket,
   change: Resize,
   today: Day,
-  days: Calendar,
+  calendar: Calendar,
 ) -> Jobs {
   proved require jobs.has(holder)
-  proved require every person, job in jobs { is_planned(job, person, today, days) }
+  proved require every person, job in jobs { is_planned(job, person, today, calendar) }
   claim every person: Person { person == holder or result.get(person) == jobs.get(person) }
-  claim every person, job in result { is_planned(job, person, today, days) }
-  claim is_shared_out(jobs, result, days)
+  claim every person, job in result { is_planned(job, person, today, calendar) }
+  claim is_shared_out(jobs, result, calendar)
   claim result.get(holder) is some(job)
     and job.ticket == ticket
-    and days_present(days, holder, today, job.last_day)
-      == max(1, days_present(days, holder, today, jobs[holder].last_day) + change.days)
+    and days_present(calendar, holder, today, job.last_day)
+      == max(1, days_present(calendar, holder, today, jobs[holder].last_day) + change.days)
 
   was = jobs[holder]
-  days_left = days.days_in(holder, today, was.last_day) + change.days
+  days_left = calendar.days_in(holder, today, was.last_day) + change.days
   var changed = copy jobs
-  changed[holder] = Job { ..was, ticket, last_day: days.last_day_of(holder, today, days_left) }
-  planned = replanned(changed, today, days, days)
+  changed[holder] = Job { ..was, ticket, last_day: calendar.last_day_of(holder, today, days_left) }
+  planned = replanned(changed, today, calendar, calendar)
 
   // The same reviews had been promised before the change as after it.
   prove every person: Person { changed.get(person)?.reviewer == jobs.get(person)?.reviewer }
@@ -229,14 +229,14 @@ pub spec fn is_review_carried(
   job: Job,
   holder: Person,
   jobs: Jobs,
-  days: Calendar,
+  calendar: Calendar,
 ) -> Bool {
-  if was.reviewer is some(promised) and is_able(promised, job, holder, days) {
+  if was.reviewer is some(promised) and is_able(promised, job, holder, calendar) {
     job.reviewer == promised
   } else if job.reviewer is some(reviewer) {
-    is_first_choice(reviewer, holder, job.ticket, job.last_day, jobs, days)
+    is_first_choice(reviewer, holder, job.ticket, job.last_day, jobs, calendar)
   } else {
-    every other: Person { not is_able(other, job, holder, days) }
+    every other: Person { not is_able(other, job, holder, calendar) }
   }
 }
 
@@ -248,26 +248,26 @@ pub fn handed_over(
   colleague: Person,
   last_day: Day,
   today: Day,
-  days: Calendar,
+  calendar: Calendar,
 ) -> Jobs {
   proved require jobs.has(holder) and not jobs.has(colleague)
-  proved require last_day >= today and days.is_in(colleague, last_day)
-  proved require every person, job in jobs { is_planned(job, person, today, days) }
+  proved require last_day >= today and calendar.is_in(colleague, last_day)
+  proved require every person, job in jobs { is_planned(job, person, today, calendar) }
   claim not result.has(holder)
   claim every person: Person {
     person == holder or person == colleague or result.get(person) == jobs.get(person)
   }
 
-  claim every person, job in result { is_planned(job, person, today, days) }
+  claim every person, job in result { is_planned(job, person, today, calendar) }
   claim result.get(colleague) is some(job)
     and job.ticket == jobs[holder].ticket
     and job.last_day == last_day
-    and is_review_carried(jobs[holder], job, colleague, jobs, days)
+    and is_review_carried(jobs[holder], job, colleague, jobs, calendar)
 
   var changed = copy jobs
   _ = changed.swap_remove(holder)
   changed[colleague] = Job { ..jobs[holder], last_day }
-  planned = replanned(changed, today, days, days)
+  planned = replanned(changed, today, calendar, calendar)
 
   // No other review moves, so anyone who's asked to take this one on owes what they did before.
   prove every person: Person {
@@ -284,7 +284,7 @@ pub fn handed_over(
 
 // The job has as many days of work in the new calendar as it had in the old. One that's only
 // waiting for its review still needs a day.
-spec fn has_same_work(
+spec fn keeps_days_left(
   job: Job,
   was: Job,
   holder: Person,
@@ -325,20 +325,20 @@ spec fn is_moved(
   job.ticket == was.ticket
     and job.last_day >= today
     and to.is_in(holder, job.last_day)
-    and has_same_work(job, was, holder, today, from, to)
+    and keeps_days_left(job, was, holder, today, from, to)
     and job.reviewer == if is_kept { was.reviewer } else { none }
 }
 
 // Asks someone to review each job that has no reviewer.
-fn find_reviewers(edit jobs: Jobs, days: Calendar) {
+fn find_reviewers(edit jobs: Jobs, calendar: Calendar) {
   claim only_gains_reviewers(old jobs, jobs)
   claim every holder, job in jobs {
-    (old jobs).get(holder)?.reviewer is not none or has_right_reviewer(job, holder, days)
+    (old jobs).get(holder)?.reviewer is not none or has_right_reviewer(job, holder, calendar)
   }
 
   claim every holder, job in jobs {
     (old jobs).get(holder)?.reviewer is not none
-      or went_to_first_choice(job, holder, old jobs, jobs, days)
+      or went_to_first_choice(job, holder, old jobs, jobs, calendar)
   }
 
   for at, holder in Person.all {
@@ -350,19 +350,19 @@ fn find_reviewers(edit jobs: Jobs, days: Calendar) {
     invariant every person, job in jobs {
       Int(person) >= at
         or (old jobs).get(person)?.reviewer is not none
-        or has_right_reviewer(job, person, days)
+        or has_right_reviewer(job, person, calendar)
     }
 
     invariant every person, job in jobs {
       Int(person) >= at
         or (old jobs).get(person)?.reviewer is not none
-        or went_to_first_choice(job, person, old jobs, jobs, days)
+        or went_to_first_choice(job, person, old jobs, jobs, calendar)
     }
 
     spec earlier = jobs
     promised = promised_reviews(jobs)
     if edit jobs.get(holder) is some(job) and job.reviewer is none {
-      job.reviewer = reviewers.suggest(holder, job.ticket, job.last_day, days, promised)
+      job.reviewer = reviewers.suggest(holder, job.ticket, job.last_day, calendar, promised)
     }
 
     // This turn used the right counts, and doesn't change those that earlier turns used.

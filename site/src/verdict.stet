@@ -56,7 +56,7 @@ pub fn judge(board: Board, person: Person, ticket: Ticket) -> Verdict {
 
 // Whatever reason is given for leaving a ticket out, it's a fact.
 spec fn is_true(found: Verdict, board: Board, person: Person, ticket: Ticket) -> Bool {
-  (today, days) = (board.today, board.calendar)
+  (today, calendar) = (board.today, board.calendar)
   ends_on = today + ticket.days - 1
   match found {
     :finished => board.finished.has(ticket.id)
@@ -68,10 +68,10 @@ spec fn is_true(found: Verdict, board: Board, person: Person, ticket: Ticket) ->
       and board.jobs.get(colleague) is some(job)
       and job.ticket.touches.has(module)
     :leaves_first(day_off) => today <= day_off <= ends_on
-      and not is_present(days, person, day_off)
-      and every day in today..day_off { is_present(days, person, day) }
+      and not is_present(calendar, person, day_off)
+      and every day in today..day_off { is_present(calendar, person, day) }
     :no_reviewer(last_day) => last_day == ends_on and every other: Person {
-      other == person or not knows(other, ticket.area) or not is_present(days, other, last_day)
+      other == person or not knows(other, ticket.area) or not is_present(calendar, other, last_day)
     }
     :ready(_, _) => true
   }

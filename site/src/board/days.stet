@@ -27,9 +27,9 @@ pub fn Board.toggle_day_off(edit self, person: Person, day: Day) {
   claim if succeeds { is_shared_out(old @jobs, @jobs, @calendar) }
 
   if not 0 <= day - @today < days_in_view { fail Refusal.day_out_of_view }
-  var days = @calendar
-  days.toggle(person, day)
-  @replan(days, @today)
+  var calendar = @calendar
+  calendar.toggle(person, day)
+  @replan(calendar, @today)
 }
 
 pub spec fn is_done_on(job: Job, day: Day) -> Bool {
@@ -99,9 +99,9 @@ pub fn Board.end_day(edit self) {
 }
 
 // Fits what's left of each job into a calendar, from `today` on.
-fn Board.replan(edit self, take days: Calendar, today: Day) {
+fn Board.replan(edit self, take calendar: Calendar, today: Day) {
   proved require today >= @today
 
-  jobs = plans.replanned(@jobs, today, @calendar, days)
-  self = Board { ..self, calendar: days, today, jobs }
+  jobs = plans.replanned(@jobs, today, @calendar, calendar)
+  self = Board { ..self, calendar, today, jobs }
 }
