@@ -129,7 +129,8 @@ pub fn Board.holder_of(self, id: TicketId) -> Person? {
   none
 }
 
-// How many days the holder is in for, from `first` to the end of their job.
+// How many days the holder is in for, from `first` to the end of their job. The claims use this to
+// check what the code does with `Job.days_left`.
 spec fn work_left(board: Board, holder: Person, first: Day) -> Int {
   job = board.jobs.get(holder) else return 0
   days_present(board.calendar, holder, first, job.last_day)

@@ -11,6 +11,12 @@ pub data Job { ticket: Ticket, last_day: Day, reviewer: Person? }
 // Each job is kept under the name of its holder, who is the person that's on it.
 pub type Jobs = Map<Person, Job>
 
+// The days of work from `today` to the job's end, not counting its holder's days off. Work that has
+// passed its last day is only waiting for its review, and still needs a day.
+pub fn Job.days_left(self, holder: Person, today: Day, calendar: Calendar) -> Int {
+  max(1, calendar.days_in(holder, today, @last_day))
+}
+
 // On a job's last day its holder is in, and so is its reviewer, who is someone else. It lacks a
 // reviewer only if nobody could be one.
 pub spec fn is_planned(job: Job, holder: Person, today: Day, calendar: Calendar) -> Bool {
@@ -186,6 +192,12 @@ pub fn replanned(jobs: Jobs, today: Day, from: Calendar, to: Calendar) -> Jobs {
   planned
 }
 
+// Keeps, passes on or leaves waiting each review, after a job has changed but the calendar hasn't.
+// Replanning into the same calendar does just that, since it then moves no job's last day.
+fn with_reviews_settled(jobs: Jobs, today: Day, calendar: Calendar) -> Jobs {
+  replanned(jobs, today, calendar, calendar)
+}
+
 // Gives the holder a day more or less to do on `ticket`, which has its new estimate.
 pub fn resized(
   jobs: Jobs,
@@ -206,10 +218,10 @@ pub fn resized(
       == max(1, days_present(calendar, holder, today, jobs[holder].last_day) + change.days)
 
   was = jobs[holder]
-  days_left = calendar.days_in(holder, today, was.last_day) + change.days
+  days_left = was.days_left(holder, today, calendar) + change.days
   var changed = copy jobs
   changed[holder] = Job { ..was, ticket, last_day: calendar.last_day_of(holder, today, days_left) }
-  planned = replanned(changed, today, calendar, calendar)
+  planned = with_reviews_settled(changed, today, calendar)
 
   // The same reviews had been promised before the change as after it.
   prove every person: Person { changed.get(person)?.reviewer == jobs.get(person)?.reviewer }
@@ -267,7 +279,7 @@ pub fn handed_over(
   var changed = copy jobs
   _ = changed.swap_remove(holder)
   changed[colleague] = Job { ..jobs[holder], last_day }
-  planned = replanned(changed, today, calendar, calendar)
+  planned = with_reviews_settled(changed, today, calendar)
 
   // No other review moves, so anyone who's asked to take this one on owes what they did before.
   prove every person: Person {
@@ -302,8 +314,7 @@ spec fn keeps_days_left(
 fn Job.moved(self, holder: Person, today: Day, from: Calendar, to: Calendar) -> Job {
   claim is_moved(result, self, holder, today, from, to)
 
-  days_left = max(1, from.days_in(holder, today, @last_day))
-  last_day = to.last_day_of(holder, today, days_left)
+  last_day = to.last_day_of(holder, today, @days_left(holder, today, from))
 
   // If the calendar is the same, the work can end neither sooner nor later than it did.
   proof each_day_in_counts(to, holder, today, last_day, @last_day)

@@ -74,7 +74,7 @@ pub fn Board.can_resize(self, id: TicketId, change: Resize) -> Bool {
   ticket = @ticket(id) else return false
   if @finished.has(id) or Estimate.of(ticket.days + change.days) is none { return false }
   holder = @holder_of(id) else return true
-  @calendar.days_in(holder, @today, @jobs[holder].last_day) + change.days >= 1
+  @jobs[holder].days_left(holder, @today, @calendar) + change.days >= 1
 }
 
 // Changes an estimate by a day. Work that's under way moves its last day, and may lose its

@@ -25,7 +25,7 @@ pub fn Board.takeover(self, id: TicketId, colleague: Person) -> Takeover? {
   holder = try @holder_of(id)
   if not @calendar.is_in(colleague, @today) { return :off_today }
   if @jobs.get(colleague) is some(job) { return :busy(job.ticket.id) }
-  days_left = @calendar.days_in(holder, @today, @jobs[holder].last_day)
+  days_left = @jobs[holder].days_left(holder, @today, @calendar)
   :ends_on(@calendar.last_day_of(colleague, @today, days_left))
 }
 
