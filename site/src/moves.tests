@@ -60,23 +60,3 @@ test "the backlog stops at 100 tickets, counting the finished one" {
   full = Replay(List.filled(61, new_ticket()))
   expect full.left_out == 1 and full.board.tickets.size == 100 and full.board.newest_id() == 200
 }
-
-// One tab saw #141, which another has since undone and replaced.
-test "a move that meant one ticket isn't made on another that has taken its number" {
-  (setup, move): (List<Move>, Move) = each(
-    ([], :pick_up(:priya, 141)),
-    ([], :resize(141, :day_more)),
-    ([], :add_blocker(141, 105)),
-    ([], :add_blocker(105, 141)),
-    ([:add_blocker(105, 141)], :remove_blocker(105, 141)),
-    ([:pick_up(:priya, 141)], :finish(:priya)),
-    ([:pick_up(:priya, 141)], :put_back(:priya)),
-    ([:pick_up(:priya, 141)], :end_day),
-    ([:pick_up(:priya, 141)], :hand_over(141, :kenji)),
-  )
-  var seen: List<Move> = [new_ticket(title: "One")] + setup
-  var replaced: List<Move> = [new_ticket(title: "Another")] + setup
-  shown = replay(seen)
-  expect record(edit replaced, move, shown) fails :out_of_date
-  expect record(edit seen, move, shown) succeeds
-}

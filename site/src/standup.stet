@@ -7,6 +7,7 @@ import ./board { Board }
 import ./moves { Move, Replay }
 import ./news
 import ./shortlist { Familiarity, shortlist }
+import ./stale_tabs
 import ./standing
 import ./team { Person }
 
@@ -85,7 +86,7 @@ pub fn play(move: Move) { _ = try_to_play(move, copy @board) }
 
 // Returns false if the board is no longer as it was `shown`, in a way that matters to the move.
 pub fn try_to_play(move: Move, take shown: Board) -> Bool {
-  @saved.change(newest => moves.record(edit newest.moves, move, shown)) catch _ {
+  @saved.change(newest => stale_tabs.record(edit newest.moves, move, shown)) catch _ {
     warn_of_change()
     return false
   }
@@ -97,7 +98,7 @@ pub fn try_to_play(move: Move, take shown: Board) -> Bool {
 pub fn undo() {
   if not @has_moves { return }
   shown = copy @saved.value.moves
-  @saved.change(newest => moves.take_back(edit newest.moves, shown)) catch _ {
+  @saved.change(newest => stale_tabs.take_back(edit newest.moves, shown)) catch _ {
     warn_of_change()
     return
   }
