@@ -111,6 +111,13 @@ pub fn Board.resize(edit self, id: TicketId, change: Resize) {
   if claimed_by is some(holder) {
     @jobs = plans.resized(@jobs, holder, @tickets[at], change, @today, @calendar)
   }
+
+  // Everyone is in the same code as before, so they're still apart.
+  prove every person, job in @jobs {
+    (old @jobs).get(person) is some(was)
+      and job.ticket.id == was.ticket.id
+      and job.ticket.touches == was.ticket.touches
+  }
 }
 
 // If several apply to a new blocker, the first in this order is given.
