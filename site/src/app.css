@@ -6,16 +6,13 @@ main { display: grid; grid-template-columns: minmax(0, 1fr); gap: 1rem; padding:
 .workspace { display: grid; grid-template-columns: minmax(0, 1fr); gap: 1rem; align-items: start }
 .column { display: grid; grid-template-columns: minmax(0, 1fr); gap: 1rem; margin: 0; padding: 0 }
 
+/* From this width the calendar is beside the shortlist. views/steady.css and views/news_list.css learn that
+   from these variables, and so don't need the width. */
 @media (min-width: 68.01rem) {
-  .workspace { grid-template-columns: minmax(0, 1fr) 28rem }
+  .workspace { --steady-position: sticky; grid-template-columns: minmax(0, 1fr) 28rem }
 
-  /* The calendar and the Claim buttons are both to the right. */
-  .news { --toasts-inset: auto auto 1rem 1rem }
-}
-
-/* Here the calendar is as wide as the page, so the news keeps away from the row that's being clicked. */
-@media (width < 68.01rem) {
-  .news.above { --toasts-inset: 1rem 1rem auto auto }
+  /* The calendar and the Claim buttons are both to the right, so the news goes to the left. */
+  .page { --news-inset: auto auto 1rem 1rem }
 }
 
 /* On a phone the shortlist comes first, and the reasons for it follow. */

@@ -2,7 +2,6 @@
 import widgets/dialog
 import widgets/shortcuts
 import widgets/tabs
-import widgets/toasts
 import widgets/tooltips
 import ./standup
 import ./views/backlog_table { BacklogTable }
@@ -13,11 +12,12 @@ import ./views/details { Details }
 import ./views/help { Help }
 import ./views/keys
 import ./views/new_ticket { NewTicketForm }
+import ./views/news_list { NewsList }
 import ./views/picks { Picks }
 import ./views/roster { Roster }
 import ./views/schedule { Schedule }
 import ./views/sieve { Sieve }
-import ./views/steady { SteadyColumn }
+import ./views/steady { SteadyColumn, SteadyPage }
 import ./views/top_bar { TopBar }
 
 // Starting over can't be undone, so it happens only after a yes.
@@ -27,9 +27,8 @@ claim never uses Storage.set except [standup.try_to_play, standup.undo, standup.
 view Page() {
   var listener = shortcuts.Listener()
 
-  <div
+  <SteadyPage
     class="page"
-    style.min-height="calc(100lvh + {steady.least_scroll}px)"
     on.keydown={
       // A key that's held would otherwise run through the standups, or undo every move.
       if @listener.press(event, keys.commands) is some(shortcut) and not event.repeat {
@@ -53,9 +52,9 @@ view Page() {
     if standup.is_form_open { <NewTicketForm/> }
     if standup.is_help_open { <Help/> }
     <dialog.ConfirmDialog/>
-    <toasts.ToastList class="news" class.above={steady.is_row_low}/>
+    <NewsList/>
     <tooltips.Tooltips/>
-  </div>
+  </SteadyPage>
 }
 
 view MissingMoves() {

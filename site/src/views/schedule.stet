@@ -4,7 +4,9 @@ import ../calendar { Day, date_text, days_a_week, days_in_view }
 import ../standup
 import ../team { Person }
 import ../words { numbers }
-import ./parts { Face }
+import ./last_booking
+import ./news_list
+import ./parts { Face, top_of }
 import ./steady
 
 pub view Schedule() {
@@ -28,7 +30,7 @@ pub view Schedule() {
         </span>
       }
       for person in Person.all {
-        <span id="row-{person.name}" class="name" class.chosen={person == standup.person}>
+        <span id={row_id(person)} class="name" class.chosen={person == standup.person}>
           <Face person={person}/>{person.first_name}
         </span>
         for day in @today..@today + days_in_view { <Cell person={person} day={day}/> }
@@ -59,7 +61,7 @@ view Cell(person: Person, day: Day) {
     data-tip={
       if @reviews.is_empty() { none } else { "Reviews {numbers(@reviews.map(it => it.ticket.id))}" }
     }
-    on.click={steady.toggle_day_off(person, day)}
+    on.click={toggle_day_off(person, day)}
   >
     if @is_off { "off" }
     if @is_working and @job is some(job) { <span class="id">"{job.ticket.id}"</span> }
@@ -75,6 +77,19 @@ view Cell(person: Person, day: Day) {
     }
   </button>
 }
+
+action toggle_day_off(person: Person, day: Day) {
+  queue if running
+
+  place = steady.calendar_place()
+  news_list.keep_clear_of(top_of(row_id(person)))
+  standup.play(:toggle_day_off(person, day))
+  last_booking.remember()
+  await steady.return_to(place)
+}
+
+// A row has no element of its own, so it's measured by the name at its start.
+fn row_id(person: Person) -> HtmlName { "row-{person.name}" }
 
 view Legend() {
   <ul class="legend">

@@ -1,7 +1,6 @@
 aside { position: relative; align-self: stretch }
 #steady { display: grid; grid-template-columns: minmax(0, 1fr); gap: 1rem }
 
-@media (min-width: 68.01rem) {
-  /* A calendar that's partly scrolled out of the window isn't pulled back by a longer shortlist. */
-  #steady { position: sticky; top: min(1rem, var(--held-top, 1rem)) }
-}
+/* app.css makes this sticky where it's beside the shortlist. A calendar that's partly scrolled out of the
+   window then isn't pulled back by a longer shortlist. */
+#steady { position: var(--steady-position, static); top: min(1rem, var(--held-top, 1rem)) }

@@ -1,24 +1,23 @@
 // Keeps the calendar under the pointer as days are booked. A day off can change the height of
 // nearly everything else, so the page is scrolled by as much as the calendar would have moved.
 import browser
-import ../board { Board }
-import ../calendar { Day }
-import ../standup
-import ../team { Person }
+import ./last_booking
+import ./parts { top_of }
 
-// The room that the latest booking needed, in pixels. It's given up once something else is shown.
+// What the latest booking needed, in pixels.
 data Hold {
-  shown: (Board, Person, standup.Screen),
-  top: F64,           // How far down the window the calendar is.
-  is_row_low: Bool,   // The row that was clicked is in the lower half of the window.
+  top: F64 = 0.0,     // How far down the window the calendar is.
   scroll: F64 = 0.0,  // The page has to be long enough to scroll this far.
   shift: F64 = 0.0,   // What scrolling couldn't make up, as at the top of the page.
 }
 
-var hold: Hold? = none
-live shown = (standup.board, standup.person, standup.screen)
-pub live least_scroll = @hold?.scroll else 0.0
-pub live is_row_low = @hold?.is_row_low else false
+var latest = Hold {}
+live hold = if last_booking.is_showing { some(@latest) } else { none }
+
+// The whole page, which stays long enough for the calendar to be scrolled back to its place.
+pub view SteadyPage(children: view(), ...div) {
+  <div style.min-height="calc(100lvh + {@hold?.scroll else 0.0}px)" ...>children()</div>
+}
 
 // The column that starts with the calendar. Beside the shortlist, it slides down its track.
 pub view SteadyColumn(children: view()) {
@@ -29,46 +28,29 @@ pub view SteadyColumn(children: view()) {
   </aside>
 }
 
-pub action toggle_day_off(person: Person, day: Day) {
-  queue if running
+// How far down the window the calendar is, and the id of the element that shows if it has moved.
+pub type Place { top: F64, followed: Text }
 
+pub fn calendar_place() -> Place {
   top = top_of("steady")
 
   // A column that's stuck to the window doesn't show how far the page has moved, but its track
   // does. So follow that, unless the column has already slid away from its start.
-  followed = if top > top_of("track") { "steady" } else { "track" }
-  is_low = top_of("row-{person.name}") > F64(Window.size().1) / 2.0
+  Place { top, followed: if top > top_of("track") { "steady" } else { "track" } }
+}
 
-  // Nothing is painted between these steps.
-  standup.play(:toggle_day_off(person, day))
-  var held = Hold { shown: @shown, top, is_row_low: is_low }
-  @hold = held
+// Puts the calendar back where it was before a booking. Each step measures what the one before it
+// drew, and nothing is painted between them.
+pub fn return_to(place: Place) {
+  // Give up the room that an earlier booking took, to see how far this one moves the calendar.
+  @latest = Hold { top: place.top }
   await next_draw()
 
-  held.scroll = window.scroll_y + top_of(followed) - top
-  @hold = held
+  // Lengthen the page first, since the browser won't scroll past its end.
+  @latest.scroll = window.scroll_y + top_of(place.followed) - place.top
   await next_draw()
 
-  window.scroll_to(top: held.scroll)
-  held.shift = top - top_of(followed)
-  @hold = held
-}
-
-fn top_of(id: Str) -> F64 {
-  element = document.get_element_by_id(id) else panic("a day is booked only in the calendar")
-  element.get_bounding_client_rect().top
-}
-
-task let_go_of_old_screen {
-  run while @hold is some(held) and held.shown != @shown
-
-  @hold = none
-}
-
-task let_go_at_new_width {
-  run while @hold is not none
-
-  (width, _) = Window.size()
-  while Window.size().0 == width { await Window.wait_for(["resize"]) }
-  @hold = none
+  // Scroll, and shift the column by whatever is left over.
+  window.scroll_to(top: @latest.scroll)
+  @latest.shift = place.top - top_of(place.followed)
 }
