@@ -1,5 +1,6 @@
 import test_tabs { BrowserTab, css, open_tab }
-import ./views/reading { add_blocker, desk, fill_in_ticket, shortlisted }
+import ./views/acting { add_blocker, fill_in_ticket }
+import ./views/reading { desk, doing, shortlisted }
 
 with test_tabs
 
@@ -68,7 +69,7 @@ test "a review passes to someone who knows all of its code, but only once its re
 
 test "each person has a shortlist of their own" {
   tab = open_tab("/")
-  expect tab.texts(css(".doing"))
+  expect doing(tab)
     == ["Free", "Free", "Free", "#102, ends Thu 4", "#103, ends Wed 3", "#104, ends Thu 4"]
   expect tab.texts(css(".member .count"))
     == ["8 ready", "9 ready", "3 ready", "9 ready", "8 ready", "11 ready"]
@@ -119,7 +120,7 @@ test "claims outlast a reload, and show in another tab" {
   expect shortlisted(other) == "#109 #106 #107 #110 #108 #116 #119"
   other.click("Claim #109")
   tab.reload()
-  expect tab.texts(css(".doing"))[..2] == ["#105, ends Wed 3", "#109, ends Thu 4"]
+  expect doing(tab)[..2] == ["#105, ends Wed 3", "#109, ends Thu 4"]
 }
 
 test "the switch outlasts a change of person, but only the moves outlast a reload" {
@@ -223,11 +224,11 @@ test "saved moves that are damaged, or that break the rules, don't reach the boa
   tab = open_tab("/")
   tab.store(:local, "standup", "not a list of moves")
   tab.reload()
-  expect tab.texts(css(".doing"))[..2] == ["Free", "Free"]
+  expect doing(tab)[..2] == ["Free", "Free"]
 
   tab.store(:local, "standup", `{"moves":[{"pick_up":["priya",120]},{"pick_up":["kenji",105]}]}`)
   tab.reload()
-  expect tab.texts(css(".doing"))[..2] == ["Free", "#105, ends Wed 3"]
+  expect doing(tab)[..2] == ["Free", "#105, ends Wed 3"]
 }
 
 test "a day off that's saved far in the future is left out" {
@@ -252,5 +253,5 @@ test "Undo works when the browser can't save" {
   tab.set_storage_full(true)
   tab.click("Finished early")
   tab.click("Undo")
-  expect tab.texts(css(".doing"))[0] == "#110, ends today"
+  expect doing(tab)[0] == "#110, ends today"
 }

@@ -11,6 +11,17 @@ test "the sample's chains have the tickets that are linked" {
     == [(107, 127, true), (127, 128, false), (110, 129, false), (107, 129, false), (110, 133, true)]
 }
 
+// Each unfinished ticket is drawn once, in a place of its own, to the right of its blockers.
+fn expect_sound_layout(board: Board) {
+  found = chains(board)
+  drawn = found.flat_map(chain => chain.nodes.map(node => node.ticket.id))
+  expect (drawn + board.finished).sorted() == board.tickets.map(ticket => ticket.id)
+  for chain in found {
+    expect Set.of(chain.nodes.map(node => (node.column, node.row))).size == chain.nodes.size
+    expect chain.links.all(link => chain.node(link.from).column < chain.node(link.to).column)
+  }
+}
+
 test "every ticket has one place of its own, and every line goes one column on" (
   order: List<Person>,
 ) {
@@ -23,22 +34,11 @@ test "every ticket has one place of its own, and every line goes one column on" 
     }
   }
 
-  found = chains(board)
-  drawn = found.flat_map(chain => chain.nodes.map(node => node.ticket.id))
-  expect (drawn + board.finished).sorted() == board.tickets.map(ticket => ticket.id)
-  for chain in found {
-    expect Set.of(chain.nodes.map(node => (node.column, node.row))).size == chain.nodes.size
-    expect chain.links.all(link => chain.node(link.from).column + 1 == chain.node(link.to).column)
-  }
-}
+  expect_sound_layout(board)
 
-fn expect_sound_layout(board: Board) {
-  found = chains(board)
-  drawn = found.flat_map(chain => chain.nodes.map(node => node.ticket.id))
-  expect (drawn + board.finished).sorted() == board.tickets.map(ticket => ticket.id)
-  for chain in found {
-    expect Set.of(chain.nodes.map(node => (node.column, node.row))).size == chain.nodes.size
-    expect chain.links.all(link => chain.node(link.from).column < chain.node(link.to).column)
+  // An added blocker may skip a column, but none of the sample's does.
+  for chain in chains(board) {
+    expect chain.links.all(link => chain.node(link.from).column + 1 == chain.node(link.to).column)
   }
 }
 

@@ -1,7 +1,8 @@
 // A tab that's frozen, or in the back/forward cache, misses what other tabs save. These tests
 // play the other tab by writing to the storage unheard.
 import test_tabs { BrowserTab, css, open_blank_tab, open_tab }
-import ./views/reading { add_blocker, desk, fill_in_ticket, open_drawer, shortlisted }
+import ./views/acting { add_blocker, fill_in_ticket, open_drawer }
+import ./views/reading { desk, doing, shortlisted }
 
 with test_tabs
 
@@ -35,9 +36,9 @@ test "a claim that the newest saved board refuses gets a warning, and isn't save
 test "a tab whose move was refused catches up" {
   tab = open_tab("/")
   save_unheard(tab, [:pick_up(:kenji, 105)])
-  expect tab.texts(css(".doing"))[..2] == ["Free", "Free"]
+  expect doing(tab)[..2] == ["Free", "Free"]
   tab.click("Claim #105")
-  expect tab.texts(css(".doing"))[..2] == ["Free", "#105, ends Wed 3"]
+  expect doing(tab)[..2] == ["Free", "#105, ends Wed 3"]
 }
 
 test "a ticket that has gone can't be finished or put back" {
@@ -306,7 +307,7 @@ test "a save that has every kind of move opens as it always has" {
   expect alerts(tab).is_empty() and warnings(tab).is_empty()
   expect desk(tab)
     == ["Priya is on #104: Hold a slot during checkout", "Kenji reviews on Thu 4 Mar."]
-  expect tab.texts(css(".doing"))
+  expect doing(tab)
     == ["#104, ends Thu 4", "Off today", "Off today", "#102, ends Thu 4", "Free", "Free"]
   tab.click("Jonas")
   expect shortlisted(tab) == "#107 #110 #141 #108 #116 #117 #113 #121"
@@ -334,7 +335,7 @@ test "the page says if it has left saved moves out" {
 test "a saved finish that nobody could have reviewed is left out" {
   tab = open_with(`{"moves":["end_day",{"finish":"mateo"}]}`)
   expect tab.texts(css("#today")) == ["Wednesday 3 March"]
-  expect tab.texts(css(".doing"))[3] == "#102, ends Thu 4"
+  expect doing(tab)[3] == "#102, ends Thu 4"
   expect alerts(tab) == ["The board leaves out 1 saved move that the rules don't allow."]
 }
 

@@ -1,5 +1,6 @@
 import test_tabs { BrowserTab, css, open_tab }
-import ./reading { add_blocker, desk, news, open_drawer, ranking }
+import ./acting { add_blocker, open_drawer }
+import ./reading { desk, doing, news, ranking }
 
 with test_tabs
 
@@ -57,11 +58,11 @@ test "blocking claimed work asks first, and puts it back in the same move" {
   add_blocker(tab, "108")
   expect tab.is_visible("Mateo is on #102. Put it back to wait for #108?")
   tab.click("No")
-  expect tab.stored(:local, "standup") is none and tab.texts(css(".doing"))[3] == "#102, ends Thu 4"
+  expect tab.stored(:local, "standup") is none and doing(tab)[3] == "#102, ends Thu 4"
 
   add_blocker(tab, "108")
   for button in ["Yes", "Close", "Shortlist"] { tab.click(button) }
-  expect tab.texts(css(".doing"))[3] == "Free" and tab.is_visible("#102, Blocked")
+  expect doing(tab)[3] == "Free" and tab.is_visible("#102, Blocked")
   expect amaras_reviews(tab) is none
   expect ranking(tab).has("#112 (2)") and ranking(tab)[1] == "#108 (6)"
 
@@ -79,7 +80,7 @@ test "removing the blocker doesn't restore the claim" {
   tab.click("Yes")
   expect tab.is_visible("Its blockers")
   tab.click("Remove #108")
-  expect tab.texts(css(".doing"))[3] == "Free"
+  expect doing(tab)[3] == "Free"
 }
 
 test "a yes doesn't put back a claim that was made while the question was open" {
@@ -89,7 +90,7 @@ test "a yes doesn't put back a claim that was made while the question was open" 
   for button in ["Mateo", "Put it back", "Priya", "Claim #102"] { other.click(button) }
   tab.click("Yes")
   expect news(tab) == "The board has just changed, so that can't be done now."
-  expect tab.texts(css(".doing"))[0] == "#102, ends Fri 5"
+  expect doing(tab)[0] == "#102, ends Fri 5"
 }
 
 test "a finished blocker can't be removed" {

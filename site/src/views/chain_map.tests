@@ -1,7 +1,7 @@
 import json
 import test_tabs { BrowserTab, css, open_blank_tab, open_tab }
 import ../moves { Move }
-import ./reading { add_blocker }
+import ./acting { add_blocker }
 
 with test_tabs
 

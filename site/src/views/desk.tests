@@ -1,5 +1,5 @@
 import test_tabs { BrowserTab, css, open_tab }
-import ./reading { desk, shortlisted }
+import ./reading { desk, doing, shortlisted }
 
 with test_tabs
 
@@ -33,7 +33,7 @@ test "the next standup finishes what was due, and skips the weekend" {
   tab = open_tab("/")
   tab.click("Claim #110")
   tab.click("Next standup")
-  expect tab.texts(css(".doing"))
+  expect doing(tab)
     == ["Free", "Free", "Off today", "#102, ends Thu 4", "#103, ends today", "#104, ends Thu 4"]
   tab.click("Amara")
   expect tab.texts(css(".empty")) == ["Amara is off today."]
@@ -48,9 +48,9 @@ test "Undo takes back one move at a time, even after a reload" {
   tab.click("Next standup")
   tab.reload()
   tab.click("Undo")
-  expect tab.texts(css(".doing"))[0] == "#110, ends today"
+  expect doing(tab)[0] == "#110, ends today"
   tab.click("Undo")
-  expect tab.texts(css(".doing"))[0] == "Free" and tab.is_disabled("Undo")
+  expect doing(tab)[0] == "Free" and tab.is_disabled("Undo")
 }
 
 test "starting over asks first" {
@@ -68,7 +68,7 @@ test "starting over asks first" {
 test "a double click on Claim claims once" {
   tab = open_tab("/")
   tab.double_click("Claim #105")
-  expect tab.texts(css(".doing"))[0] == "#105, ends Wed 3"
+  expect doing(tab)[0] == "#105, ends Wed 3"
   tab.click("Undo")
   expect tab.is_disabled("Undo")
 }

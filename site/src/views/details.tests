@@ -1,5 +1,6 @@
 import test_tabs { BrowserTab, css, open_tab }
-import ./reading { add_blocker, desk, news, open_drawer, row }
+import ./acting { add_blocker, open_drawer }
+import ./reading { desk, doing, news, row }
 
 with test_tabs
 
@@ -48,8 +49,6 @@ test "an open ticket follows a claim that's made in another tab" {
 const gateway = "Upgrade the card gateway"
 
 fn colleagues(tab: BrowserTab) -> List<Text> { tab.texts(css(".colleague > :not(.face)")) }
-
-fn doing(tab: BrowserTab) -> List<Text> { tab.texts(css(".doing")) }
 
 // Leaves the drawer, and reads that person's current work.
 fn desk_of(tab: BrowserTab, name: Str) -> List<Text> {

@@ -1,5 +1,6 @@
 import test_tabs { css, open_tab }
-import ./reading { desk, news, open_drawer, ranking, row }
+import ./acting { open_drawer }
+import ./reading { desk, doing, news, ranking, row }
 
 with test_tabs
 
@@ -11,7 +12,7 @@ test "late work skips its holder's days off, and the news says when its review m
     == "#104 now takes 5 days, and ends on Mon 8 Mar. Nobody can review #104, so it will wait."
   tab.click("Needs another day")
   expect news(tab) == "#104 now takes 6 days, and ends on Tue 9 Mar. Kenji now reviews #104."
-  expect tab.texts(css(".doing"))[5] == "#104, ends Tue 9"
+  expect doing(tab)[5] == "#104, ends Tue 9"
 
   for button in ["Priya", "Claim #106", "Needs another day"] { tab.click(button) }
   expect desk(tab)[1] == "Mateo reviews on Fri 5 Mar."
@@ -71,7 +72,7 @@ test "claimed work keeps its last day of work, and can't be changed once it's fi
   tab = open_tab("/")
   open_drawer(tab, "Rebuild the search index nightly")
   tab.click("A day less")
-  expect tab.texts(css(".doing"))[4] == "#103, ends today"
+  expect doing(tab)[4] == "#103, ends today"
   expect tab.is_disabled("A day less") and tab.is_enabled("A day more")
   for button in ["Close", "Noor", "Shortlist"] { tab.click(button) }
   expect desk(tab)[1] == "Priya reviews on Tue 2 Mar."

@@ -2,7 +2,8 @@ import json
 import random
 import test_tabs { BrowserTab, css, open_tab, role, wait }
 import ../moves { Move }
-import ./reading { add_blocker, fill_in_ticket, ranking, shortlisted }
+import ./acting { add_blocker, fill_in_ticket }
+import ./reading { ranking, shortlisted }
 
 with test_tabs
 

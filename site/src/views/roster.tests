@@ -1,4 +1,5 @@
 import test_tabs { css, open_tab, role, wait }
+import ./reading
 
 with test_tabs
 
@@ -35,8 +36,7 @@ test "three people who each claim their best pick, in tabs of their own, get dif
   for i, tab in tabs { tab.click(names[i]) }
   for tab in tabs { tab.click(css(".pick.best .plan button")) }
   for tab in tabs {
-    expect tab.texts(css(".doing"))[..3]
-      == ["#105, ends Wed 3", "#109, ends Thu 4", "#110, ends today"]
+    expect reading.doing(tab)[..3] == ["#105, ends Wed 3", "#109, ends Thu 4", "#110, ends today"]
   }
 }
 

@@ -1,6 +1,6 @@
 import random
 import test_tabs { BoundingBox, BrowserTab, css, open_tab }
-import ./reading { desk, row, shortlisted }
+import ./reading { desk, doing, row, shortlisted }
 
 with test_tabs
 
@@ -50,7 +50,7 @@ test "a day off pushes work back, and the page says if that leaves it without a 
   tab.click("Priya off on Wed 3 Mar")
   expect row(tab, "priya") == "119 off 119 . off off . . . ."
   expect desk(tab)[1] == "Nobody can review it on Thu 4 Mar, so it will wait."
-  expect tab.texts(css(".doing"))[0] == "#119, no reviewer"
+  expect doing(tab)[0] == "#119, no reviewer"
 }
 
 test "the calendar and the next day off move on with the standups" {

@@ -2,7 +2,7 @@
 import json
 import test_tabs { BoundingBox, BrowserTab, css, open_tab, wait }
 import ../moves { Move }
-import ./reading { fill_in_ticket }
+import ./acting { fill_in_ticket }
 
 with test_tabs
 
