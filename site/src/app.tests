@@ -1,4 +1,5 @@
 import test_tabs { BrowserTab, css, open_tab }
+import ./saves { write_save }
 import ./views/acting { add_blocker, fill_in_ticket }
 import ./views/reading { desk, doing, shortlisted }
 
@@ -222,11 +223,11 @@ test "clicking at random breaks nothing" {
 
 test "saved moves that are damaged, or that break the rules, don't reach the board" {
   tab = open_tab("/")
-  tab.store(:local, "standup", "not a list of moves")
+  write_save(tab, "not a list of moves")
   tab.reload()
   expect doing(tab)[..2] == ["Free", "Free"]
 
-  tab.store(:local, "standup", `{"moves":[{"pick_up":["priya",120]},{"pick_up":["kenji",105]}]}`)
+  write_save(tab, `{"moves":[{"pick_up":["priya",120]},{"pick_up":["kenji",105]}]}`)
   tab.reload()
   expect doing(tab)[..2] == ["Free", "#105, ends Wed 3"]
 }
@@ -234,7 +235,7 @@ test "saved moves that are damaged, or that break the rules, don't reach the boa
 test "a day off that's saved far in the future is left out" {
   tab = open_tab("/")
   days = ["5", "6", "900000000"].map(day => `{"toggle_day_off":["priya",` + day + "]}")
-  tab.store(:local, "standup", `{"moves":[` + days.join(",") + "]}")
+  write_save(tab, `{"moves":[` + days.join(",") + "]}")
   tab.reload()
   expect tab.is_visible("Knows Checkout and Search. No days off ahead.")
 }

@@ -1,6 +1,5 @@
 // Plays random standups on the real board and on a slow model that's written from the brief. The
 // model calls none of the rules, and counts a job's days down where the board plans its last day.
-import json
 import random
 import test_tabs { BrowserTab, css, open_blank_tab }
 import ./backlog { Resize, Ticket }
@@ -8,6 +7,7 @@ import ./board { Board }
 import ./calendar { date_text }
 import ./moves
 import ./sample { EpicName }
+import ./saves { open_with, save_of, write_save }
 import ./shortlist { shortlist }
 import ./team { Module, Person, knows }
 
@@ -443,9 +443,7 @@ test "the page shows what the model does, part of the way through a busy run" wi
     played.push(move)
   }
 
-  tab = open_blank_tab()
-  tab.store(:local, "standup", `{"moves":` + json.encode(played) + "}")
-  tab.visit("/")
+  tab = open_with(save_of(played))
   compare_refusals(tab, refused)
   for person in Person.all {
     tab.click(person.first_name)
@@ -485,7 +483,7 @@ test "the chains have just the linked tickets, all the way through the backlog" 
       if model.play(move) { played.push(move) }
     }
 
-    tab.store(:local, "standup", `{"moves":` + json.encode(played) + "}")
+    write_save(tab, save_of(played))
     compare_links(tab, model)
   }
 }

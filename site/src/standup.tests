@@ -1,6 +1,7 @@
 // A tab that's frozen, or in the back/forward cache, misses what other tabs save. These tests
 // play the other tab by writing to the storage unheard.
-import test_tabs { BrowserTab, css, open_blank_tab, open_tab }
+import test_tabs { BrowserTab, css, open_tab }
+import ./saves { open_with, read_save, save_of, write_save }
 import ./views/acting { add_blocker, fill_in_ticket, open_drawer }
 import ./views/reading { desk, doing, shortlisted }
 
@@ -9,13 +10,16 @@ with test_tabs
 const warning = "The board has just changed, so that can't be done now. ×"
 const unreadable = "The saved moves couldn't be read, so the board doesn't show them."
 
-fn saved_text(played: List<Move>) -> Text { json.encode(Saved { moves: played }) }
-
 fn save_unheard(tab: BrowserTab, played: List<Move>) {
-  tab.store(:local, "standup", saved_text(played), is_heard: false)
+  write_save(tab, save_of(played), is_heard: false)
 }
 
 fn warnings(tab: BrowserTab) -> List<Text> { tab.texts(css("[data-kind='warning']")) }
+
+// The tab has warned, and has saved nothing over the newest moves.
+fn expect_warned(tab: BrowserTab, newest: List<Move>) {
+  expect warnings(tab) == [warning] and read_save(tab) == save_of(newest)
+}
 
 test "a claim that the newest saved board refuses gets a warning, and isn't saved" {
   // Priya's #105 has been taken, or its code has, or she is busy, or off, or has no reviewer.
@@ -29,8 +33,8 @@ test "a claim that the newest saved board refuses gets a warning, and isn't save
   tab = open_tab("/")
   save_unheard(tab, newest)
   tab.click("Claim #105")
-  expect warnings(tab) == [warning] and tab.count(css("[data-kind='info']")) == 0
-  expect tab.stored(:local, "standup") == saved_text(newest)
+  expect_warned(tab, newest)
+  expect tab.count(css("[data-kind='info']")) == 0
 }
 
 test "a tab whose move was refused catches up" {
@@ -46,16 +50,14 @@ test "a ticket that has gone can't be finished or put back" {
   tab.click("Mateo")
   save_unheard(tab, [:put_back(:mateo)])
   tab.click(each("Finished early", "Put it back"))
-  expect warnings(tab) == [warning]
-  expect tab.stored(:local, "standup") == saved_text([:put_back(:mateo)])
+  expect_warned(tab, [:put_back(:mateo)])
 }
 
 test "a day that has passed can't be booked off" {
   tab = open_tab("/")
   save_unheard(tab, [:end_day])
   tab.click("Kenji off on Tue 2 Mar")
-  expect warnings(tab) == [warning]
-  expect tab.stored(:local, "standup") == saved_text([:end_day])
+  expect_warned(tab, [:end_day])
 }
 
 test "a claim that's still allowed is saved after the moves that the tab missed" {
@@ -63,7 +65,7 @@ test "a claim that's still allowed is saved after the moves that the tab missed"
   save_unheard(tab, [:pick_up(:kenji, 106)])
   tab.click("Claim #105")
   expect warnings(tab).is_empty() and tab.count(css("[data-kind='info']")) == 1
-  expect tab.stored(:local, "standup") == saved_text([:pick_up(:kenji, 106), :pick_up(:priya, 105)])
+  expect read_save(tab) == save_of([:pick_up(:kenji, 106), :pick_up(:priya, 105)])
 }
 
 test "a stale tab can't finish or put back a ticket other than the one that it shows" {
@@ -72,7 +74,7 @@ test "a stale tab can't finish or put back a ticket other than the one that it s
   tab.click("Mateo")
   save_unheard(tab, newest)
   tab.click(each("Finished early", "Put it back"))
-  expect warnings(tab) == [warning] and tab.stored(:local, "standup") == saved_text(newest)
+  expect_warned(tab, newest)
 }
 
 test "doing what another tab has just done doesn't cancel a day off, or skip a standup" {
@@ -81,11 +83,11 @@ test "doing what another tab has just done doesn't cancel a day off, or skip a s
   tab = open_tab("/")
   save_unheard(tab, [move])
   tab.click(button)
-  expect warnings(tab) == [warning] and tab.stored(:local, "standup") == saved_text([move])
+  expect_warned(tab, [move])
 
   // Now that the tab has caught up, the same click is meant.
   tab.click(button)
-  expect tab.stored(:local, "standup") == saved_text([move, move])
+  expect read_save(tab) == save_of([move, move])
 }
 
 test "a stale tab's other moves go through, if they still mean what they did" {
@@ -100,7 +102,7 @@ test "a stale tab's other moves go through, if they still mean what they did" {
   tab.click("Mateo")
   save_unheard(tab, [:toggle_day_off(:mateo, 2)])
   tab.click(button)
-  expect tab.stored(:local, "standup") == saved_text([:toggle_day_off(:mateo, 2), move])
+  expect read_save(tab) == save_of([:toggle_day_off(:mateo, 2), move])
 }
 
 test "Undo doesn't take back a move that the tab has never shown" {
@@ -109,9 +111,9 @@ test "Undo doesn't take back a move that the tab has never shown" {
   tab.click("Claim #105")
   save_unheard(tab, newest)
   tab.click("Undo")
-  expect warnings(tab) == [warning] and tab.stored(:local, "standup") == saved_text(newest)
+  expect_warned(tab, newest)
   tab.click("Undo")
-  expect tab.stored(:local, "standup") == saved_text([:pick_up(:priya, 105)])
+  expect read_save(tab) == save_of([:pick_up(:priya, 105)])
 }
 
 test "a stale tab's Next standup doesn't finish a ticket that the tab has never shown" {
@@ -119,7 +121,7 @@ test "a stale tab's Next standup doesn't finish a ticket that the tab has never 
   tab = open_tab("/")
   save_unheard(tab, newest)
   tab.click("Next standup")
-  expect warnings(tab) == [warning] and tab.stored(:local, "standup") == saved_text(newest)
+  expect_warned(tab, newest)
 }
 
 test "a stale tab's claim doesn't get a reviewer or a day that its card didn't show" {
@@ -129,7 +131,7 @@ test "a stale tab's claim doesn't get a reviewer or a day that its card didn't s
   save_unheard(tab, newest)
   expect tab.texts(css("[data-ticket='105'] .reviewer")) == ["Noor reviews on Wed 3 Mar"]
   tab.click("Claim #105")
-  expect warnings(tab) == [warning] and tab.stored(:local, "standup") == saved_text(newest)
+  expect_warned(tab, newest)
 }
 
 test "a stale tab can't finish a ticket once its holder or its only reviewer is off" {
@@ -138,7 +140,7 @@ test "a stale tab can't finish a ticket once its holder or its only reviewer is 
   tab.click("Mateo")
   save_unheard(tab, newest)
   tab.click("Finished early")
-  expect warnings(tab) == [warning] and tab.stored(:local, "standup") == saved_text(newest)
+  expect_warned(tab, newest)
 }
 
 test "a stale tab's claim doesn't get an estimate that its card didn't show" {
@@ -146,7 +148,7 @@ test "a stale tab's claim doesn't get an estimate that its card didn't show" {
   tab = open_tab("/")
   save_unheard(tab, newest)
   tab.click("Claim #105")
-  expect warnings(tab) == [warning] and tab.stored(:local, "standup") == saved_text(newest)
+  expect_warned(tab, newest)
 }
 
 test "a stale tab can't give another day to work whose estimate or holder has changed" {
@@ -160,7 +162,7 @@ test "a stale tab can't give another day to work whose estimate or holder has ch
   tab.click("Mateo")
   save_unheard(tab, newest)
   tab.click("Needs another day")
-  expect warnings(tab) == [warning] and tab.stored(:local, "standup") == saved_text(newest)
+  expect_warned(tab, newest)
 }
 
 test "a stale tab can't take away a day that has since been worked" {
@@ -169,7 +171,7 @@ test "a stale tab can't take away a day that has since been worked" {
   tab.click("Rebuild the search index nightly")
   save_unheard(tab, [:end_day])
   tab.click("A day less")
-  expect warnings(tab) == [warning] and tab.stored(:local, "standup") == saved_text([:end_day])
+  expect_warned(tab, [:end_day])
 }
 
 test "a stale tab can't change the blockers of a ticket that has changed" {
@@ -180,7 +182,7 @@ test "a stale tab can't change the blockers of a ticket that has changed" {
   tab.type("Add a blocker", "110")
   save_unheard(tab, newest)
   tab.click(each("Add", "Remove #105"))
-  expect warnings(tab) == [warning] and tab.stored(:local, "standup") == saved_text(newest)
+  expect_warned(tab, newest)
 }
 
 test "a stale tab's blocker doesn't put back a claim that it never asked about" {
@@ -189,7 +191,7 @@ test "a stale tab's blocker doesn't put back a claim that it never asked about" 
   tab.click("#105, Ready")
   save_unheard(tab, newest)
   add_blocker(tab, "110")
-  expect warnings(tab) == [warning] and tab.stored(:local, "standup") == saved_text(newest)
+  expect_warned(tab, newest)
 }
 
 const three_changes: List<Move> = [
@@ -204,7 +206,7 @@ test "a tab that has missed three changes can't repeat one, or close a loop with
   tab.click(if is_estimate { "#119, Ready" } else { "#106, Ready" })
   save_unheard(tab, three_changes)
   if is_estimate { tab.click("A day more") } else { add_blocker(tab, "131") }
-  expect warnings(tab) == [warning] and tab.stored(:local, "standup") == saved_text(three_changes)
+  expect_warned(tab, three_changes)
 }
 
 test "a stale tab's new ticket takes the next free number" {
@@ -214,8 +216,8 @@ test "a stale tab's new ticket takes the next free number" {
   tab.click("Add ticket")
   expect tab.texts(css(".details .facts, .details h2"))[..2]
     == ["#142 · 2 days · Checkout", "Wrap a gift"]
-  expect tab.stored(:local, "standup")
-    == saved_text(three_changes + [Move.add_ticket("Wrap a gift", 2, [:orders], none)])
+  expect read_save(tab)
+    == save_of(three_changes + [Move.add_ticket("Wrap a gift", 2, [:orders], none)])
 }
 
 test "a stale tab can't add a ticket to a backlog that has filled up, and keeps its form" {
@@ -224,7 +226,7 @@ test "a stale tab can't add a ticket to a backlog that has filled up, and keeps 
   fill_in_ticket(tab, "Wrap a gift", "2", ["orders"])
   save_unheard(tab, newest)
   tab.click("Add ticket")
-  expect warnings(tab) == [warning] and tab.stored(:local, "standup") == saved_text(newest)
+  expect_warned(tab, newest)
   expect tab.value("Title") == "Wrap a gift"
 }
 
@@ -253,7 +255,7 @@ test "a stale tab's handover gets the warning if it isn't the one that the drawe
   )
   tab = stale_drawer(newest)
   tab.click("Hand to Priya")
-  expect warnings(tab) == [warning] and tab.stored(:local, "standup") == saved_text(newest)
+  expect_warned(tab, newest)
 }
 
 test "a stale tab's handover is saved after the moves that it missed, if it's still the same" {
@@ -266,17 +268,16 @@ test "a stale tab's handover is saved after the moves that it missed, if it's st
   tab = stale_drawer(newest)
   tab.click("Hand to Kenji")
   expect warnings(tab).is_empty()
-  expect tab.stored(:local, "standup") == saved_text(newest + [Move.hand_over(102, :kenji)])
+  expect read_save(tab) == save_of(newest + [Move.hand_over(102, :kenji)])
 }
 
 test "a tab that has missed another day on a ticket can hand it over once it has caught up" {
   tab = stale_drawer([:resize(102, :day_more)])
   tab.click("Hand to Priya")
-  expect warnings(tab) == [warning]
+  expect_warned(tab, [:resize(102, :day_more)])
   expect tab.texts(css(".colleague p"))[0] == "Priya Would end on Fri 5 Mar."
   tab.click("Hand to Priya")
-  expect tab.stored(:local, "standup")
-    == saved_text([:resize(102, :day_more), :hand_over(102, :priya)])
+  expect read_save(tab) == save_of([:resize(102, :day_more), :hand_over(102, :priya)])
   for button in ["Close", "Shortlist"] { tab.click(button) }
   expect tab.is_visible("Amara reviews on Fri 5 Mar.")
 }
@@ -287,17 +288,10 @@ test "a tab that has missed a handover can't finish, put back or change the old 
   for button in ["Next standup", "Noor"] { tab.click(button) }
   save_unheard(tab, newest)
   tab.click(each("Finished early", "Put it back", "Needs another day", "Next standup"))
-  expect warnings(tab) == [warning] and tab.stored(:local, "standup") == saved_text(newest)
+  expect_warned(tab, newest)
 }
 
 fn alerts(tab: BrowserTab) -> List<Text> { tab.texts(css("[role='alert']")) }
-
-fn open_with(saved: Str) -> BrowserTab {
-  tab = open_blank_tab()
-  tab.store(:local, "standup", saved)
-  tab.visit("/")
-  tab
-}
 
 test "a save that has every kind of move opens as it always has" {
   tab = open_with(
@@ -323,7 +317,7 @@ test "the page says if its saved moves can't be read" {
 }
 
 test "the page says if it has left saved moves out" {
-  tab = open_with(saved_text([:end_day, :pick_up(:priya, 120), :finish(:priya)]))
+  tab = open_with(save_of([:end_day, :pick_up(:priya, 120), :finish(:priya)]))
   expect alerts(tab) == ["The board leaves out 2 saved moves that the rules don't allow."]
 
   tab.click("Undo")
@@ -341,7 +335,7 @@ test "a saved finish that nobody could have reviewed is left out" {
 
 test "whichever byte a save has lost, the page says that moves are missing" {
   set_time_limit(120s)
-  whole = saved_text([:pick_up(:priya, 105), :end_day])
+  whole = save_of([:pick_up(:priya, 105), :end_day])
   at = each(0..whole.size)
   expect alerts(open_with(whole[..at] + whole[at + 1..])).size == 1
 }

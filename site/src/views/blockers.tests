@@ -1,4 +1,5 @@
 import test_tabs { BrowserTab, css, open_tab }
+import ../saves { read_save }
 import ./acting { add_blocker, open_drawer }
 import ./reading { desk, doing, news, ranking }
 
@@ -58,7 +59,7 @@ test "blocking claimed work asks first, and puts it back in the same move" {
   add_blocker(tab, "108")
   expect tab.is_visible("Mateo is on #102. Put it back to wait for #108?")
   tab.click("No")
-  expect tab.stored(:local, "standup") is none and doing(tab)[3] == "#102, ends Thu 4"
+  expect read_save(tab) is none and doing(tab)[3] == "#102, ends Thu 4"
 
   add_blocker(tab, "108")
   for button in ["Yes", "Close", "Shortlist"] { tab.click(button) }

@@ -1,9 +1,9 @@
 // Days are booked as a person books them: by aiming at the screen, and clicking whatever is there.
-import json
 import random
 import test_tabs { BoundingBox, BrowserTab, css, open_tab, wait }
 import ../calendar { days_in_view }
 import ../moves { Move }
+import ../saves { save_of, write_save }
 import ../team { Person }
 import ./reading { desk, news, row }
 
@@ -83,10 +83,8 @@ test "a week off is booked along the bottom row of a laptop's screen" {
   expect is_clear_of_news(tab, css("#steady, .plan button"))
 }
 
-fn save_of(played: List<Move>) -> Text { `{"moves":` + json.encode(played) + "}" }
-
 // The last can't be read, so its warning goes with the first booking.
-fn saves() -> List<Text> {
+fn varied_saves() -> List<Text> {
   finished = [105, 106, 107, 108].flat_map(id => [Move.pick_up(:priya, id), :finish(:priya)])
   [
     save_of([]),
@@ -128,7 +126,7 @@ test "in any window, a row can be clicked from end to end, wherever it is on the
   tab.resize(width, height)
   tab.set_frame_rate(10)
   for share in [0.0, 0.45, 0.55, 1.0] {
-    tab.store(:local, "standup", save_of([]))
+    write_save(tab, save_of([]))
     scroll_calendar_to(tab, share * F64(height - 40))
     for day in tab.bounding_boxes(css(".cell.person-priya")) { click_at(tab, day) }
     expect row(tab, "priya") == "off off off off . . off off off off"
@@ -165,10 +163,10 @@ test "a click changes just its own day and moves none, whatever the window, boar
   tab = open_tab("/")
   tab.resize(width, height)
   tab.set_frame_rate(10)
-  for save in saves() {
+  for save in varied_saves() {
     for y in [rng.float() * F64(height - 240), 100.0, -80.0] {
       chosen = rng.below(Person.all.size)
-      tab.store(:local, "standup", save)
+      write_save(tab, save)
       tab.press("{chosen + 1}")
       wait(1s)
       scroll_calendar_to(tab, y)

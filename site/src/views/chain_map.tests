@@ -1,6 +1,6 @@
-import json
-import test_tabs { BrowserTab, css, open_blank_tab, open_tab }
+import test_tabs { BrowserTab, css, open_tab }
 import ../moves { Move }
+import ../saves { open_with, save_of }
 import ./acting { add_blocker }
 
 with test_tabs
@@ -68,19 +68,12 @@ test "the lines, and which tickets are on their own, follow the blockers as they
   expect on_their_own(tab) == "#114 #115 #116" and is_solid(tab, "117-119")
 }
 
-fn open_chains_after(played: List<Move>) -> BrowserTab {
-  tab = open_blank_tab()
-  tab.store(:local, "standup", `{"moves":` + json.encode(played) + "}")
-  tab.visit("/")
-  tab.click("Chains")
-  tab
-}
-
 // #119 waits for #114 by way of #115 and #116, which are in the same row, and directly too.
 test "a line that skips columns passes between the rows, and not behind their tickets" {
-  tab = open_chains_after([
+  tab = open_with(save_of([
     :add_blocker(115, 114), :add_blocker(116, 115), :add_blocker(119, 116), :add_blocker(119, 114),
-  ])
+  ]))
+  tab.click("Chains")
   passed = tab.bounding_box(css(".stop", showing: "#115"))
   to = tab.bounding_box(css(".stop", showing: "#119"))
   line = tab.bounding_box(css("[data-link='114-119']"))
@@ -96,6 +89,7 @@ test "Chains opens with 100 tickets, whose links make a billion paths" {
     played.extend([:add_blocker(id, first), :add_blocker(id, first + 1)])
   }
 
-  tab = open_chains_after(played)
+  tab = open_with(save_of(played))
+  tab.click("Chains")
   expect tab.count(css(".stop")) == 99 and tab.count(css("[data-link$='-200']")) == 2
 }

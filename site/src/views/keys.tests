@@ -1,4 +1,5 @@
 import test_tabs { css, open_tab }
+import ../saves { read_save }
 
 with test_tabs
 
@@ -47,7 +48,7 @@ fn after_holding(keys: Str, repeats: Int) -> (Text?, Text) {
   held = keys.replace("mod", "ctrl").split('+').list()
   for key in held { tab.key_down(key) }
   for _ in 0..repeats { tab.key_repeat(held[held.size - 1]) }
-  (tab.stored(:local, "standup"), tab.screen())
+  (read_save(tab), tab.screen())
 }
 
 test "every shortcut does the same when it's held down as when it's pressed once" {

@@ -1,7 +1,7 @@
-import json
 import random
 import test_tabs { BrowserTab, css, open_tab, role, wait }
 import ../moves { Move }
+import ../saves { read_save, save_of, write_save }
 import ./acting { add_blocker, fill_in_ticket }
 import ./reading { ranking, shortlisted }
 
@@ -25,7 +25,7 @@ test "each mistake is explained beside its field, which keeps what was typed" {
     "Choose 1 to 3 different modules.",
   ]
   expect tab.value("Title") == "   " and tab.value("Estimate in days") == estimate
-  expect tab.is_focused("Title") and tab.stored(:local, "standup") is none
+  expect tab.is_focused("Title") and read_save(tab) is none
 }
 
 test "a title can have 80 characters and a ticket three modules, and no more" {
@@ -55,7 +55,7 @@ test "a module that's typed but not chosen holds the ticket back, until it's cho
   tab.type("Modules", "gateway")
   expect mistakes(tab).is_empty()
   tab.click("Add ticket")
-  expect tab.stored(:local, "standup") is none and mistakes(tab) == [unchosen]
+  expect read_save(tab) is none and mistakes(tab) == [unchosen]
   expect ["Title", "Estimate in days", "Modules"].map(field => tab.value(field))
     == ["Retry a declined card", "1", "gateway"]
   expect tab.count(css(".chip")) == 1 and tab.has_text(css(".chip"), "checkout/cart")
@@ -76,7 +76,7 @@ test "Enter doesn't send the form past unchosen text, but spaces don't count" {
   fill_in_ticket(tab, "Retry a declined card", "1", ["cart"])
   tab.type("Modules", typed)
   tab.press_in(field, "enter")
-  expect tab.stored(:local, "standup") is none and mistakes(tab) == [unchosen]
+  expect read_save(tab) is none and mistakes(tab) == [unchosen]
   expect tab.value("Modules") == typed
 
   tab.type("Modules", "  ")
@@ -221,7 +221,7 @@ test "at 100 tickets the buttons are disabled and say why, until Start over" {
   why = "The backlog is full, at 100 tickets."
   (tab, other) = (open_tab("/"), open_tab("/"))
   played = List.filled(59, Move.add_ticket("New", 1, [:cart], none))
-  tab.store(:local, "standup", `{"moves":` + json.encode(played) + "}")
+  write_save(tab, save_of(played))
   other.click("New ticket")
   fill_in_ticket(tab, "The last", "1", ["cart"])
   tab.click("Add ticket")

@@ -1,7 +1,7 @@
 // A title may be anything that's typed, and must fit wherever it's drawn.
-import json
 import test_tabs { BoundingBox, BrowserTab, css, open_tab, wait }
 import ../moves { Move }
+import ../saves { save_of, write_save }
 import ./acting { fill_in_ticket }
 
 with test_tabs
@@ -77,7 +77,7 @@ test "no title widens a screen or a drawer, whatever its ticket's place on the b
   tab.set_frame_rate(10)
   longest = ["W", "界", "🚚", "ش", "\u{fdfd}", "—"].map(letter => letter.repeat(80))
   for title in longest + [sentence, sentence.replace(" ", "\u{a0}")] {
-    tab.store(:local, "standup", `{"moves":` + json.encode(in_every_role(title)) + "}")
+    write_save(tab, save_of(in_every_role(title)))
     for screen in ["Shortlist", "Backlog", "Chains"] {
       tab.press_in(screen, "enter")
       expect tab.has_text(css("main"), title.first_bytes(4))
