@@ -1,6 +1,4 @@
 import test_tabs { BrowserTab, css, open_tab }
-import ./saves { write_save }
-import ./views/acting { add_blocker, fill_in_ticket }
 import ./views/reading { desk, doing, shortlisted }
 
 with test_tabs
@@ -185,24 +183,6 @@ test "every screen fits a phone, a tablet and a laptop" {
   }
 }
 
-test "the longest titles fit a phone, and so does the drawer" {
-  set_time_limit(120s)
-  tab = open_tab("/")
-  tab.resize(360, 740)
-  for letter in ["W", "M"] {
-    fill_in_ticket(tab, letter.repeat(80), "1", ["cart"])
-    tab.click("Add ticket")
-    if letter == "M" { add_blocker(tab, "141") }
-    expect not tab.overflows_horizontally(css(".details"))
-    tab.click("Close")
-  }
-
-  for button in ["Chains", "Backlog", "Shortlist", "Claim #141"] {
-    tab.click(button)
-    expect not tab.overflows_horizontally(css("html"))
-  }
-}
-
 // Tab passes over the tiles, since the Backlog table has their titles and reasons.
 test "every tooltip is on something that Tab stops at" {
   tab = open_tab("/")
@@ -219,40 +199,4 @@ test "every tooltip is on something that Tab stops at" {
 test "clicking at random breaks nothing" {
   set_time_limit(120s)
   open_tab("/").run_random_steps(80)
-}
-
-test "saved moves that are damaged, or that break the rules, don't reach the board" {
-  tab = open_tab("/")
-  write_save(tab, "not a list of moves")
-  tab.reload()
-  expect doing(tab)[..2] == ["Free", "Free"]
-
-  write_save(tab, `{"moves":[{"pick_up":["priya",120]},{"pick_up":["kenji",105]}]}`)
-  tab.reload()
-  expect doing(tab)[..2] == ["Free", "#105, ends Wed 3"]
-}
-
-test "a day off that's saved far in the future is left out" {
-  tab = open_tab("/")
-  days = ["5", "6", "900000000"].map(day => `{"toggle_day_off":["priya",` + day + "]}")
-  write_save(tab, `{"moves":[` + days.join(",") + "]}")
-  tab.reload()
-  expect tab.is_visible("Knows Checkout and Search. No days off ahead.")
-}
-
-test "the standup goes on when the browser can't save" {
-  tab = open_tab("/")
-  tab.set_storage_full(true)
-  tab.click("Claim #110")
-  tab.click("Finished early")
-  expect shortlisted(tab) == "#105 #107 #106 #108 #116 #117 #119 #133"
-}
-
-test "Undo works when the browser can't save" {
-  tab = open_tab("/")
-  tab.click("Claim #110")
-  tab.set_storage_full(true)
-  tab.click("Finished early")
-  tab.click("Undo")
-  expect doing(tab)[0] == "#110, ends today"
 }

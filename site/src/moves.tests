@@ -1,13 +1,5 @@
 import ./shortlist { shortlist }
 
-test "the sample's ids are unique, and every blocker is an earlier ticket" {
-  expect Set.of(sample.tickets.map(ticket => ticket.id)).size == sample.tickets.size
-  for ticket in sample.tickets {
-    expect ticket.all_blockers()
-      .all(id => id < ticket.id and sample.tickets.any(other => other.id == id))
-  }
-}
-
 test "the page opens on Tuesday, with three people busy" {
   board = replay([])
   expect board.today == 1 and board.finished == [101]

@@ -2,6 +2,13 @@ import ./board { Board }
 import ./shortlist { Familiarity, shortlist }
 import ./team { Person }
 
+test "the sample's ids are unique, and every blocker is an earlier ticket" {
+  expect Set.of(tickets.map(it => it.id)).size == tickets.size
+  for it in tickets {
+    expect it.all_blockers().all(id => id < it.id and tickets.any(other => other.id == id))
+  }
+}
+
 test "a ticket whose modules lie in two areas belongs to that of the first" {
   expect tickets.all(it => it.area == it.touches[0].area)
   spanning = tickets.filter(it => it.touches.any(module => module.area != it.area))

@@ -25,3 +25,5 @@ pub fn row(tab: BrowserTab, name: Str) -> Text {
 pub fn news(tab: BrowserTab) -> Text {
   (tab.texts(css(".toast")).first() else "").replace(" ×", "")
 }
+
+pub fn warnings(tab: BrowserTab) -> List<Text> { tab.texts(css("[data-kind='warning']")) }

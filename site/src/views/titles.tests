@@ -2,7 +2,7 @@
 import test_tabs { BoundingBox, BrowserTab, css, open_tab, wait }
 import ../moves { Move }
 import ../saves { save_of, write_save }
-import ./acting { fill_in_ticket }
+import ./acting { add_blocker, fill_in_ticket }
 
 with test_tabs
 
@@ -57,6 +57,24 @@ test "a long title stays inside \"On their own\", and is whole in its drawer" {
   tab.click(stop)
   expect tab.texts(css(".details h2")) == [sentence] and tab.is_visible("Claim for Priya")
   expect_drawer_fits(tab, 390)
+}
+
+test "the longest titles fit a phone, and so does the drawer" {
+  set_time_limit(120s)
+  tab = open_tab("/")
+  tab.resize(360, 740)
+  for letter in ["W", "M"] {
+    fill_in_ticket(tab, letter.repeat(80), "1", ["cart"])
+    tab.click("Add ticket")
+    if letter == "M" { add_blocker(tab, "141") }
+    expect not tab.overflows_horizontally(css(".details"))
+    tab.click("Close")
+  }
+
+  for button in ["Chains", "Backlog", "Shortlist", "Claim #141"] {
+    tab.click(button)
+    expect_page_fits(tab)
+  }
 }
 
 // #141 is claimed, and #142 is on its own. #143 is the last blocker of #144, and one of two of #145.
