@@ -2,8 +2,7 @@
 // what waits for it.
 import icons { Icon }
 import widgets/dialog
-import ../backlog { Ticket, TicketId }
-import ../calendar { date_text }
+import ../backlog { Ticket }
 import ../shortlist { jointly_blocked_by, released_by }
 import ../standing { judged }
 import ../standup
@@ -11,6 +10,7 @@ import ../team { Person }
 import ../words { days_text }
 import ./blockers { AddBlocker, BlockerNote }
 import ./estimate { EstimateRow }
+import ./hand_over { HandOver }
 import ./parts { Face, StandingBadge }
 
 pub view Details(ticket: Ticket) {
@@ -80,7 +80,7 @@ view Candidate(person: Person, ticket: Ticket) {
     standup.play(:pick_up(person, ticket.id))
   }
 
-  <li class="candidate">
+  <li class="candidate teammate">
     <Face person={person}/>
     <p><strong>{person.first_name}</strong> " " <small>{@theirs.reason}</small></p>
     if @theirs.standing != :ready {
@@ -90,40 +90,6 @@ view Candidate(person: Person, ticket: Ticket) {
     } else {
       <button class="small" aria-label="Claim for {person.first_name}" on.click={take_it()}>
         "Claim"
-      </button>
-    }
-  </li>
-}
-
-view HandOver(id: TicketId, holder: Person) {
-  <section class="hand-over" tabindex="-1">
-    <h3>"Hand it over"</h3>
-    <ul>
-      for person in Person.all if person != holder { <Colleague id={id} person={person}/> }
-    </ul>
-  </section>
-}
-
-view Colleague(id: TicketId, person: Person) {
-  takeover = standup.board.takeover(id, person) else return
-
-  <li class="colleague">
-    <Face person={person}/>
-    <p>
-      <strong>{person.first_name}</strong>
-      if takeover is :ends_on(day) {
-        " " <small id="would-end-{person.name}">"Would end on {date_text(day)}."</small>
-      }
-    </p>
-    match takeover {
-      :off_today => <span class="badge">"Off today"</span>
-      :busy(theirs) => <span class="badge">"On #{theirs}"</span>
-      :ends_on(_) => <button
-        class="small"
-        aria-describedby="would-end-{person.name}"
-        on.click={standup.play(:hand_over(id, person))}
-      >
-        "Hand to {person.first_name}"
       </button>
     }
   </li>

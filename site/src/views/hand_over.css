@@ -1,0 +1,1 @@
+.hand-over { outline: 0 }
