@@ -1,34 +1,36 @@
 # What to Pick Up Next
 
-A page for the moment at a standup when someone needs a new ticket. It narrows a made-up backlog,
-which starts with 40 tickets, to those that one person could start today, and ranks them by the waiting
-work that they would release. It runs in the browser, with no server.
+This page is for the moment at a standup when someone needs a new ticket. It narrows a made-up backlog of
+40 tickets to those that one person could start today, and ranks them by the waiting work that they would
+release. It leaves out any ticket that's blocked, that changes code which a colleague is in, or that can't
+be done and reviewed before someone's day off. It runs in the browser, with no server.
 
-- **Choose a name.** Every unclaimed ticket slides into a bin: blocked, code in use, days off or
-  ready. Click any ticket to see why, and who else could take it.
-- **Claim a ticket,** and everyone's shortlist changes. Each name shows what it gained or lost.
-- **Switch** between familiar and unfamiliar areas, or **click a day** to book someone off.
-- **Finish early,** put a ticket back, or go on to the **next standup.**
-- **Hand a ticket to a colleague,** from its drawer. They take over the days that are left.
-- **Record what the standup turns up:** a new ticket, work that needs another day, or, in a ticket's
-  drawer, a blocker or a changed estimate.
-- **Chains** draws what's waiting for what, with any tickets that have no links set apart under "On
-  their own". **Backlog** is a table of everything.
+## Try it
 
-Moves are saved in the browser, and can be undone. Press `?` for the keys. One that's held down
-acts once.
+Run this in the project's folder, and open http://127.0.0.1:8080. It needs Stet, and Node 22.15 or later.
+Stet's pages are experimental, and this one has only been tried in Chromium.
 
-    stet run --watch     # serves it at http://127.0.0.1:8080, and needs Node 22.15 or later
-    stet test --scripts  # some of the tests need Chromium
-    stet prove
-    stet release         # writes the site to site/dist
+    stet run --watch
 
-It's written in Stet, whose pages are experimental. This one has only been tried in Chromium.
+The page opens on Tuesday 2 March, when Priya is free. If you've used it before, click "Start over" first.
+
+1. Click Kenji's name. His shortlist is #105, #109, #106, #107, #110, #108, #116, #117 and #119.
+2. Click Priya's name. Her list starts with #105 too, since it releases 7 days of waiting work. Click its
+   Claim button. The page says "Priya claimed #105. That takes #117 off the others' lists too."
+3. Click Kenji's name again. He has lost #105, and also #117, which changes the same module. His list now
+   starts with #109.
+
+From there you can finish a ticket early or put it back, click a day in the calendar to book someone off, add
+a ticket, or go on to the next standup. Click any ticket to see why it stands where it does, to change its
+estimate or blockers, or to hand it to a colleague. The Chains screen draws what's waiting for what, with any
+unlinked tickets under "On their own", and Backlog is a table of everything. What you do is saved in the
+browser, and can be undone. Press `?` for the keys.
 
 ## The rules
 
 These add to the brief in SPEC.md. They use a few words in a fixed way.
 
+- The **board** is where the team stands: the date, the backlog, who is on what and who is off when.
 - A **move** is one change to the board, such as a claim, a day off, a handover or a change to the backlog.
 - A ticket's **holder** is the person who is on it. The ticket, its last day and its reviewer are their **job**.
 - The **drawer** is the panel that opens when you click a ticket.
@@ -38,13 +40,14 @@ These add to the brief in SPEC.md. They use a few words in a fixed way.
 ### Shortlists
 
 - A parent is an epic, which has blockers but no parent or work of its own.
-- Two tickets overlap if they change the same module. A person's own current ticket doesn't count.
+- Two tickets overlap if any module is changed by both. A person's own current ticket doesn't count.
 - A ticket isn't offered to someone who has a day off before it would end. Today counts as its first
   day, and weekends don't count.
 - Waiting work is the estimated days of the tickets that are released directly. A tie goes to the shorter
   ticket, and then to the lower number.
 - A ticket's area is that of the first module that it lists, even if its other modules lie elsewhere. That
-  alone decides who can review it and whether it's familiar. What people know never changes.
+  alone decides who can review it and whether it's familiar, so a reviewer may not know all of the code.
+  What people know never changes.
 - The switch between familiar and unfamiliar areas filters a shortlist, and keeps its order.
 
 ### Work and days off
@@ -93,7 +96,8 @@ These add to the brief in SPEC.md. They use a few words in a fixed way.
 - A blocker is typed as 105 or #105. It's refused if it isn't a number, isn't a ticket, is done, is already
   the ticket's or its epic's, or would make a loop. The first of those is the reason given, and a loop is
   shown by a shortest way round.
-- Blocking claimed work puts it back, after a yes. Removing the blocker doesn't restore the claim.
+- Blocking claimed work puts it back in the same move, after a yes. Removing the blocker doesn't restore
+  the claim.
 - Only a ticket's own unfinished blockers can be removed. An epic's never change.
 - An estimate moves a day at a time, within 1 to 20. Claimed work gains or loses the same day, and keeps at
   least one. A ticket that's put back keeps its estimate.
@@ -106,7 +110,7 @@ These add to the brief in SPEC.md. They use a few words in a fixed way.
   so in either case.
 - A stale tab's move is saved after those that it missed, if it's still allowed and still means the same.
   Otherwise the tab gets a warning, and nothing is saved. A move no longer means the same in these cases:
-  - It names a ticket whose number now belongs to another.
+  - The ticket that it meant has been undone, and another has taken its number.
   - A claim's ticket has been changed, or would get another last day or reviewer than its card showed.
   - A finish or "Put it back" would apply to a different ticket. A changed estimate doesn't matter.
   - A day off has already been booked or canceled.
@@ -137,7 +141,8 @@ These add to the brief in SPEC.md. They use a few words in a fixed way.
 - The news may briefly cover part of a card, or the last rows of Backlog.
 - Where the calendar is below the shortlist, the news may cover a row other than the one just clicked.
 - Stet's own notice of a failed save may cover a Claim button.
-- In high contrast, the calendar's sketch of a pick looks like claimed work.
+- In high contrast, the calendar's sketch of a pick, which shows the days that it would take, looks like
+  claimed work.
 - A browser that's killed may lose its last minute of moves.
 - The page can't restore a save that it has set aside.
 - Two tabs that save within a few milliseconds of each other may lose a move with no warning, since the
@@ -151,149 +156,104 @@ These add to the brief in SPEC.md. They use a few words in a fixed way.
 
 ## What's proved
 
-These hold for this team, with any days off and any sound backlog. In a sound one, tickets have different
-numbers and wait only for each other, with no loop. The sample is proved to be sound, and every move to
-keep it so.
+The proofs are about the functions that the page calls to apply its rules. They hold for this team, with any
+days off, and with any backlog whose tickets have different numbers and wait only for each other, with no
+loop. The sample is proved to be such a backlog, and every move to keep it so.
 
-They're proved of the rules that the page calls. Reading what's typed, calling the right rule, rebuilding
-the board from a save and drawing it are only tested. Below, a job is someone's claimed ticket, with its
-last day and reviewer. Work that's only waiting for its review counts as having one day left.
-
-**Shortlists**
+### Shortlists
 
 - A ticket is never called ready while it or its parent has an unfinished blocker.
-- A ticket is credited with releasing another just when that one is blocked now, and wouldn't be if
-  this one were finished. No two tickets get credit for the same one.
-- A suggested reviewer is someone else, who knows the area and is in on the day the work should end.
-  Of those people, one who knows every area that the ticket changes comes first, and then one who has
-  promised the fewest reviews.
-- A shortlist has every ticket that's unfinished, unclaimed, unblocked, clear of colleagues' code,
-  done before the person's next day off, reviewable and allowed by the switch. It has each just once,
-  and no others. Those that release the most days come first, then the shorter, then the lower number.
-- The reason that's found for a ticket not being ready is true, as are the blockers, colleague, module
-  or day that it names.
+- A ticket is credited with releasing another just when it's the last blocker, so no two share the credit.
+- A shortlist has every ticket that's unfinished, unclaimed, unblocked, clear of colleagues' code, done before
+  the person's next day off, reviewable and allowed by the switch. It has each just once, in the order that the
+  rules give, and has no others.
+- The reason that's found for a ticket not being ready is true, as is whatever it names.
 
-**Moves**
+### Reviews
 
-- A claim succeeds just when the person is free and the ticket is on their shortlist under "Any area".
-  It gets the shortlist's last day and reviewer. No colleague is then offered that ticket, or any that
-  shares its code.
-- However a ticket is finished, its author is then in for the day, and so is someone else who knows
-  its area. Finishing early succeeds whenever that's so, and otherwise the reason that's found is true.
-- Finishing early finishes just that person's ticket, and putting back finishes none.
-- Claiming, finishing early and putting back change no colleague's job, nor the date or the days off.
-- Booking or canceling a day off changes just that day for that person, and finishes nothing. Everyone
-  keeps their ticket, with as many days of work left on it as before.
-- A new standup finishes just the work that was due and had a reviewer. Other work keeps its last day,
-  or if it was waiting for a review, moves to its author's next day in.
-- Through days off, estimates and new standups, a reviewer keeps a promise for as long as they can. A
-  review that's passed on is given in the same order as on a shortlist, counting the promises made by then.
-- A new reviewer never knows only part of a ticket's code, if someone who knows all of it could take
-  the review then.
-- A move that's refused changes nothing.
+- A suggested or promised reviewer isn't the ticket's holder, knows the area and is in on the last day.
+  Claimed work lacks a reviewer only if there's nobody like that.
+- Reviewers are chosen, kept and passed on as the rules under "Reviews" say. Only the last tie-break, by the
+  row of names, is left to the tests.
 
-**Whatever moves are made**
+### Moves
 
-- No two people hold the same ticket or module, and nobody holds a blocked ticket.
-- Claimed work has a reviewer who isn't its holder, knows the area and is in on its last day, unless
-  there's nobody like that. After a handover, the reviewer may be someone who did the earlier work.
-- No ticket is finished twice or while it's blocked. No move makes one unfinished, though Undo and
-  Start over can.
+- No two people ever hold the same ticket or module, and nobody holds a blocked ticket.
+- No ticket is finished twice, while it's blocked, or on a day when its holder or everyone else who knows its
+  area is off. No move makes it unfinished again, though Undo and Start over can.
+- No ticket ever waits for itself, whether directly, through others or through an epic. No move loses a
+  ticket, changes its title, modules or epic, or changes a finished one at all.
+- Each move succeeds just when the rules allow it, and one that's refused changes nothing. The reason that's
+  found for refusing a finish, a handover or a blocker's number is the first that applies.
+- A claim gets the shortlist's last day and reviewer, and no colleague is then offered that ticket or its code.
+  Finishing early finishes just that person's ticket, and putting back finishes none. None of the three changes
+  a colleague's job, the backlog, the date or the days off.
+- A day off changes just that day for that person. Everyone keeps their ticket, with as many days left on it.
+- A new standup finishes just the work that was due and had a reviewer. Other work keeps its last day, or if it
+  was waiting for a review, moves to its holder's next day in.
+- A handover gives the colleague the same ticket with just as many days left, ending on the day that was
+  offered. The old holder is free, and nothing else changes but perhaps that ticket's reviewer.
+- A change to the backlog changes just its own ticket, as was asked. That ticket's holder gains or loses the
+  day of a new estimate, or is freed by a new blocker, and no other job changes.
 
-**Handing over**
+### Saving
 
-- A handover is offered, and succeeds, just when someone is on the ticket and the colleague is free and
-  in today. Otherwise the reason that's found is true. For someone who's both off and busy, it's the day off.
-- The colleague gets the same ticket, with just as many days of work as its holder had left, not counting
-  either's days off. It ends on the day that was offered, and the old holder is free.
-- Nothing is finished. The backlog, the date, the days off and every other job stay as they were.
-- The promised reviewer keeps the review, unless they're the new holder or are off on the new last day.
-  In those cases it's given in the same order as on a shortlist, and waits only if nobody can do it.
+These are about one tab saving at a time.
 
-**Changing the backlog**
-
-- No ticket ever waits for itself, whether directly, through others or through an epic.
-- No move loses a ticket, changes its title, modules or epic, or changes a finished one at all. The
-  moves above leave the backlog as it is.
-- A ticket is added just when there are fewer than 100, and its title, estimate and modules are within
-  the limits. It gets those, the first module's area and the next number, and nothing else changes.
-  That the form passes on all that it showed is only tested.
-- A blocker is added just when it and the ticket are unfinished, it isn't already the ticket's or its
-  epic's, and it makes no loop. Whoever was on the ticket is then free, and no other ticket or job
-  changes. If a blocker's number is refused, the reason that's found is the first that applies.
-- A blocker is removed just when it's unfinished and the ticket's own. Nothing else changes.
-- An estimate changes just when the ticket is unfinished, it stays within 1 to 20 days and claimed work
-  keeps a day. Its holder keeps the ticket, with that day more or less to do, not counting days off. No
-  other ticket or job changes.
-
-**Saving**
-
-A save is a list of moves, and a stale tab is one that has missed some of them. These rules are about one
-tab saving at a time. For two at once, see "Known limits".
-
-- A move is added to the list only if the newest board allows it. A tab that's up to date can add any
+- A move is added to the saved list only if the newest board allows it. A tab that's up to date can add any
   move that's allowed.
-- A move from a stale tab finishes or puts back just the tickets that it would have on the board that
-  was shown. A claim gets the last day and reviewer that were shown, no standup is skipped, and a day
-  off isn't canceled when it was meant to be booked.
-- A stale tab changes a ticket's estimate or blockers only if those and its holder are as they were shown.
-- A stale tab hands a ticket over only if its holder, its estimate and the day that it would end are
-  those of the board that was shown.
+- A stale tab's move is refused in the cases that the rules list, but two of those are only tested: a number
+  that belongs to another ticket, and due work that has changed hands.
 - Undo takes just the latest move off the list. It works just when there is one, and the tab isn't stale.
-- Start over happens only after a yes in a dialog. Only it, a move and Undo write to the storage.
+- Start over happens only after a yes in a dialog. Only it, a move and Undo write to the storage. These two
+  proofs rely on Stet's model of a page, which is experimental.
 
 ### Where the proofs stop
 
-- They cover calls that return. They don't rule out a panic.
-- They end at the values that the views are given. No proof says what's drawn, or which person, ticket
-  or board a view passes in.
-- They take the data as given: each sample ticket's area, modules and blockers, and who knows which area.
-- The two proofs about Start over and the storage rely on Stet's model of a page, which is experimental.
-- `Board.pick_up` requires a ticket from its own backlog, and `Board.add_ticket` an epic whose blockers
-  are in it. Those are checked at run time wherever they aren't proved.
+- They cover calls that return, and don't rule out a panic.
+- They don't say what's drawn, or which person, ticket or board a view passes in.
+- They take as given each sample ticket's area, modules and blockers, and who knows which area.
+- `Board.pick_up` requires a ticket from its own backlog, and `Board.add_ticket` an epic whose blockers are in
+  it. Those are checked at run time wherever they aren't proved.
 
 ## What's only tested
 
-- That each button and each saved move calls the right rule, and that replaying skips a refused move
-  and the page counts it. Random standups, some long and busy, some that keep changing the backlog and
-  some that keep handing tickets over, are compared with a slow model in site/src/model.tests, down to
-  each job's last day and reviewer.
-- Reading what's typed, that the loop which is shown is a shortest one, and that the page asks before it
-  puts back claimed work.
-- That a new ticket has every module that its form showed, however the field is filled in.
-- That a click in the calendar changes just its own day and moves no cell, in windows from 360 to 1,920 px
-  wide, and that the news keeps out of the way. That a scroll bar can't shift it was tried by hand.
-- That no title widens a screen or the drawer.
-- That what's chosen can be read and stands out in high contrast. test/high_contrast.mjs measures the
-  pixels, with Chromium's two emulated themes.
-- That a stale tab tells a ticket from another that has taken its number.
-- That Chains is laid out with 100 tickets, however many paths run through them. Its speed was measured
-  by hand in Chromium: it opened in under 0.1 s with 1,677 lines, and with every ticket linked to every
-  other. That last takes about 4,900 moves, after which a move took 0.25 s.
-- That the row of names settles a tie between reviewers, and which reason is given when several keep a
-  ticket from being ready.
-- The wording of the reasons, the dates, and the news of what a move changed.
-- Each sample ticket's area, and that the sample can be finished.
-- That the page tries each move and each Undo on the newest saved list, saves the result, and warns if
-  it's refused. A stale tab's move goes through if it still means the same.
-- Storage that's full or damaged, keys that are held, double clicks, and that the keyboard reaches the
-  tooltips.
-- All that's drawn. Page tests compare the lists, figures, calendar and chains with answers that were
-  worked out by hand. They compare the shortlists, ready and blocked tiles, solid lines, tickets on
-  their own and "Finished early" with the model, and measure the calendar's numbers and marks.
+- Random standups are compared with a slow model in site/src/model.tests, down to each job's last day and
+  reviewer. That checks that each saved move calls the right rule, and that a refused one is skipped and counted.
+- Page tests check that each button makes the right move, and read back all that's drawn, including the
+  wording of reasons, dates and news. They compare it with the model, or with answers worked out by hand.
+- They check how typed text is read, that a new ticket has every module that its form showed, and that the page
+  asks before it puts back claimed work.
+- They check that each move and Undo is tried on the newest save, that a refused one gets the warning, and
+  that a stale tab's move goes through if it still means the same. They also try storage that's full or damaged.
+- They check the rules under "The screen", in windows from 360 to 1,920 px wide, along with double clicks and
+  reaching the tooltips by keyboard. test/high_contrast.mjs measures the pixels in Chromium's two emulated
+  high-contrast themes. That a scroll bar can't shift the calendar was only tried by hand.
+- Other tests check which reason is given when several keep a ticket from being ready, that a loop which is
+  shown is a shortest one, each sample ticket's area, and that the sample can be finished.
+- Chains is tested with 100 tickets, however many paths run through them. Measured by hand, it opened in under
+  0.1 s with every ticket linked to every other. That takes about 4,900 moves, after which a move took 0.25 s.
 
 ## The code
 
-In site/src, the rules build up from `backlog`, `loops`, `calendar`, `reviewers` and `plans` to
-`verdict`, `board` and `shortlist`. `sample` is the first backlog, and `moves` plays a list of moves on
-it. `entries` reads what's typed, `standup` has the page's state, and views/ draws it.
-views/steady keeps the calendar in place as days are booked.
+    stet test --scripts  # runs the tests, some of which need Chromium
+    stet prove           # proves the claims
+    stet release         # writes the site to site/dist
 
-The page uses Stet's look, icons, avatar, data table, tabs, dialogs, toasts, tooltips, shortcuts and
-the combobox's MultiSelect. It leaves these parts:
+In site/src, the rules build up from `backlog`, `loops`, `calendar`, `reviewers` and `plans` to `verdict`,
+`board` and `shortlist`. board.stet says what's true of every board, and board/ has its moves. `sample` is the
+first backlog, `moves` plays a list of moves on it, and `stale_tabs` decides what a tab may add to that list.
+`entries` reads what's typed, `standup` has the page's state, and views/ draws it.
 
-- **extra/undo** keeps versions in memory. The saved list of moves gives an Undo that outlasts a reload.
-- **extra/tree_view** can't draw Chains, where a ticket may have several blockers.
-- **extra/zoomable** would shrink Chains to fit. They wrap and scroll at a readable size instead.
-- **extra/data_table** draws the backlog, but not the calendar, which is a grid of toggles with
-  nothing to sort, filter or select.
+The spec functions and the slow model repeat the rules on purpose, so keep them apart from the code that they
+check. The tests share helpers.tests for boards, saves.tests for the storage, and views/reading.tests and
+views/acting.tests for the page.
+
+The page uses Stet's look, icons, avatar, data table, tabs, dialogs, toasts, tooltips, shortcuts and the
+combobox's MultiSelect. It leaves these parts:
+
+- extra/undo keeps versions in memory, while the saved list of moves gives an Undo that outlasts a reload.
+- extra/tree_view can't draw Chains, where a ticket may have several blockers.
+- extra/zoomable would shrink Chains to fit. They wrap and scroll at a readable size instead.
+- extra/data_table draws the backlog, but not the calendar, which is a grid of toggles with nothing to sort,
+  filter or select.

@@ -1,5 +1,5 @@
 import test_tabs { BrowserTab, css, open_tab }
-import ./views/reading { desk, doing, shortlisted }
+import ./views/reading { desk, doing, news, ranking, shortlisted }
 
 with test_tabs
 
@@ -10,6 +10,18 @@ test "the page opens on Priya's shortlist, ranked by what each ticket releases" 
   expect tab.texts(css(".score strong")) == ["7", "5", "3", "2", "2", "0", "0", "0"]
   expect tab.texts(css(".pick .length"))
     == ["2 days", "3 days", "2 days", "1 day", "2 days", "1 day", "1 day", "2 days"]
+}
+
+test "the README's example runs as it's shown" {
+  tab = open_tab("/")
+  tab.click("Kenji")
+  expect shortlisted(tab) == "#105 #109 #106 #107 #110 #108 #116 #117 #119"
+  tab.click("Priya")
+  expect ranking(tab)[0] == "#105 (7)"
+  tab.click("Claim #105")
+  expect news(tab) == "Priya claimed #105. That takes #117 off the others' lists too."
+  tab.click("Kenji")
+  expect shortlisted(tab) == "#109 #106 #107 #110 #108 #116 #119"
 }
 
 test "a card names what it releases, and what it gets no credit for" {
