@@ -112,6 +112,11 @@ pub fn Board.resize(edit self, id: TicketId, change: Resize) {
     @jobs = plans.resized(@jobs, holder, @tickets[at], change, @today, @calendar)
   }
 
+  // Each job has the changed ticket, or one that the change has left in the backlog.
+  prove every _, job in @jobs {
+    job.ticket == @tickets[at] or (job.ticket.id != id and (old @tickets).has(job.ticket))
+  }
+
   // Everyone is in the same code as before, so they're still apart.
   prove every person, job in @jobs {
     (old @jobs).get(person) is some(was)
